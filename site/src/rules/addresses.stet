@@ -1,0 +1,26 @@
+// An address is kept as text in lower case, so that two spellings of one address are equal. The
+// address `*@example.com` is that domain's catch-all, and stands for every address with no row.
+import email { Email }
+
+// Returns the address in its one spelling, or none if the text isn't an address.
+pub fn read(text: Str) -> Text? {
+  address = try Email.read(text)
+  "{address.local_part}@{address.domain}"
+}
+
+pub fn domain(address: Str) -> Str { address.cut_last('@').1 else "" }
+
+pub fn catch_all_for(address: Str) -> Text { "*@{domain(address)}" }
+
+pub fn is_catch_all(address: Str) -> Bool { address.starts_with("*@") }
+
+// Leaves out the customer's main domain, as people do when they say "invoices@".
+pub fn short(address: Str, home: Str) -> Str {
+  if domain(address) == home { address.trim_suffix(home) } else { address }
+}
+
+expect read("Ann.Lee@Example.COM") == "ann.lee@example.com"
+expect read("*@example.com") == "*@example.com"
+expect read(each("ann", "ann@", "@example.com", "a@b@example.com")) is none
+expect short("ann@a.example", "a.example") == "ann@"
+expect short("ann@shop.a.example", "a.example") == "ann@shop.a.example"

@@ -1,0 +1,88 @@
+// Reads and writes the paste format. Each line has an address, its kind, and where its mail goes:
+//
+//     sales@example.com   group   ann@example.com, bo@example.com
+import unicode
+import ./addresses
+import ./rows { Kind, Row, Rows }
+
+// Lines count from 1.
+pub data Problem { key line: Size, message: Text }
+pub data Export { rows: Rows = Map(), problems: List<Problem> = [] }
+
+data Unreadable { message: Text }
+
+pub fn read(text: Str) -> Export {
+  var found = Export {}
+  for index, line in text.lines() {
+    words = words_of(line)
+    is_first = found.rows.is_empty() and found.problems.is_empty()
+    if words.is_empty() or (is_first and is_header(words)) { continue }
+    add_line(edit found.rows, words) catch unreadable {
+      found.problems.push(Problem { line: index + 1, message: unreadable.message })
+    }
+  }
+
+  found
+}
+
+// A line that can't be read could hide a reader, so an export that has one isn't compared.
+pub fn Export.is_usable(self) -> Bool { @problems.is_empty() and not @rows.is_empty() }
+
+pub fn write(rows: Rows) -> Text {
+  rows.map((address, row) => "{address} {row.spelled(address)}\n").join("")
+}
+
+// The words before any comment. No address has a space, a comma or a quote in it, so splitting at
+// all of those reads CSV and spreadsheet cells too.
+fn words_of(line: Str) -> List<Str> {
+  var words = unicode.split_where(line, is_separator).filter(word => not word.is_empty())
+  words.truncate(words.find_where(word => word.starts_with("#")) else words.size)
+  words
+}
+
+// A spreadsheet may add no-break spaces and a byte order mark.
+fn is_separator(c: Char) -> Bool { c is ' ' | '\t' | ',' | ';' | '"' | '\u{a0}' | '\u{feff}' }
+
+fn is_header(words: [Str]) -> Bool {
+  words.all(word => not word.has('@')) and words[0].lower_ascii() is "address" | "email"
+}
+
+fn add_line(edit rows: Rows, words: [Str]) {
+  address = read_address(words[0])
+  kind = read_kind(words.get(1) else "")
+  if kind == :deleted and words.size > 2 {
+    fail Unreadable { message: "A deleted account can't send mail on." }
+  }
+
+  var targets = words[2..].map(read_address)
+
+  // Many hosts export a group as one line for each member.
+  if rows.get(address) is some(earlier) {
+    if earlier.kind != kind {
+      fail Unreadable { message: "{address} is already listed as “{earlier.role(address)}”." }
+    }
+
+    targets.extend(earlier.targets)
+  }
+
+  row = Row(kind, targets)
+  if row.flaw(address) is some(message) { fail Unreadable { message } }
+  rows[address] = row
+}
+
+fn read_address(word: Str) -> Text {
+  addresses.read(word) else fail Unreadable { message: "“{word}” isn't a whole address." }
+}
+
+fn read_kind(word: Str) -> Kind {
+  match word.lower_ascii() {
+    "mailbox" | "user" | "shared" => :mailbox
+    "alias" | "catch-all" | "catchall" => :alias
+    "group" | "list" => :group
+    "forward" => :forward
+    "deleted" | "disabled" | "suspended" => :deleted
+    else => fail Unreadable {
+      message: "After the address, write mailbox, alias, group, forward, catch-all or deleted.",
+    }
+  }
+}

@@ -1,0 +1,52 @@
+test "spaces, tabs and CSV all read the same" {
+  line = each(
+    "all@x.test group ann@x.test bo@x.test",
+    "all@x.test\tList\tbo@x.test; ann@x.test; bo@x.test\r\n",
+    "\u{feff}Address,Kind,Targets\n\"ALL@x.test\",\"group\",\"Ann@X.test,bo@x.test\"",
+    "# Exported today\n\nall@x.test group ann@x.test, bo@x.test  # not cy@x.test",
+    "all@x.test group bo@x.test\nall@x.test group ann@x.test",
+  )
+  expect read(line).is_usable()
+  expect write(read(line).rows) == "all@x.test group ann@x.test, bo@x.test\n"
+}
+
+test "a line that can't be read is reported with its number" {
+  (line, message) = each(
+    ("bo mailbox", "“bo” isn't a whole address."),
+    ("address kind", "“address” isn't a whole address."),
+    ("bo@x.test group ann@x.test cy", "“cy” isn't a whole address."),
+    ("bo@x.test", "After the address, write"),
+    ("bo@x.test ann@x.test", "After the address, write"),
+    ("bo@x.test alias", "Say where its mail goes."),
+    ("bo@x.test alias *@x.test", "Mail can't be sent on to a catch-all."),
+    ("bo@x.test deleted ann@x.test", "A deleted account can't send mail on."),
+    ("*@x.test mailbox", "A catch-all has to pass mail on"),
+    ("ANN@x.test deleted", "ann@x.test is already listed as “mailbox”."),
+  )
+  found = read("ann@x.test mailbox\n\n{line}")
+  expect found.problems.map(problem => problem.line) == [3]
+  expect found.problems[0].message.starts_with(message)
+  expect not found.is_usable()
+}
+
+test "an export with no rows isn't usable" {
+  expect not read(each("", "# nothing", "address,kind")).is_usable()
+}
+
+type Name = ann | bo | cy
+
+test "what's written reads back" (listed: [(Name?, Kind, List<Name>)]) {
+  var rows: Rows = Map()
+  for (name, kind, targets) in listed {
+    address = "{name?.name else "*"}@x.test"
+    row = Row(kind, targets.map(target => "{target.name}@x.test"))
+    if row.flaw(address) is none { rows[address] = row }
+  }
+
+  expect read(write(rows)) == Export { rows }
+}
+
+test "any text gives at most a row or a problem for each line" (text: Text) {
+  found = read(text)
+  expect found.rows.size + found.problems.size <= text.lines().size
+}
