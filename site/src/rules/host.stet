@@ -1,0 +1,77 @@
+// What a mail host does with a message at one address.
+import ./addresses
+import ./rows { Rows }
+
+// `domains` are the customer's own. Mail for any other domain leaves the host.
+pub data Host { rows: Rows, domains: Set<Text> }
+
+pub table Fate | is_read: Bool | is_dead_end: Bool | label: Str {
+  kept         | true          | false             | "mailbox"
+  sent_outside | true          | false             | "outside address"
+  passed_on    | false         | false             | "passed on"
+  deleted      | false         | true              | "deleted account"
+  unknown      | false         | true              | "no such address"
+  empty_group  | false         | true              | "empty group"
+}
+
+pub fn Host.owns(self, address: Str) -> Bool { @domains.has(addresses.domain(address)) }
+
+pub fn Host.fate(self, address: Str) -> Fate {
+  claim result.is_read == @is_inbox(address)
+
+  // A message never vanishes: it's read, it bounces, or it goes on.
+  claim result.is_read or result.is_dead_end or any next: Text { @passes(address, next) }
+
+  if @rows.get(address) is some(row) {
+    return match row.kind {
+      :mailbox => :kept
+      :deleted => :deleted
+      :alias | :group | :forward => if row.targets.is_empty() { :empty_group } else { :passed_on }
+    }
+  }
+
+  if not @owns(address) { return :sent_outside }
+  if @rows.has(addresses.catch_all_for(address)) { :passed_on } else { :unknown }
+}
+
+// The addresses that a message goes on to from this one.
+pub fn Host.next(self, address: Str) -> List<Text> {
+  claim every target: Text { result.has(target) == @passes(address, target) }
+
+  if @rows.get(address) is some(row) { return row.targets }
+  if @fate(address) == :passed_on { [addresses.catch_all_for(address)] } else { [] }
+}
+
+// The definitions below are the words in which the page's rules are stated.
+
+// Someone reads the mail at a mailbox, and at any address outside the customer's domains.
+pub spec fn Host.is_inbox(self, address: Str) -> Bool {
+  match @rows.get(address) {
+    some(row) => row.kind == :mailbox
+    none => not @owns(address)
+  }
+}
+
+// An address passes mail to its row's targets. If it has no row, a catch-all takes its mail.
+pub spec fn Host.passes(self, from: Str, to: Str) -> Bool {
+  match @rows.get(from) {
+    some(row) => row.targets.has(to)
+    none => @owns(from) and to == "*@{addresses.domain(from)}" and @rows.has(to)
+  }
+}
+
+// A message gets from one address to another in at most this many hops.
+pub spec fn Host.leads(self, from: Str, to: Str, hops: Size) -> Bool {
+  if hops == 0 { return from == to }
+  @leads(from, to, hops - 1)
+    or any last: Text { @leads(from, last, hops - 1) and @passes(last, to) }
+}
+
+// A message to `from` visits `to`, after any number of hops.
+pub spec fn Host.reaches(self, from: Str, to: Str) -> Bool {
+  any hops: Size { @leads(from, to, hops) }
+}
+
+pub spec fn Host.delivers(self, address: Str, reader: Str) -> Bool {
+  @is_inbox(reader) and @reaches(address, reader)
+}

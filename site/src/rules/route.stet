@@ -1,0 +1,113 @@
+// Follows a message through every alias, group, forward and catch-all to where it ends.
+import graph
+import ./host { Host }
+
+pub data Route {
+  // Each address that the message visits, and the one that it first came from.
+  visited: Map<Text, Text?>,
+  readers: Set<Text>,
+  dead_ends: Set<Text>,
+  // Addresses that pass the message round in a circle, in order. It's empty if there's no loop.
+  circle: List<Text>,
+}
+
+pub fn follow(host: Host, address: Str) -> Route {
+  claim every reader: Text { result.readers.has(reader) == host.delivers(address, reader) }
+
+  visited = visit(host, address)
+  var readers = Set<Text>(), dead_ends = Set<Text>()
+  for stop, _ in visited {
+    invariant every reader: Text {
+      readers.has(reader)
+        == (visited.has(reader) and not _rest.has(reader) and host.is_inbox(reader))
+    }
+
+    fate = host.fate(stop)
+    if fate.is_read { readers.add(stop) }
+    if fate.is_dead_end { dead_ends.add(stop) }
+  }
+
+  Route { readers, dead_ends, circle: find_circle(host, visited.keys()), visited }
+}
+
+// The shortest way from the route's own address to one that it visits, with both ends.
+pub fn Route.way_to(self, stop: Str) -> List<Text> {
+  var way: List<Text> = [stop]
+  while @visited[way[way.size - 1]] is some(previous) { way.push(previous) }
+  way.reversed()
+}
+
+// A breadth-first search. A Map keeps its keys in order, so it's the queue too.
+fn visit(host: Host, start: Str) -> Map<Text, Text?> {
+  claim every stop: Text { result.has(stop) == host.reaches(start, stop) }
+
+  var visited = Map<Text, Text?>(), done: Size = 0
+  visited[start] = none
+  prove host.leads(start, start, 0)
+  while done < visited.size {
+    invariant done <= visited.size and visited.has(start)
+    invariant every stop, _ in visited { host.leads(start, stop, done) }
+    invariant every i in 0..done { stays_among(host, visited.key_at(i), visited) }
+
+    current = copy visited.key_at(done)
+    targets = host.next(current)
+    spec earlier = visited
+    prove host.leads(start, current, done)
+    prove every target in targets { host.leads(start, target, done + 1) } by {
+      prove host.passes(current, target)
+    }
+
+    prove every stop, _ in visited { host.leads(start, stop, done + 1) }
+    add_stops(edit visited, targets, current)
+    done += 1
+  }
+
+  prove every stop, _ in visited { stays_among(host, stop, visited) }
+  prove every hops: Size {
+    every stop: Text {
+      if host.leads(start, stop, hops) { visited.has(stop) }
+    }
+  } by {
+    nothing_is_missed(host, start, visited, hops)
+  }
+
+  visited
+}
+
+fn add_stops(edit visited: Map<Text, Text?>, stops: [Text], from: Str) {
+  claim every stop: Text {
+    visited.has(stop) == ((old visited).has(stop) or stops.has(stop))
+  }
+
+  claim visited.size >= (old visited).size
+  claim every i in 0..(old visited).size { visited.key_at(i) == (old visited).key_at(i) }
+
+  for stop in stops {
+    if not visited.has(stop) { visited[stop] = from }
+  }
+}
+
+spec fn stays_among(host: Host, stop: Str, visited: Map<Text, Text?>) -> Bool {
+  every target: Text {
+    if host.passes(stop, target) { visited.has(target) }
+  }
+}
+
+// If no hop leaves the visited addresses, then no number of hops does.
+proof fn nothing_is_missed(host: Host, start: Str, visited: Map<Text, Text?>, hops: Size) {
+  require visited.has(start)
+  require every stop, _ in visited { stays_among(host, stop, visited) }
+  claim every stop: Text {
+    if host.leads(start, stop, hops) { visited.has(stop) }
+  }
+
+  if hops > 0 { nothing_is_missed(host, start, visited, hops - 1) }
+}
+
+fn find_circle(host: Host, stops: [Text]) -> List<Text> {
+  hops = stops.flat_map(from => host.next(from).map(to => (from, to)))
+  match graph.dependency_order(stops, hops) {
+    :sorted(_) => []
+    :cycle(circle) => circle
+  }
+}

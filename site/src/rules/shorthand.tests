@@ -1,0 +1,16 @@
+// Lets a test write an export on one line, as in "a@ mailbox / b@ alias a@". An address that ends
+// at its @ is at x.test.
+import ./export
+import ./rows { Rows }
+
+pub fn spell_out(short: Str) -> Text {
+  "{short} ".replace("@ ", "@x.test ").replace(" / ", "\n").trim()
+}
+
+pub fn rows_of(short: Str) -> Rows {
+  found = export.read(spell_out(short))
+  expect found.problems == []
+  found.rows
+}
+
+pub fn shorten(addresses: [Text]) -> Text { addresses.join(" ").replace("@x.test", "@") }
