@@ -61,15 +61,18 @@ pub spec fn Host.passes(self, from: Str, to: Str) -> Bool {
 }
 
 // A message gets from one address to another in at most this many hops.
-pub spec fn Host.leads(self, from: Str, to: Str, hops: Size) -> Bool {
-  if hops == 0 { return from == to }
+pub spec fn Host.leads(self, from: Str, to: Str, hops: Int) -> Bool {
+  if hops <= 0 { return from == to }
   @leads(from, to, hops - 1)
     or any last: Text { @leads(from, last, hops - 1) and @passes(last, to) }
 }
 
+// An Int in a spec record has no limit.
+pub spec data Hops { count: Int }
+
 // A message to `from` visits `to`, after any number of hops.
 pub spec fn Host.reaches(self, from: Str, to: Str) -> Bool {
-  any hops: Size { @leads(from, to, hops) }
+  any hops: Hops { @leads(from, to, hops.count) }
 }
 
 pub spec fn Host.delivers(self, address: Str, reader: Str) -> Bool {

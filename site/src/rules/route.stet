@@ -1,6 +1,6 @@
 // Follows a message through every alias, group, forward and catch-all to where it ends.
 import graph
-import ./host { Host }
+import ./host { Hops, Host }
 
 pub data Route {
   // Each address that the message visits, and the one that it first came from.
@@ -63,12 +63,12 @@ fn visit(host: Host, start: Str) -> Map<Text, Text?> {
   }
 
   prove every stop, _ in visited { stays_among(host, stop, visited) }
-  prove every hops: Size {
+  prove every hops: Hops {
     every stop: Text {
-      if host.leads(start, stop, hops) { visited.has(stop) }
+      if host.leads(start, stop, hops.count) { visited.has(stop) }
     }
   } by {
-    nothing_is_missed(host, start, visited, hops)
+    nothing_is_missed(host, start, visited, hops.count)
   }
 
   visited
@@ -94,7 +94,7 @@ spec fn stays_among(host: Host, stop: Str, visited: Map<Text, Text?>) -> Bool {
 }
 
 // If no hop leaves the visited addresses, then no number of hops does.
-proof fn nothing_is_missed(host: Host, start: Str, visited: Map<Text, Text?>, hops: Size) {
+proof fn nothing_is_missed(host: Host, start: Str, visited: Map<Text, Text?>, hops: Int) {
   require visited.has(start)
   require every stop, _ in visited { stays_among(host, stop, visited) }
   claim every stop: Text {

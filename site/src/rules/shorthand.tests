@@ -1,6 +1,7 @@
 // Lets a test write an export on one line, as in "a@ mailbox / b@ alias a@". An address that ends
 // at its @ is at x.test.
 import ./export
+import ./hosts { Hosts }
 import ./rows { Rows }
 
 pub fn spell_out(short: Str) -> Text {
@@ -14,3 +15,5 @@ pub fn rows_of(short: Str) -> Rows {
 }
 
 pub fn shorten(addresses: [Text]) -> Text { addresses.join(" ").replace("@x.test", "@") }
+
+pub fn hosts_of(before: Str, after: Str) -> Hosts { Hosts(rows_of(before), rows_of(after)) }

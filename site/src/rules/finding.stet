@@ -1,0 +1,64 @@
+// What the move does to one address.
+import ./hosts { Hosts }
+import ./route { Route }
+
+// The most urgent comes first.
+pub table Verdict | label: Str {
+  bouncing        | "Bouncing"
+  looping         | "Looping"
+  rerouted        | "Rerouted"
+  new             | "New"
+  unchanged       | "Unchanged"
+}
+
+pub data Finding {
+  key address: Text,
+  verdict: Verdict,
+  before: Route,
+  after: Route,
+  gained: Set<Text>,
+  lost: Set<Text>,
+}
+
+pub fn examine(hosts: Hosts, address: Str) -> Finding {
+  claim result.address == address
+  claim every reader: Text {
+    result.gained.has(reader) == hosts.starts_delivering(address, reader)
+  }
+
+  // "Unchanged" never hides someone who starts or stops getting the mail.
+  claim if result.verdict == :unchanged {
+    every reader: Text {
+      hosts.before.delivers(address, reader) == hosts.after.delivers(address, reader)
+    }
+  }
+
+  // "New" never hides someone who used to get it.
+  claim if result.verdict == :new {
+    every reader: Text { not hosts.before.delivers(address, reader) }
+  }
+
+  before = route.follow(hosts.before, address)
+  after = route.follow(hosts.after, address)
+  Finding {
+    address,
+    verdict: judge(hosts, address, before, after),
+    gained: after.readers.difference(before.readers),
+    lost: before.readers.difference(after.readers),
+    before,
+    after,
+  }
+}
+
+// An address can be several things at once, such as a group with one new member and one deleted
+// one. It gets the first verdict here that fits.
+fn judge(hosts: Hosts, address: Str, before: Route, after: Route) -> Verdict {
+  // Closing an address that nobody was reading isn't news.
+  is_unread = before.readers.is_empty() and after.readers.is_empty()
+  if is_unread and hosts.after.fate(address) is :deleted | :unknown { return :unchanged }
+
+  if not after.circle.is_empty() { return :looping }
+  if not after.dead_ends.is_empty() { return :bouncing }
+  if before.readers == after.readers { return :unchanged }
+  if before.readers.is_empty() and not hosts.before.rows.has(address) { :new } else { :rerouted }
+}

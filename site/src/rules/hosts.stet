@@ -1,0 +1,32 @@
+// The two hosts that are compared: the one before the move, and the one after it.
+import ./addresses
+import ./host { Host }
+import ./rows { Rows }
+
+// `home` is the domain that has the most rows, which the page leaves out of short addresses.
+pub type Hosts { pub readonly before: Host, pub readonly after: Host, pub readonly home: Text }
+  claim identical(@before.domains, @after.domains)
+
+// A domain in either export counts as the customer's on both hosts. So if the new host has
+// forgotten a whole domain, its mail bounces, and isn't taken for mail to an outsider.
+pub fn Hosts.new(before: Rows, after: Rows) -> Hosts {
+  var row_counts = Map<Text, Int>()
+  for address in before.keys() + after.keys() { row_counts.increment(addresses.domain(address)) }
+  domains = Set.of(row_counts.keys())
+  Hosts {
+    before: Host { rows: before, domains },
+    after: Host { rows: after, domains },
+    home: row_counts.keys().max_by(domain => row_counts[domain]) else "",
+  }
+}
+
+pub fn Hosts.lists(self, address: Str) -> Bool {
+  @before.rows.has(address) or @after.rows.has(address)
+}
+
+pub fn Hosts.short(self, address: Str) -> Text { addresses.short(address, @home) }
+
+// After the move, `reader` gets mail for `address` that they didn't get before it.
+pub spec fn Hosts.starts_delivering(self, address: Str, reader: Str) -> Bool {
+  @after.delivers(address, reader) and not @before.delivers(address, reader)
+}
