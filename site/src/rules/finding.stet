@@ -3,12 +3,12 @@ import ./hosts { Hosts }
 import ./route { Route }
 
 // The most urgent comes first.
-pub table Verdict | label: Str {
-  bouncing        | "Bouncing"
-  looping         | "Looping"
-  rerouted        | "Rerouted"
-  new             | "New"
-  unchanged       | "Unchanged"
+pub table Verdict | label: Str  | is_trouble: Bool {
+  bouncing        | "Bouncing"  | true
+  looping         | "Looping"   | true
+  rerouted        | "Rerouted"  | true
+  new             | "New"       | false
+  unchanged       | "Unchanged" | false
 }
 
 pub data Finding {
