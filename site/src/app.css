@@ -1,0 +1,15 @@
+.sheet { max-width: 80rem; margin-inline: auto; padding: 0 clamp(1rem, 3vw, 2.5rem) 4rem }
+
+.masthead {
+  display: flex;
+  flex-wrap: wrap;
+  align-items: center;
+  gap: 0.25rem 2.5rem;
+  margin-block-end: 2rem;
+  padding-block: 0.75rem 0.5rem;
+  border-block-end: 3px double var(--foreground);
+  background: var(--background);
+}
+
+.nameplate { font: italic 700 1.5rem var(--font-heading) }
+.tools { display: flex; align-items: center; gap: 0.25rem; margin-inline-start: auto }

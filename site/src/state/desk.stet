@@ -1,0 +1,29 @@
+// Starting a new piece of work.
+import widgets/dialog
+import ../rules/sample
+import ./pasted
+
+live has_own_work = not (pasted.is_empty or pasted.is_sample)
+
+pub action open_sample() {
+  skip if running
+
+  if await may_discard("Open the made-up pair?") { begin(sample.old_text, sample.new_text) }
+}
+
+pub action start_over() {
+  skip if running
+
+  if await may_discard("Start over?") { begin("", "") }
+}
+
+fn may_discard(question: Str) -> Bool {
+  if not @has_own_work { return true }
+  detail = "This erases both exports from this browser."
+  await dialog.confirm(question, detail: detail, accept: "Erase", is_destructive: true)
+}
+
+fn begin(old_text: Str, new_text: Str) {
+  pasted.set_old(old_text)
+  pasted.set_new(new_text)
+}

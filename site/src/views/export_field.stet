@@ -1,0 +1,90 @@
+// One host's export, with the lines that can't be read marked and explained.
+import uploads
+import extra/code_view
+import widgets/toasts
+import ../rules/export { Export }
+import ../rules/words
+
+const problems_shown = 5
+
+const example = """
+  ann@example.com    mailbox
+  sales@example.com  group      ann@example.com
+  *@example.com      catch-all  sales@example.com
+  """
+
+pub view ExportField(title: Str, text: Str, found: Export, on.change: Text) {
+  // A CodeField edits a var, so two tasks keep this one in step with the saved text.
+  var draft: Text = text
+
+  task show_saved {
+    restart on text
+
+    @draft = text
+  }
+
+  task save_draft {
+    restart on @draft
+
+    if @draft != text { on.change(@draft) }
+  }
+
+  action open(files: List<File>) {
+    restart if running
+
+    file = files.first() else return
+    match await Files.read_text(file) {
+      some(contents) => @draft = contents
+      none => toasts.show("That file isn't UTF-8 text.", kind: :error)
+    }
+  }
+
+  <section class="field ruled" aria-label={title}>
+    <uploads.DropZone class="export-drop" on.files={open(value)}>
+      <header>
+        <h2 class="kicker">{title}</h2>
+        <span class="row-count muted">
+          if not text.is_blank() { {words.addresses(found.rows.size)} }
+        </span>
+        <uploads.FileButton
+          class="ghost small"
+          aria-label="Open a file: {title}"
+          multiple={false}
+          on.files={open(value)}
+        >
+          "Open a file"
+        </uploads.FileButton>
+      </header>
+      <code_view.CodeField
+        aria-label="{title}'s export"
+        placeholder={example}
+        value={edit @draft}
+        marks={marks(text, found)}
+      />
+    </uploads.DropZone>
+    if not found.problems.is_empty() { <Problems found={found}/> }
+  </section>
+}
+
+view Problems(found: Export) {
+  <div class="problems" role="status">
+    <ul>
+      for problem in found.problems.first_items(problems_shown) {
+        <li><b>"Line {problem.line}: "</b>{problem.message}</li>
+      }
+      if found.problems.size > problems_shown {
+        <li>"And {(found.problems.size - problems_shown).with_commas()} more."</li>
+      }
+    </ul>
+    <p class="muted">
+      "A skipped line could hide a reader. Mend each one, or put # in front of it."
+    </p>
+  </div>
+}
+
+fn marks(text: Str, found: Export) -> List<code_view.Mark> {
+  lines = text.lines()
+  found.problems.filter_map(problem => {
+    code_view.Mark { line: problem.line, start: 0, end: (try lines.get(problem.line - 1)).size }
+  })
+}

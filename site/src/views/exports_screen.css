@@ -1,0 +1,15 @@
+.opening, .pair, .guide {
+  display: grid;
+  grid-template-columns: repeat(auto-fit, minmax(min(22rem, 100%), 1fr));
+  gap: 1.25rem 2.5rem;
+}
+
+.opening { align-items: center; margin-block-end: 2rem }
+.opening h1 { font-size: clamp(2.4rem, 5.5vw, 4rem); max-width: 9em }
+.opening button { margin-block-start: 1rem }
+
+.guide { margin-block-start: 2rem; color: var(--muted-foreground) }
+.guide p { margin-block-start: 0.5rem }
+.guide dl { display: grid; grid-template-columns: auto 1fr; gap: 0.2rem 1rem; align-content: start }
+.guide dt { color: var(--foreground); font-size: inherit; font-weight: 600 }
+.guide dd { margin: 0 }

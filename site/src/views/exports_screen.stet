@@ -1,0 +1,57 @@
+// Where the two exports are pasted.
+import ../rules/rows { Kind }
+import ../state/desk
+import ../state/pasted
+import ./export_field { ExportField }
+
+pub view ExportsScreen() {
+  <header class="opening">
+    <h1>"The rows match. Does the mail?"</h1>
+    <div>
+      <p class="standfirst">
+        "Paste the address lists of the old and the new mail host. This page follows every alias, "
+        "group and forward to its last inbox, and compares who would really get each message."
+      </p>
+      <button class.primary={pasted.is_empty} on.click={desk.open_sample()}>
+        "Open the made-up pair"
+      </button>
+    </div>
+  </header>
+  <div class="pair">
+    <ExportField
+      title="Old host"
+      text={pasted.old_text}
+      found={pasted.old_export}
+      on.change={pasted.set_old(value)}
+    />
+    <ExportField
+      title="New host"
+      text={pasted.new_text}
+      found={pasted.new_export}
+      on.change={pasted.set_new(value)}
+    />
+  </div>
+  <FormatGuide/>
+}
+
+view FormatGuide() {
+  <section class="guide ruled">
+    <div>
+      <h2 class="kicker">"The paste format"</h2>
+      <p>
+        "Each line has an address, its kind, and the addresses that its mail goes on to. Spaces, "
+        "tabs, commas and semicolons all separate them, so CSV and spreadsheet cells work. "
+        "A group can take one line for each member, and # starts a comment."
+      </p>
+      <p>"What you paste stays in this browser, and is never sent anywhere."</p>
+    </div>
+    <dl>
+      for kind in Kind.all {
+        <dt>{kind.name}</dt>
+        <dd>{kind.meaning}</dd>
+      }
+      <dt>"catch-all"</dt>
+      <dd>"written *@example.com, takes mail for addresses with no row"</dd>
+    </dl>
+  </section>
+}
