@@ -22,6 +22,8 @@
 [data-verdict="new"] { --verdict: var(--new) }
 [data-verdict="unchanged"] { --verdict: var(--unchanged) }
 
+h1, h2, h3, p { margin: 0 }
+
 h1 {
   font-size: clamp(1.9rem, 4vw, 3.1rem);
   font-weight: 700;

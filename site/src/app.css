@@ -12,4 +12,5 @@
 }
 
 .nameplate { font: italic 700 1.5rem var(--font-heading) }
+.screens { margin: 0; border: 0; box-shadow: none }
 .tools { display: flex; align-items: center; gap: 0.25rem; margin-inline-start: auto }

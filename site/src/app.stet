@@ -1,21 +1,44 @@
 // Where the Mail Lands compares who would receive each address's mail on an old and a new host.
 import widgets/dialog
+import widgets/tabs
 import widgets/toasts
+import ./state/browsing { Screen }
 import ./state/desk
 import ./state/pasted
 import ./views/exports_screen { ExportsScreen }
+import ./views/findings_screen { FindingsScreen }
 
 view Page() {
+  live locked: List<Int> = if pasted.is_ready { [] } else { [Int(Screen.findings)] }
+
   <div class="sheet">
     <header class="masthead">
       <p class="nameplate">"Where the Mail Lands"</p>
+      <tabs.Tabs
+        id="screens"
+        class="screens"
+        aria-label="Screens"
+        items={Screen.all}
+        selected={browsing.screen}
+        disabled={@locked}
+        on.select={browsing.go_to(value)}
+      >
+        view label(screen) { {screen.label} }
+      </tabs.Tabs>
       <div class="tools">
         <button class="ghost small" disabled={pasted.is_empty} on.click={desk.start_over()}>
           "Start over"
         </button>
       </div>
     </header>
-    <main><ExportsScreen/></main>
+    <main>
+      <tabs.Panel id="screens">
+        match browsing.screen {
+          :exports => <ExportsScreen/>
+          :findings => <FindingsScreen/>
+        }
+      </tabs.Panel>
+    </main>
     <dialog.ConfirmDialog/>
     <toasts.ToastList/>
   </div>

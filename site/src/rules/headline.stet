@@ -26,7 +26,7 @@ pub fn clauses(report: Report) -> List<Clause> {
 
 // Only the first clause says what's being counted.
 pub fn Clause.wording(self, is_first: Bool) -> Text {
-  subject = if is_first { words.addresses(@count) } else { @count.with_commas() }
+  subject = if is_first { words.address_count(@count) } else { @count.with_commas() }
   match @verdict {
     :bouncing => "{subject} would bounce"
     :looping => "{subject} would loop"
@@ -43,7 +43,7 @@ pub fn plain(report: Report) -> Text {
 
 // Accounts for the addresses that the headline leaves out.
 pub fn standfirst(report: Report) -> Text {
-  opening = "Of {words.addresses(report.findings.size)} in all"
+  opening = "Of {words.address_count(report.findings.size)} in all"
   if not clauses(report).any(clause => clause.verdict.is_trouble) {
     return "{opening}, none is bouncing, looping or rerouted."
   }

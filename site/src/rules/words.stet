@@ -1,4 +1,5 @@
 // Small pieces of English that several sentences share.
+import ./addresses
 
 // What goes before the item at `index` in a list such as "a, b and c".
 pub fn joint(index: Int, size: Int) -> Str {
@@ -9,8 +10,24 @@ pub fn series(items: [Text]) -> Text {
   List.filled_by(items.size, i => "{joint(i, items.size)}{items[i]}").join("")
 }
 
-pub fn addresses(count: Int) -> Text {
-  "{count.with_commas()} {if count == 1 { "address" } else { "addresses" }}"
+pub fn counted(count: Int, one: Str, many: Str) -> Text {
+  "{count.with_commas()} {if count == 1 { one } else { many }}"
+}
+
+pub fn address_count(count: Int) -> Text { counted(count, "address", "addresses") }
+
+// An address as a sentence names it.
+pub fn name(address: Str, home: Str) -> Text {
+  if not addresses.is_catch_all(address) { return addresses.short(address, home) }
+  domain = addresses.domain(address)
+  if domain == home { "any unlisted address" } else { "any unlisted address at {domain}" }
+}
+
+// Names up to `most` addresses, and counts the rest.
+pub fn name_some(all: [Text], home: Str, most: Size) -> Text {
+  var names = all.first_items(most).map(address => name(address, home))
+  if all.size > most { names.push(counted(all.size - most, "other", "others")) }
+  series(names)
 }
 
 pub fn is_or_are(count: Int) -> Str {
@@ -18,3 +35,6 @@ pub fn is_or_are(count: Int) -> Str {
 }
 
 expect series(["a"]) == "a" and series(["a", "b", "c"]) == "a, b and c"
+
+expect name_some(["a@x.test", "*@y.test", "c@x.test"], "x.test", 2)
+  == "a@, any unlisted address at y.test and 1 other"

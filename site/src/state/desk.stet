@@ -1,6 +1,7 @@
 // Starting a new piece of work.
 import widgets/dialog
 import ../rules/sample
+import ./browsing
 import ./pasted
 
 live has_own_work = not (pasted.is_empty or pasted.is_sample)
@@ -26,4 +27,5 @@ fn may_discard(question: Str) -> Bool {
 fn begin(old_text: Str, new_text: Str) {
   pasted.set_old(old_text)
   pasted.set_new(new_text)
+  browsing.go_to(if pasted.is_ready { :findings } else { :exports })
 }

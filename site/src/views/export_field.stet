@@ -44,7 +44,7 @@ pub view ExportField(title: Str, text: Str, found: Export, on.change: Text) {
       <header>
         <h2 class="kicker">{title}</h2>
         <span class="row-count muted">
-          if not text.is_blank() { {words.addresses(found.rows.size)} }
+          if not text.is_blank() { {words.address_count(found.rows.size)} }
         </span>
         <uploads.FileButton
           class="ghost small"

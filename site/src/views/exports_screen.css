@@ -8,6 +8,9 @@
 .opening h1 { font-size: clamp(2.4rem, 5.5vw, 4rem); max-width: 9em }
 .opening button { margin-block-start: 1rem }
 
+.go { margin-block-start: 1.25rem; text-align: center }
+.go button { padding: 0.6rem 2rem; font-size: 1rem }
+
 .guide { margin-block-start: 2rem; color: var(--muted-foreground) }
 .guide p { margin-block-start: 0.5rem }
 .guide dl { display: grid; grid-template-columns: auto 1fr; gap: 0.2rem 1rem; align-content: start }

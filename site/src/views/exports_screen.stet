@@ -1,5 +1,6 @@
 // Where the two exports are pasted.
 import ../rules/rows { Kind }
+import ../state/browsing
 import ../state/desk
 import ../state/pasted
 import ./export_field { ExportField }
@@ -31,6 +32,15 @@ pub view ExportsScreen() {
       on.change={pasted.set_new(value)}
     />
   </div>
+  <p class="go">
+    <button
+      class.primary={pasted.is_ready}
+      disabled={not pasted.is_ready}
+      on.click={browsing.go_to(:findings)}
+    >
+      "Follow the mail"
+    </button>
+  </p>
   <FormatGuide/>
 }
 

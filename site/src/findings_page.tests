@@ -1,0 +1,47 @@
+import test_tabs { css, open_tab }
+import ./page_steps { counts_of, headline_of, new_readers_of, open_sample, open_with }
+
+with test_tabs
+
+test "the made-up pair opens at a headline that agrees with the counts" {
+  tab = open_tab("/")
+  tab.click("Open the made-up pair")
+  expect headline_of(tab)
+    == "3 addresses would bounce, 2 would loop and 5 would reach different people"
+  expect tab.texts(css(".count"))
+    == ["3 Bouncing", "2 Looping", "5 Rerouted", "2 New", "11 Unchanged"]
+  expect tab.count(css(".count svg")) == 23
+  expect tab.count(css(".count[data-verdict=rerouted] svg")) == 5
+}
+
+test "nothing is compared until both exports can be read in full" {
+  tab = open_tab("/")
+  tab.type("Old host's export", "a@x.test mailbox")
+  expect tab.is_disabled("Follow the mail")
+  tab.type("New host's export", "a@x.test mailbox\nb@x.test forward spy")
+  expect tab.is_disabled("Follow the mail") and tab.is_disabled("Findings")
+  tab.type("New host's export", "A@x.test mailbox")
+  tab.click("Follow the mail")
+  expect headline_of(tab) == "1 address is unchanged"
+  expect tab.is_visible("Nobody would start receiving mail")
+}
+
+test "every new reader is called out, with outsiders first" {
+  tab = open_sample()
+  expect tab.is_visible("3 inboxes would start receiving mail")
+  expect new_readers_of(tab) == ["oskar@homemail.example", "june@", "nadia@"]
+  expect tab.texts(css(".new-readers li .kicker")) == ["Outside"]
+  expect tab.texts(css(".new-readers li p")) == [
+    "Gets mail for oskar@ and sales@.",
+    "Gets mail through a catch-all for felix@, hr@ and any unlisted address.",
+    "Gets mail for careers@.",
+  ]
+}
+
+test "with many addresses, an envelope stands for several" {
+  people = List.filled_by(130, i => "p{i}@ mailbox").join(" / ")
+  tab = open_with("{people} / a@ mailbox", people)
+  expect counts_of(tab) == "1 0 0 0 130"
+  expect tab.has_text(css(".scale"), "Each envelope is up to 3 addresses.")
+  expect tab.count(css(".count svg")) == 1 + 44
+}

@@ -1,0 +1,26 @@
+// What the page tests share.
+import json
+import test_tabs { BrowserTab, css, open_blank_tab }
+import ./rules/sample
+import ./rules/shorthand { spell_out }
+
+// Opens the page at its findings, with two exports that are written in shorthand.
+pub fn open_with(before: Str, after: Str) -> BrowserTab {
+  open_saved(spell_out(before), spell_out(after))
+}
+
+pub fn open_sample() -> BrowserTab { open_saved(sample.old_text, sample.new_text) }
+
+fn open_saved(old_text: Str, new_text: Str) -> BrowserTab {
+  tab = open_blank_tab()
+  tab.store(:local, "exports", json.fill(`{"old_text": ?, "new_text": ?}`, old_text, new_text))
+  tab.visit("/")
+  tab
+}
+
+pub fn headline_of(tab: BrowserTab) -> Text { tab.texts(css("h1")).join("") }
+
+// Bouncing, looping, rerouted, new and unchanged.
+pub fn counts_of(tab: BrowserTab) -> Text { tab.texts(css(".count b")).join(" ") }
+
+pub fn new_readers_of(tab: BrowserTab) -> List<Text> { tab.texts(css(".new-readers li b")) }

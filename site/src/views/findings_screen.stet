@@ -1,0 +1,34 @@
+// The results, laid out as a newspaper graphic.
+import ../rules/headline
+import ../rules/words
+import ../state/comparison
+import ../state/pasted
+import ./new_readers { NewReaders }
+import ./tally { Tally }
+
+pub view FindingsScreen() {
+  <div class="front">
+    <div>
+      <Headline/>
+      <Tally/>
+    </div>
+    <NewReaders/>
+  </div>
+}
+
+view Headline() {
+  live clauses = headline.clauses(comparison.report)
+
+  <header class="headline">
+    <p class="kicker muted">
+      if pasted.is_sample { "A made-up customer · " } "If the mail moved now"
+    </p>
+    <h1>
+      for i, clause in @clauses {
+        {words.joint(i, @clauses.size)}
+        <span data-verdict={clause.verdict}>{clause.wording(i == 0)}</span>
+      }
+    </h1>
+    <p class="standfirst">{headline.standfirst(comparison.report)}</p>
+  </header>
+}

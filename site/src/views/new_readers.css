@@ -1,0 +1,17 @@
+.new-readers {
+  padding: 0.9rem 1.1rem;
+  border-block-start: 3px solid var(--rerouted);
+  background: color-mix(in oklab, var(--rerouted) 9%, var(--background));
+  overflow-wrap: anywhere;
+}
+
+.new-readers.quiet { --rerouted: var(--unchanged) }
+
+h2 { margin-block-end: 0.6rem; font: 700 1.35rem/1.15 var(--font-heading) }
+ul { margin: 0; padding: 0; list-style: none }
+li { margin: 0; padding-block: 0.6rem; border-block-start: 1px solid color-mix(in oklab, var(--rerouted) 25%, transparent) }
+.kicker { margin-inline-start: 0.25rem; color: var(--bouncing) }
+
+@media screen {
+  ul { max-height: 19rem; overflow-y: auto }
+}

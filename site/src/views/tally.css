@@ -1,0 +1,22 @@
+.tally { display: grid; grid-template-columns: repeat(auto-fit, minmax(6rem, 1fr)); gap: 0.75rem }
+
+.count {
+  display: flex;
+  flex-direction: column;
+  align-items: start;
+  justify-content: start;
+  gap: 0;
+  padding: 0.5rem 0.4rem 0.6rem;
+  border-block-start: 1px solid currentColor;
+  border-radius: 0;
+  color: var(--verdict);
+}
+
+.count.zero { color: var(--muted-foreground); border-color: var(--border) }
+.count b { font: 700 2.1rem/1 var(--font-heading); font-variant-numeric: lining-nums }
+
+.envelopes { display: flex; flex-wrap: wrap; gap: 3px; margin-block-start: 0.4rem }
+.envelopes svg { width: 18px; height: 13px; fill: currentColor }
+.envelopes path { fill: none; stroke: var(--background) }
+
+.scale { margin-block-start: 0.25rem; font-size: 0.78rem }

@@ -1,0 +1,38 @@
+// The five counts, each with a row of envelopes.
+import ../rules/finding { Verdict }
+import ../state/comparison
+
+const most_envelopes = 60
+
+pub view Tally() {
+  live largest = Verdict.all.map(verdict => comparison.report.count(verdict)).max() else 0
+  live scale = max(1, @largest.ceil_div(most_envelopes))
+
+  <div class="tally" role="group" aria-label="Counts">
+    for verdict in Verdict.all {
+      count = comparison.report.count(verdict)
+      <div class="count" data-verdict={verdict} class.zero={count == 0}>
+        <b>{count.with_commas()}</b>
+        " "
+        <span class="kicker">{verdict.label}</span>
+        <span class="envelopes">
+          for _ in 0..count.ceil_div(@scale) { <Envelope/> }
+        </span>
+      </div>
+    }
+  </div>
+  <p class="scale muted">
+    if @scale == 1 {
+      "Each envelope is one address."
+    } else {
+      "Each envelope is up to {@scale} addresses."
+    }
+  </p>
+}
+
+view Envelope() {
+  <svg viewBox="0 0 18 13" aria-hidden="true">
+    <rect width="18" height="13" rx="1"/>
+    <path d="M0 1 9 8 18 1"/>
+  </svg>
+}
