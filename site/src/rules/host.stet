@@ -16,6 +16,8 @@ pub table Fate | is_read: Bool | is_dead_end: Bool | label: Str {
 
 pub fn Host.owns(self, address: Str) -> Bool { @domains.has(addresses.domain(address)) }
 
+pub fn Host.role(self, address: Str) -> Text { @rows.get(address)?.role(address) else "no row" }
+
 pub fn Host.fate(self, address: Str) -> Fate {
   claim result.is_read == @is_inbox(address)
 

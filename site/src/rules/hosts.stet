@@ -24,6 +24,10 @@ pub fn Hosts.lists(self, address: Str) -> Bool {
   @before.rows.has(address) or @after.rows.has(address)
 }
 
+pub fn Hosts.rows_match(self, address: Str) -> Bool {
+  @before.rows.get(address) == @after.rows.get(address)
+}
+
 pub fn Hosts.short(self, address: Str) -> Text { addresses.short(address, @home) }
 
 // After the move, `reader` gets mail for `address` that they didn't get before it.

@@ -23,6 +23,11 @@ pub fn name(address: Str, home: Str) -> Text {
   if domain == home { "any unlisted address" } else { "any unlisted address at {domain}" }
 }
 
+// The same, in a sentence that's about the row and not about its mail.
+pub fn row_name(address: Str, home: Str) -> Text {
+  if address == "*@{home}" { "the catch-all" } else { addresses.short(address, home) }
+}
+
 // Names up to `most` addresses, and counts the rest.
 pub fn name_some(all: [Text], home: Str, most: Size) -> Text {
   var names = all.first_items(most).map(address => name(address, home))
