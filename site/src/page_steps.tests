@@ -24,3 +24,8 @@ pub fn headline_of(tab: BrowserTab) -> Text { tab.texts(css("h1")).join("") }
 pub fn counts_of(tab: BrowserTab) -> Text { tab.texts(css(".count b")).join(" ") }
 
 pub fn new_readers_of(tab: BrowserTab) -> List<Text> { tab.texts(css(".new-readers li b")) }
+
+// The words along each line of an address's figure. `side` is "before" or "after".
+pub fn lines_of(tab: BrowserTab, name: Str, side: Str) -> List<Text> {
+  tab.texts(css(".figure[aria-label='{name}'] .{side} li"))
+}

@@ -38,8 +38,11 @@ pub fn explain(hosts: Hosts, found: Finding) -> Text {
     reasons.push(words.counted(causes.size - most_named, "more row differs", "more rows differ"))
   }
 
-  opening = if is_hidden(hosts, found) { "Its own row matches, but " } else { "" }
-  "{opening}{reasons.join("; ")}."
+  sentence = "{reasons.join("; ")}."
+  if is_hidden(hosts, found) { return "Its own row matches, but {sentence}" }
+
+  // An address keeps its small letter at the start of a sentence.
+  if sentence.strip_prefix("the ") is some(rest) { "The {rest}" } else { sentence }
 }
 
 fn describe(hosts: Hosts, address: Str) -> Text {

@@ -8,6 +8,10 @@
 .opening h1 { font-size: clamp(2.4rem, 5.5vw, 4rem); max-width: 9em }
 .opening button { margin-block-start: 1rem }
 
+.example { margin-block-end: 2rem; padding: 0.9rem 1.25rem 0; background: color-mix(in oklab, var(--unchanged) 8%, var(--background)) }
+.example > p { font: italic 0.95rem var(--font-heading) }
+.example :global(.figure) { border: 0 }
+
 .go { margin-block-start: 1.25rem; text-align: center }
 .go button { padding: 0.6rem 2rem; font-size: 1rem }
 

@@ -1,9 +1,11 @@
 // Where the two exports are pasted.
 import ../rules/rows { Kind }
+import ../rules/sample
 import ../state/browsing
 import ../state/desk
 import ../state/pasted
 import ./export_field { ExportField }
+import ./route_figure { ColumnHeads, RouteFigure }
 
 pub view ExportsScreen() {
   <header class="opening">
@@ -18,6 +20,11 @@ pub view ExportsScreen() {
       </button>
     </div>
   </header>
+  <section class="example" aria-label="An example">
+    <p class="muted">"An example, from the made-up pair"</p>
+    <ColumnHeads/>
+    <RouteFigure figure={sample.showpiece()}/>
+  </section>
   <div class="pair">
     <ExportField
       title="Old host"

@@ -3,6 +3,7 @@ import ../rules/headline
 import ../rules/words
 import ../state/comparison
 import ../state/pasted
+import ./address_list { AddressList }
 import ./new_readers { NewReaders }
 import ./tally { Tally }
 
@@ -14,6 +15,7 @@ pub view FindingsScreen() {
     </div>
     <NewReaders/>
   </div>
+  <AddressList/>
 }
 
 view Headline() {

@@ -1,0 +1,76 @@
+// An address in the middle, with lines running left to its old readers and right to its new ones.
+// Only the lines are SVG. The labels are ordinary text, so they keep their size at any width.
+import ../rules/drawing { Line }
+import ../rules/figure { Figure }
+
+// Heights are in pixels, and distances across are percentages of a line's length.
+const line_height = 40
+const bend_width = 12
+
+pub view RouteFigure(figure: Figure, children: view()) {
+  <article class="figure" data-verdict={figure.verdict} aria-label={figure.name}>
+    <header>
+      <h3>{figure.name}</h3>
+      <p><span class="kicker">{figure.verdict.label}</span> " " <span>{figure.roles}</span></p>
+    </header>
+    <Side class="before" title="Old host" lines={figure.before}/>
+    <Side class="after" title="New host" lines={figure.after}>
+      if not figure.note.is_empty() { <p class="note">{figure.note}</p> }
+    </Side>
+    <footer>children()</footer>
+  </article>
+}
+
+pub view ColumnHeads() {
+  <div class="heads kicker" aria-hidden="true">
+    <span>"← Who gets it on the old host"</span>
+    <span>"Mail sent to"</span>
+    <span>"Who gets it on the new host →"</span>
+  </div>
+}
+
+view Side(title: Str, lines: [Line], children: view(), ...div) {
+  <div ...>
+    <p class="side-title kicker">{title}</p>
+    <ul>
+      for row, line in lines key row { <Branch row={row} line={line}/> }
+    </ul>
+    children()
+  </div>
+}
+
+view Branch(row: Int, line: Line) {
+  <li data-tone={line.tone} class.fold={line.is_fold} style.height="{line_height}px">
+    <div class="wire">
+      <svg viewBox="0 0 100 {line_height}" preserveAspectRatio="none" aria-hidden="true">
+        <Wire shared={line.shared} rows_up={row - line.parent}/>
+      </svg>
+      for i in line.shared..line.stops.size {
+        stop = line.stops[i]
+        <span
+          class="stop"
+          class.fold={stop.addresses.size > 1}
+          style.inset-inline-start="{stop_x(i)}%"
+          data-tip={stop.addresses.join(" → ")}
+        >
+          <span>{stop.label}</span> " " <i>{stop.role}</i> " "
+        </span>
+      }
+    </div>
+    <div class="landing">
+      <b data-tip={line.label}>{line.label}</b> " " <i>{line.note}</i>
+    </div>
+  </li>
+}
+
+// A wire leaves its parent's just past their last shared stop, and bends down to its own row.
+view Wire(shared: Int, rows_up: Int) {
+  x = if shared == 0 { 0 } else { stop_x(shared - 1) + 9 }
+  y = line_height / 2
+  top = y - rows_up * line_height
+  middle = x + bend_width / 2
+
+  <path d="M{x} {top}C{middle} {top} {middle} {y} {x + bend_width} {y}H100"/>
+}
+
+fn stop_x(index: Int) -> Int { 31 + 41 * index }
