@@ -1,5 +1,5 @@
 import test_tabs { css, open_tab }
-import ./page_steps { lines_of, open_sample }
+import ./page_steps { drawn_in, lines_of, open_sample, open_with }
 
 with test_tabs
 
@@ -30,4 +30,45 @@ test "a branch is drawn from the line that it leaves" {
 test "the first screen shows an example" {
   tab = open_tab("/")
   expect lines_of(tab, "invoices@", "after") == ["accounts@ alias margit@ deleted account, bounces"]
+}
+
+test "the most urgent come first, and a count shows just its own addresses" {
+  tab = open_sample()
+  differences = "invoices@ accounts@ margit@ support@ help@ sales@ oskar@ felix@ hr@ press@ careers@ any unlisted address"
+  expect drawn_in(tab) == differences and tab.is_visible("12 differences")
+  tab.click("2 Looping")
+  expect drawn_in(tab) == "support@ help@"
+  tab.click("11 Unchanged")
+  expect tab.count(css(".figure")) == 11
+  tab.click(css(".count[aria-pressed=true]"))
+  expect drawn_in(tab) == differences
+}
+
+test "a search finds all that a person reads, whichever count was picked" {
+  tab = open_sample()
+  tab.click("2 Looping")
+  tab.type("Find an address or a reader", " Priya")
+  expect drawn_in(tab) == "priya@ invoices@ accounts@ margit@"
+  tab.click(css(".new-readers button", text: "oskar@homemail.example"))
+  expect drawn_in(tab) == "sales@ oskar@"
+  tab.type("Find an address or a reader", "zzz")
+  expect tab.is_visible("0 addresses found") and tab.is_visible(css(".nothing"))
+}
+
+test "an address that neither host lists can be followed too" {
+  tab = open_sample()
+  tab.type("Find an address or a reader", "invoises@")
+  expect lines_of(tab, "invoises@", "after")
+    == ["*@ catch-all reception@ forward june@ mailbox, starts getting it"]
+  expect tab.is_visible("Not listed, so not counted")
+  expect tab.texts(css(".note")) == ["The catch-all is new."]
+}
+
+test "a long list is in pages, and a new search starts at the first" {
+  tab = open_with(List.filled_by(27, i => "p{i}@ mailbox").join(" / "), "p0@ mailbox")
+  expect tab.count(css(".figure")) == 25
+  tab.click("Next page")
+  expect drawn_in(tab) == "p26@"
+  tab.type("Find an address or a reader", "p")
+  expect drawn_in(tab).starts_with("p1@ p2@ ")
 }

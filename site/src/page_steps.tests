@@ -29,3 +29,5 @@ pub fn new_readers_of(tab: BrowserTab) -> List<Text> { tab.texts(css(".new-reade
 pub fn lines_of(tab: BrowserTab, name: Str, side: Str) -> List<Text> {
   tab.texts(css(".figure[aria-label='{name}'] .{side} li"))
 }
+
+pub fn drawn_in(tab: BrowserTab) -> Text { tab.texts(css("#addresses h3")).join(" ") }

@@ -8,6 +8,12 @@ pub fn read(text: Str) -> Text? {
   "{address.local_part}@{address.domain}"
 }
 
+// Also takes a short address, such as "invoices@", to be at the home domain.
+pub fn read_short(text: Str, home: Str) -> Text? {
+  typed = text.trim()
+  if typed.ends_with("@") { read("{typed}{home}") } else { read(typed) }
+}
+
 pub fn domain(address: Str) -> Str { address.cut_last('@').1 else "" }
 
 pub fn catch_all_for(address: Str) -> Text { "*@{domain(address)}" }

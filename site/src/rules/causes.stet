@@ -19,7 +19,7 @@ pub fn of(hosts: Hosts, found: Finding) -> List<Text> {
 
 // Whether the address is in trouble that a comparison of its own two rows would miss.
 pub fn is_hidden(hosts: Hosts, found: Finding) -> Bool {
-  found.verdict.is_trouble and hosts.rows_match(found.address)
+  found.verdict.is_trouble and hosts.lists(found.address) and hosts.rows_match(found.address)
 }
 
 pub fn explain(hosts: Hosts, found: Finding) -> Text {

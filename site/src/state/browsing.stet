@@ -1,4 +1,6 @@
 // Which part of the work is on the screen.
+import ../rules/finding { Verdict }
+import ../rules/shortlist { Query }
 import ./pasted
 
 pub table Screen | label: Str {
@@ -7,6 +9,7 @@ pub table Screen | label: Str {
 }
 
 var chosen: Screen = if pasted.is_ready { :findings } else { :exports }
+pub var query = Query {}
 
 pub live screen: Screen = if pasted.is_ready { @chosen } else { :exports }
 
@@ -18,3 +21,13 @@ task stay_at_exports {
 }
 
 pub fn go_to(next: Screen) { @chosen = next }
+
+pub fn show_differences() { @query = Query {} }
+
+// Picking a count a second time goes back to all the differences.
+pub fn toggle_verdict(verdict: Verdict) {
+  @query = if @query.verdict == verdict { Query {} } else { Query { verdict } }
+}
+
+// A search looks through every verdict, so that a filter can't hide what's being looked for.
+pub fn search(text: Str) { @query = Query { search: text } }

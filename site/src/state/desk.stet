@@ -27,5 +27,6 @@ fn may_discard(question: Str) -> Bool {
 fn begin(old_text: Str, new_text: Str) {
   pasted.set_old(old_text)
   pasted.set_new(new_text)
+  browsing.show_differences()
   browsing.go_to(if pasted.is_ready { :findings } else { :exports })
 }

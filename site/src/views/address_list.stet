@@ -1,15 +1,73 @@
-// The figures for the addresses that differ.
+// The figures for the addresses that were asked for, a page at a time.
+import extra/data_table/pagination
 import ../rules/figure { Figure }
+import ../rules/shortlist { Query }
+import ../rules/words
+import ../state/browsing
 import ../state/comparison
 import ./route_figure { ColumnHeads, RouteFigure }
 
-pub view AddressList() {
-  live differing = comparison.report.findings.values().filter(found => found.verdict != :unchanged)
+const page_size = 25
 
-  <section aria-label="Addresses">
+pub view AddressList() {
+  live matches = shortlist.matching(comparison.hosts, comparison.report, browsing.query)
+  live unlisted = shortlist.unlisted(comparison.hosts, browsing.query.search)
+
+  <section id="addresses" aria-label="Addresses" tabindex="-1">
+    <header>
+      <h2>{title(browsing.query, @matches.size)}</h2>
+      if browsing.query != (Query {}) {
+        <button class="link" on.click={browsing.show_differences()}>"Show all differences"</button>
+      }
+      <input
+        type="search"
+        aria-label="Find an address or a reader"
+        placeholder="Find an address or a reader"
+        value={browsing.query.search}
+        on.input={browsing.search(value)}
+      />
+    </header>
     <ColumnHeads/>
-    for found in @differing.sorted_by(found => Int(found.verdict)) {
-      <RouteFigure figure={Figure(comparison.hosts, found)}/>
+    if @unlisted is some(found) {
+      <RouteFigure figure={Figure(comparison.hosts, found)}>
+        <small>"Not listed, so not counted"</small>
+      </RouteFigure>
+    } else if @matches.is_empty() {
+      <p class="nothing">
+        "There's nothing to draw here. Pick a count above, or search for any address."
+      </p>
     }
+    <Pages key={(browsing.query.verdict, browsing.query.search)} addresses={@matches}/>
   </section>
+}
+
+fn title(query: Query, count: Int) -> Text {
+  if not query.search.is_blank() { return "{words.address_count(count)} found" }
+  verdict = query.verdict else return words.counted(count, "difference", "differences")
+  "{count.with_commas()} {verdict.name}"
+}
+
+view Pages(addresses: [Text]) {
+  var wanted = 1
+
+  // The list can shrink while its last page is open.
+  live page_count = max(1, addresses.size.ceil_div(page_size))
+  live current = min(@wanted, @page_count)
+
+  for address in addresses.chunk_up_to(@current - 1, page_size) {
+    found = comparison.report.findings.get(address) else continue
+    <RouteFigure figure={Figure(comparison.hosts, found)}/>
+  }
+
+  if @page_count > 1 {
+    <pagination.Pagination
+      class="pages"
+      page={@current}
+      page_count={@page_count}
+      on.change={
+        @wanted = value
+        Window.scroll_to("addresses")
+      }
+    />
+  }
 }

@@ -10,6 +10,7 @@
 h2 { margin-block-end: 0.6rem; font: 700 1.35rem/1.15 var(--font-heading) }
 ul { margin: 0; padding: 0; list-style: none }
 li { margin: 0; padding-block: 0.6rem; border-block-start: 1px solid color-mix(in oklab, var(--rerouted) 25%, transparent) }
+button { color: inherit; text-align: start; white-space: normal }
 .kicker { margin-inline-start: 0.25rem; color: var(--bouncing) }
 
 @media screen {

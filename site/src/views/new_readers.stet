@@ -1,5 +1,6 @@
 // The box that calls out everyone who would start receiving mail.
 import ../rules/callouts
+import ../state/browsing
 import ../state/comparison
 
 const addresses_named = 6
@@ -17,7 +18,9 @@ pub view NewReaders() {
       <ul tabindex="0" aria-label="Who they are">
         for callout in @people {
           <li>
-            <b>{comparison.hosts.short(callout.reader)}</b>
+            <button class="link" on.click={show_mail_of(callout.reader)}>
+              <b>{comparison.hosts.short(callout.reader)}</b>
+            </button>
             if callout.is_outside { " " <span class="kicker">"Outside"</span> }
             <p>{callout.sentence(comparison.hosts.home, addresses_named)}</p>
           </li>
@@ -25,4 +28,9 @@ pub view NewReaders() {
       </ul>
     }
   </aside>
+}
+
+fn show_mail_of(reader: Str) {
+  browsing.search(reader)
+  Window.scroll_to("addresses")
 }

@@ -12,6 +12,8 @@
   color: var(--verdict);
 }
 
+.count:hover, .count[aria-pressed="true"] { background: color-mix(in oklab, currentColor 9%, transparent) }
+.count[aria-pressed="true"] { box-shadow: 0 -2px currentColor }
 .count.zero { color: var(--muted-foreground); border-color: var(--border) }
 .count b { font: 700 2.1rem/1 var(--font-heading); font-variant-numeric: lining-nums }
 

@@ -1,5 +1,6 @@
-// The five counts, each with a row of envelopes.
+// The five counts, each with a row of envelopes. Pressing one draws just its addresses.
 import ../rules/finding { Verdict }
+import ../state/browsing
 import ../state/comparison
 
 const most_envelopes = 60
@@ -11,14 +12,20 @@ pub view Tally() {
   <div class="tally" role="group" aria-label="Counts">
     for verdict in Verdict.all {
       count = comparison.report.count(verdict)
-      <div class="count" data-verdict={verdict} class.zero={count == 0}>
+      <button
+        class="count plain"
+        aria-pressed={browsing.query.verdict == verdict}
+        on.click={browsing.toggle_verdict(verdict)}
+        data-verdict={verdict}
+        class.zero={count == 0}
+      >
         <b>{count.with_commas()}</b>
         " "
         <span class="kicker">{verdict.label}</span>
         <span class="envelopes">
           for _ in 0..count.ceil_div(@scale) { <Envelope/> }
         </span>
-      </div>
+      </button>
     }
   </div>
   <p class="scale muted">

@@ -1,0 +1,36 @@
+// Chooses which findings to draw, and in what order.
+import ./addresses
+import ./causes
+import ./finding { Finding, Verdict }
+import ./hosts { Hosts }
+import ./report { Report }
+
+// With no verdict and no search, it's the differences that are shown.
+pub data Query { verdict: Verdict? = none, search: Text = "" }
+
+pub fn matching(hosts: Hosts, report: Report, query: Query) -> List<Text> {
+  search = query.search.trim().lower_ascii()
+  chosen = report.findings.keys()
+    .filter(address => is_match(report.findings[address], query.verdict, search))
+
+  // Within a verdict, the first are those that comparing rows would miss.
+  chosen.sorted_by(address => {
+    found = report.findings[address]
+    (not address.starts_with(search), Int(found.verdict), not causes.is_hidden(hosts, found))
+  })
+}
+
+// A search finds an address by its own name, or by any hop or reader on either host.
+fn is_match(found: Finding, verdict: Verdict?, search: Str) -> Bool {
+  if verdict is some(wanted) and found.verdict != wanted { return false }
+  if search.is_empty() { return verdict is not none or found.verdict != :unchanged }
+  found.before.visited.any((stop, _) => stop.contains(search))
+    or found.after.visited.any((stop, _) => stop.contains(search))
+}
+
+// Follows an address that was searched for but that neither host lists, such as a misspelling.
+pub fn unlisted(hosts: Hosts, search: Str) -> Finding? {
+  address = try addresses.read_short(search, hosts.home)
+  if hosts.lists(address) or not hosts.after.owns(address) { return none }
+  finding.examine(hosts, address)
+}

@@ -1,0 +1,7 @@
+section { margin-block-start: 2rem; outline: none; scroll-margin-block-start: 4.5rem }
+header { display: flex; flex-wrap: wrap; align-items: baseline; gap: 0.5rem 1rem; margin-block-end: 0.5rem }
+h2 { font: 700 1.5rem var(--font-heading) }
+input { width: min(20rem, 100%); margin-inline-start: auto }
+
+.nothing { padding: 2.5rem 1rem; font: italic 1.1rem var(--font-heading); text-align: center }
+.pages { justify-content: center; margin-block-start: 1rem }
