@@ -4,6 +4,7 @@
 
 :root {
   --background: light-dark(#fcfaf5, #171614);
+  --masthead-height: 4rem;
   --radius: 3px;
   --font-sans: "Franklin Gothic Book", "Helvetica Neue", Arial, sans-serif;
   --font-heading: "Iowan Old Style", Georgia, "Times New Roman", serif;

@@ -11,6 +11,10 @@
   background: var(--background);
 }
 
+@media screen and (min-width: 60rem) {
+  .masthead { position: sticky; top: 0; z-index: 3; height: var(--masthead-height) }
+}
+
 .nameplate { font: italic 700 1.5rem var(--font-heading) }
 .screens { margin: 0; border: 0; box-shadow: none }
 .tools { display: flex; align-items: center; gap: 0.25rem; margin-inline-start: auto }

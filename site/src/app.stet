@@ -1,9 +1,11 @@
 // Where the Mail Lands compares who would receive each address's mail on an old and a new host.
+import icons { Icon }
 import widgets/dialog
 import widgets/tabs
 import widgets/toasts
 import widgets/tooltips
 import ./state/browsing { Screen }
+import ./state/decisions
 import ./state/desk
 import ./state/pasted
 import ./views/exports_screen { ExportsScreen }
@@ -27,6 +29,7 @@ view Page() {
         view label(screen) { {screen.label} }
       </tabs.Tabs>
       <div class="tools">
+        if browsing.screen != :exports { <UndoButtons/> }
         <button class="ghost small" disabled={pasted.is_empty} on.click={desk.start_over()}>
           "Start over"
         </button>
@@ -44,4 +47,23 @@ view Page() {
     <toasts.ToastList/>
     <tooltips.Tooltips/>
   </div>
+}
+
+view UndoButtons() {
+  <button
+    class="ghost small"
+    aria-label="Undo"
+    disabled={not decisions.can_undo}
+    on.click={decisions.step_back()}
+  >
+    <Icon name={icons.undo_2}/><span class="wide-only">"Undo"</span>
+  </button>
+  <button
+    class="ghost small"
+    aria-label="Redo"
+    disabled={not decisions.can_redo}
+    on.click={decisions.step_forward()}
+  >
+    <Icon name={icons.redo_2}/><span class="wide-only">"Redo"</span>
+  </button>
 }

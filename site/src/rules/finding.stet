@@ -1,4 +1,5 @@
 // What the move does to one address.
+import json { Json }
 import ./hosts { Hosts }
 import ./route { Route }
 
@@ -10,6 +11,8 @@ pub table Verdict | label: Str  | is_trouble: Bool {
   new             | "New"       | false
   unchanged       | "Unchanged" | false
 }
+
+pub Verdict is Json
 
 pub data Finding {
   key address: Text,

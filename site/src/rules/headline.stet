@@ -55,3 +55,13 @@ pub fn standfirst(report: Report) -> Text {
 
   "{opening}, {words.series(rest)}."
 }
+
+pub fn progress(open: Int, accepted: Int) -> Text {
+  if open == 0 {
+    return if accepted == 0 { "" } else { "Every difference is accepted." }
+  }
+
+  left = "{words.counted(open, "difference needs", "differences need")} a decision"
+  if accepted == 0 { return "{left}." }
+  "{left}, and {accepted.with_commas()} {words.is_or_are(accepted)} accepted."
+}

@@ -1,7 +1,7 @@
 // The two hosts that are compared: the one before the move, and the one after it.
 import ./addresses
 import ./host { Host }
-import ./rows { Rows }
+import ./rows { Row, Rows }
 
 // `home` is the domain that has the most rows, which the page leaves out of short addresses.
 pub type Hosts { pub readonly before: Host, pub readonly after: Host, pub readonly home: Text }
@@ -17,6 +17,15 @@ pub fn Hosts.new(before: Rows, after: Rows) -> Hosts {
     before: Host { rows: before, domains },
     after: Host { rows: after, domains },
     home: row_counts.keys().max_by(domain => row_counts[domain]) else "",
+  }
+}
+
+// Only the new host can be changed.
+pub fn Hosts.set_row(edit self, address: Str, row: Row?) {
+  if row is some(given) {
+    @after.rows[address] = given
+  } else {
+    @after.rows.retain((other, _) => other != address)
   }
 }
 

@@ -1,10 +1,12 @@
 // Starting a new piece of work.
 import widgets/dialog
+import ../rules/plan { Plan }
 import ../rules/sample
 import ./browsing
+import ./decisions
 import ./pasted
 
-live has_own_work = not (pasted.is_empty or pasted.is_sample)
+live has_own_work = not (pasted.is_empty or pasted.is_sample) or decisions.current != Plan()
 
 pub action open_sample() {
   skip if running
@@ -20,11 +22,12 @@ pub action start_over() {
 
 fn may_discard(question: Str) -> Bool {
   if not @has_own_work { return true }
-  detail = "This erases both exports from this browser."
+  detail = "This erases both exports, your fixes and what you've accepted from this browser."
   await dialog.confirm(question, detail: detail, accept: "Erase", is_destructive: true)
 }
 
 fn begin(old_text: Str, new_text: Str) {
+  decisions.clear()
   pasted.set_old(old_text)
   pasted.set_new(new_text)
   browsing.show_differences()

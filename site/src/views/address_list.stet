@@ -1,10 +1,13 @@
 // The figures for the addresses that were asked for, a page at a time.
+import icons { Icon }
 import extra/data_table/pagination
 import ../rules/figure { Figure }
+import ../rules/finding { Finding }
 import ../rules/shortlist { Query }
 import ../rules/words
 import ../state/browsing
 import ../state/comparison
+import ../state/decisions
 import ./route_figure { ColumnHeads, RouteFigure }
 
 const page_size = 25
@@ -56,7 +59,7 @@ view Pages(addresses: [Text]) {
 
   for address in addresses.chunk_up_to(@current - 1, page_size) {
     found = comparison.report.findings.get(address) else continue
-    <RouteFigure figure={Figure(comparison.hosts, found)}/>
+    <Entry found={found}/>
   }
 
   if @page_count > 1 {
@@ -70,4 +73,24 @@ view Pages(addresses: [Text]) {
       }
     />
   }
+}
+
+view Entry(found: Finding) {
+  live drawn = Figure(comparison.hosts, found)
+  live is_accepted = decisions.current.accepts(found)
+
+  <RouteFigure figure={@drawn} is_faded={@is_accepted}>
+    if found.verdict != :unchanged {
+      <button
+        class="small ghost"
+        aria-label="Accept {@drawn.name}"
+        aria-pressed={@is_accepted}
+        on.click={
+          if @is_accepted { decisions.reopen(found.address) } else { decisions.accept(found) }
+        }
+      >
+        if @is_accepted { <Icon name={icons.check}/> "Accepted" } else { "Accept" }
+      </button>
+    }
+  </RouteFigure>
 }

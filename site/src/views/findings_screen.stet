@@ -31,6 +31,11 @@ view Headline() {
         <span data-verdict={clause.verdict}>{clause.wording(i == 0)}</span>
       }
     </h1>
-    <p class="standfirst">{headline.standfirst(comparison.report)}</p>
+    <p class="standfirst">
+      "{headline.standfirst(comparison.report)} "
+      <b class="progress" role="status">
+        {headline.progress(comparison.open_count, comparison.accepted_count)}
+      </b>
+    </p>
   </header>
 }

@@ -17,6 +17,8 @@
   break-inside: avoid;
 }
 
+.faded ul, .faded .note { opacity: 0.6 }
+
 h3 { font: 700 1.25rem/1.2 var(--font-heading); overflow-wrap: anywhere }
 header p { color: var(--muted-foreground); font-size: 0.75rem }
 header .kicker { margin-inline-end: 0.2rem; color: var(--verdict); font-size: 0.68rem }

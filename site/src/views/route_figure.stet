@@ -7,8 +7,13 @@ import ../rules/figure { Figure }
 const line_height = 40
 const bend_width = 12
 
-pub view RouteFigure(figure: Figure, children: view()) {
-  <article class="figure" data-verdict={figure.verdict} aria-label={figure.name}>
+pub view RouteFigure(figure: Figure, is_faded: Bool = false, children: view()) {
+  <article
+    class="figure"
+    class.faded={is_faded}
+    data-verdict={figure.verdict}
+    aria-label={figure.name}
+  >
     <header>
       <h3>{figure.name}</h3>
       <p><span class="kicker">{figure.verdict.label}</span> " " <span>{figure.roles}</span></p>

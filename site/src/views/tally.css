@@ -18,7 +18,8 @@
 .count b { font: 700 2.1rem/1 var(--font-heading); font-variant-numeric: lining-nums }
 
 .envelopes { display: flex; flex-wrap: wrap; gap: 3px; margin-block-start: 0.4rem }
-.envelopes svg { width: 18px; height: 13px; fill: currentColor }
+.envelopes svg { width: 18px; height: 13px; fill: currentColor; overflow: visible }
 .envelopes path { fill: none; stroke: var(--background) }
+.envelopes .hollow * { fill: none; stroke: currentColor }
 
 .scale { margin-block-start: 0.25rem; font-size: 0.78rem }

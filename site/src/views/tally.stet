@@ -2,6 +2,7 @@
 import ../rules/finding { Verdict }
 import ../state/browsing
 import ../state/comparison
+import ../state/decisions
 
 const most_envelopes = 60
 
@@ -23,7 +24,8 @@ pub view Tally() {
         " "
         <span class="kicker">{verdict.label}</span>
         <span class="envelopes">
-          for _ in 0..count.ceil_div(@scale) { <Envelope/> }
+          solid = (count - accepted_among(verdict)).ceil_div(@scale)
+          for i in 0..count.ceil_div(@scale) { <Envelope is_hollow={i >= solid}/> }
         </span>
       </button>
     }
@@ -34,11 +36,18 @@ pub view Tally() {
     } else {
       "Each envelope is up to {@scale} addresses."
     }
+    if comparison.accepted_count > 0 { " Hollow ones are accepted." }
   </p>
 }
 
-view Envelope() {
-  <svg viewBox="0 0 18 13" aria-hidden="true">
+fn accepted_among(verdict: Verdict) -> Int {
+  comparison.report.findings.count(
+    (_, found) => found.verdict == verdict and decisions.current.accepts(found)
+  )
+}
+
+view Envelope(is_hollow: Bool) {
+  <svg class.hollow={is_hollow} viewBox="0 0 18 13" aria-hidden="true">
     <rect width="18" height="13" rx="1"/>
     <path d="M0 1 9 8 18 1"/>
   </svg>

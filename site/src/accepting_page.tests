@@ -1,0 +1,49 @@
+import test_tabs { css, open_tab }
+import ./page_steps { counts_of, headline_of, new_readers_of, open_sample, open_with }
+
+with test_tabs
+
+test "an accepted difference is still counted, and its new reader still called out" {
+  tab = open_sample()
+  headline = headline_of(tab)
+  tab.click("Accept oskar@")
+  tab.click("Accept sales@")
+  tab.reload()
+  expect tab.texts(css(".progress")) == ["10 differences need a decision, and 2 are accepted."]
+  expect tab.count(css(".count[data-verdict=rerouted] svg.hollow")) == 2
+  expect headline_of(tab) == headline and counts_of(tab) == "3 2 5 2 11"
+  expect new_readers_of(tab).has("oskar@homemail.example")
+}
+
+test "an acceptance can be taken back, undone and redone" {
+  tab = open_with("a@ mailbox / b@ mailbox", "a@ mailbox")
+  (open, settled) = ("1 difference needs a decision.", "Every difference is accepted.")
+  expect tab.is_visible(open) and tab.is_disabled("Undo")
+  tab.click("Accept b@")
+  expect tab.is_visible(settled)
+  tab.click("Accept b@")
+  expect tab.is_visible(open)
+  tab.click("Undo")
+  expect tab.is_visible(settled)
+  tab.click("Redo")
+  expect tab.is_visible(open) and tab.is_disabled("Redo")
+}
+
+test "two tabs share their decisions, and neither can undo the other's" {
+  first = open_sample()
+  second = open_tab("/")
+  first.click("Accept oskar@")
+  second.click("Accept hr@")
+  expect first.is_disabled("Undo")
+  first.click("Accept press@")
+  expect second.is_visible("9 differences need a decision, and 3 are accepted.")
+}
+
+test "starting over asks first, and then forgets the decisions" {
+  tab = open_sample()
+  tab.click("Accept hr@")
+  tab.click("Start over")
+  tab.click("Erase")
+  tab.click("Open the made-up pair")
+  expect tab.is_visible("12 differences need a decision.") and tab.is_disabled("Undo")
+}

@@ -1,0 +1,75 @@
+// The engineer's decisions. They're kept apart from the exports, and laid over a copy of them.
+import json { Json }
+import ./finding { Finding, Verdict }
+import ./hosts { Hosts }
+import ./rows { Row }
+
+// Gives an address another row on the new host, or none.
+pub data Fix { address: Text, row: Row? }
+pub Fix is Json
+
+// What she saw when she accepted an address's difference.
+data Difference { verdict: Verdict, gained: Set<Text>, lost: Set<Text>, dead_ends: Set<Text> }
+Difference is Json
+
+pub type Plan { fixes: Map<Text, Fix>, accepted: Map<Text, Difference> }
+pub Plan is Json
+
+pub fn Plan.new() -> Plan { Plan { fixes: Map(), accepted: Map() } }
+
+pub fn Plan.try_fix(edit self, fix: Fix) { @fixes[fix.address] = fix }
+
+pub fn Plan.drop_fix(edit self, address: Str) { @fixes.retain((fixed, _) => fixed != address) }
+
+// A fix for another domain is left over from another customer's exports, and does nothing.
+pub fn Plan.laid_over(self, pasted: Hosts) -> Hosts {
+  claim identical(result.before, pasted.before)
+  claim every address: Text {
+    if @fixes.get(address) is some(fix) and pasted.before.owns(address) {
+      result.after.rows.get(address) == fix.row
+    } else {
+      result.after.rows.get(address) == pasted.after.rows.get(address)
+    }
+  }
+
+  var hosts = pasted
+  for address, fix in @fixes {
+    if pasted.before.owns(address) { hosts.set_row(address, fix.row) }
+  }
+
+  hosts
+}
+
+pub fn Plan.accept(edit self, found: Finding) {
+  claim @accepts(found)
+
+  // Accepting one difference never accepts a later one with other readers, or another address's.
+  claim every other: Finding {
+    if other.address != found.address {
+      @accepts(other) == (old self).accepts(other)
+    } else if @accepts(other) {
+      other.verdict == found.verdict and other.gained == found.gained and other.lost == found.lost
+    }
+  }
+
+  @accepted[found.address] = difference_in(found)
+}
+
+pub fn Plan.reopen(edit self, address: Str) { @accepted.swap_remove(address) }
+
+pub fn Plan.accepts(self, found: Finding) -> Bool {
+  @accepted.get(found.address) is some(seen) and seen == difference_in(found)
+}
+
+pub fn Plan.leaves_open(self, found: Finding) -> Bool {
+  found.verdict != :unchanged and not @accepts(found)
+}
+
+fn difference_in(found: Finding) -> Difference {
+  Difference {
+    verdict: found.verdict,
+    gained: found.gained,
+    lost: found.lost,
+    dead_ends: found.after.dead_ends,
+  }
+}

@@ -1,0 +1,40 @@
+// The fixes and the accepted differences, with Undo. They're kept in this browser.
+import storage
+import extra/undo
+import ../rules/finding { Finding }
+import ../rules/plan { Fix, Plan }
+
+var history = undo.History<Plan>.new(max_steps: 200)
+
+// Undo would erase what another tab has just decided.
+live store = storage.slot("plan", Plan(), on.outside_change: @history.clear())
+
+pub live current = @store.value
+pub live can_undo = @history.can_undo()
+pub live can_redo = @history.can_redo()
+
+pub fn accept(found: Finding) { change(it => it.accept(found)) }
+pub fn reopen(address: Str) { change(it => it.reopen(address)) }
+
+fn change(make_change: fn(edit Plan)) {
+  var next = copy @current
+  make_change(edit next)
+  if next == @current { return }
+  @history.record(@current)
+  @store.set(next)
+}
+
+pub fn step_back() {
+  var next = copy @current
+  if @history.undo(edit next) { @store.set(next) }
+}
+
+pub fn step_forward() {
+  var next = copy @current
+  if @history.redo(edit next) { @store.set(next) }
+}
+
+pub fn clear() {
+  @history.clear()
+  @store.set(Plan())
+}
