@@ -1,0 +1,74 @@
+// What a fix would do, so that it can be said before the fix is tried.
+import ./addresses
+import ./finding { Finding, Verdict }
+import ./hosts { Hosts }
+import ./plan { Fix }
+import ./report { Report }
+import ./words
+
+const most_named = 4
+
+pub data Effect {
+  mended: List<Text> = [],
+  // Addresses whose mail would go somewhere else, but still not where it went on the old host.
+  disturbed: Map<Verdict, List<Text>> = Map(),
+  // People whom this fix would give mail that they didn't get on the old host.
+  new_readers: Set<Text> = Set(),
+}
+
+pub fn of(hosts: Hosts, report: Report, fix: Fix) -> Effect {
+  var fixed = copy hosts, effect = Effect {}
+  fixed.set_row(fix.address, fix.row)
+  for address in affected_by(report, fix) {
+    effect.add(finding.examine(hosts, address), finding.examine(fixed, address))
+  }
+
+  effect
+}
+
+// A row only matters to the mail that visits it, but a new catch-all hasn't been visited yet.
+fn affected_by(report: Report, fix: Fix) -> Set<Text> {
+  var affected = Set.of([fix.address])
+  for address, found in report.findings {
+    if addresses.is_catch_all(fix.address) or found.after.visited.has(fix.address) {
+      affected.add(address)
+    }
+  }
+
+  affected
+}
+
+fn Effect.add(edit self, was: Finding, now: Finding) {
+  @new_readers.add_all(now.gained.difference(was.gained))
+  has_same_ends =
+    now.after.readers == was.after.readers and now.after.dead_ends == was.after.dead_ends
+  if now.verdict == was.verdict and has_same_ends { return }
+  if now.verdict == :unchanged {
+    @mended.push(now.address)
+  } else {
+    @disturbed.get_or_insert(now.verdict, []).push(now.address)
+  }
+}
+
+pub fn Effect.benefit(self, home: Str) -> Text {
+  if @mended.is_empty() {
+    "Mends no address by itself."
+  } else {
+    "Mends {words.name_some(@mended, home, most_named)}."
+  }
+}
+
+pub fn Effect.warnings(self, home: Str) -> List<Text> {
+  var warnings = @disturbed.map((verdict, all) => {
+    names = words.name_some(all, home, most_named)
+    if verdict == :new { "Counts {names} as new." } else { "Leaves {names} {verdict.name}." }
+  })
+
+  if not @new_readers.is_empty() {
+    warnings.push("Gives new mail to {words.name_some(@new_readers.keys(), home, most_named)}.")
+  }
+
+  warnings
+}
+
+pub fn Effect.summary(self, home: Str) -> Text { ([@benefit(home)] + @warnings(home)).join(" ") }

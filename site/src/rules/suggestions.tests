@@ -1,0 +1,58 @@
+import ./effect
+import ./report { Report }
+import ./sample
+import ./shorthand { hosts_of }
+import ./small_hosts { Listing, rows_from }
+
+fn offered(hosts: Hosts, name: Str) -> List<Text> {
+  report = Report(hosts)
+  for_finding(hosts, report.findings["{name}{hosts.home}"]).map(suggestion => {
+    "{suggestion.title}: {effect.of(hosts, report, suggestion.fix).summary(hosts.home)}"
+  })
+}
+
+test "the fix at the cause comes first, and mends every address behind it" {
+  expect offered(sample.both_hosts(), "invoices@") == [
+    "Put margit@ back as it was: Mends margit@, invoices@ and accounts@.",
+    "Send invoices@ straight to priya@: Mends invoices@.",
+  ]
+}
+
+test "a fix says what else it would break" {
+  expect offered(sample.both_hosts(), "felix@") == [
+    "Put felix@ back as it was: Mends felix@.",
+    "Remove the catch-all: Mends any unlisted address and felix@. Leaves hr@ bouncing.",
+  ]
+}
+
+test "a fix warns of a reader that it would add through the catch-all" {
+  hosts =
+    hosts_of("a@ alias b@ / b@ mailbox / p@ mailbox", "a@ deleted / *@ catch-all p@ / p@ mailbox")
+  expect offered(hosts, "a@") == [
+    "Put a@ back as it was: Mends no address by itself. Leaves a@ rerouted. Gives new mail to p@.",
+  ]
+}
+
+test "an address that was broken all along can be mended too" {
+  (rows, expected) = each(
+    ("a@ group p@ gone@ / p@ mailbox", "Drop gone@ from a@: Mends a@."),
+    ("a@ alias gone@", "Refuse mail for a@: Mends a@."),
+  )
+  expect offered(hosts_of(rows, rows), "a@") == [expected]
+}
+
+test "a fix does what its effect foretold" (old_list: Listing, new_list: Listing) {
+  hosts = Hosts(rows_from(old_list), rows_from(new_list))
+  report = Report(hosts)
+  for suggestion in report.findings.values().flat_map(found => for_finding(hosts, found)) {
+    foretold = effect.of(hosts, report, suggestion.fix)
+    var tried = plan.Plan()
+    tried.try_fix(suggestion.fix)
+    for address, now in Report(tried.laid_over(hosts)).findings {
+      was = report.findings[address]
+      expect foretold.mended.has(address)
+        == (was.verdict != :unchanged and now.verdict == :unchanged)
+      expect foretold.new_readers.has_all(now.gained.difference(was.gained))
+    }
+  }
+}
