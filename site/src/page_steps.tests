@@ -31,3 +31,8 @@ pub fn lines_of(tab: BrowserTab, name: Str, side: Str) -> List<Text> {
 }
 
 pub fn drawn_in(tab: BrowserTab) -> Text { tab.texts(css("#addresses h3")).join(" ") }
+
+pub fn try_suggestion(tab: BrowserTab, name: Str, title: Str) {
+  tab.click("Fix {name}")
+  tab.click("Try: {title}")
+}

@@ -13,6 +13,7 @@ pub live current = @store.value
 pub live can_undo = @history.can_undo()
 pub live can_redo = @history.can_redo()
 
+pub fn try_fix(fix: Fix) { change(it => it.try_fix(fix)) }
 pub fn accept(found: Finding) { change(it => it.accept(found)) }
 pub fn reopen(address: Str) { change(it => it.reopen(address)) }
 

@@ -8,11 +8,14 @@ import ../rules/words
 import ../state/browsing
 import ../state/comparison
 import ../state/decisions
+import ./fix_dialog { FixDialog }
 import ./route_figure { ColumnHeads, RouteFigure }
 
 const page_size = 25
 
 pub view AddressList() {
+  var fixing: Text? = none
+
   live matches = shortlist.matching(comparison.hosts, comparison.report, browsing.query)
   live unlisted = shortlist.unlisted(comparison.hosts, browsing.query.search)
 
@@ -40,8 +43,13 @@ pub view AddressList() {
         "There's nothing to draw here. Pick a count above, or search for any address."
       </p>
     }
-    <Pages key={(browsing.query.verdict, browsing.query.search)} addresses={@matches}/>
+    <Pages
+      key={(browsing.query.verdict, browsing.query.search)}
+      addresses={@matches}
+      on.fix={@fixing = value}
+    />
   </section>
+  if @fixing is some(address) { <FixDialog address={address} on.close={@fixing = none}/> }
 }
 
 fn title(query: Query, count: Int) -> Text {
@@ -50,7 +58,7 @@ fn title(query: Query, count: Int) -> Text {
   "{count.with_commas()} {verdict.name}"
 }
 
-view Pages(addresses: [Text]) {
+view Pages(addresses: [Text], on.fix: Text) {
   var wanted = 1
 
   // The list can shrink while its last page is open.
@@ -59,7 +67,7 @@ view Pages(addresses: [Text]) {
 
   for address in addresses.chunk_up_to(@current - 1, page_size) {
     found = comparison.report.findings.get(address) else continue
-    <Entry found={found}/>
+    <Entry found={found} on.fix={on.fix(address)}/>
   }
 
   if @page_count > 1 {
@@ -75,14 +83,15 @@ view Pages(addresses: [Text]) {
   }
 }
 
-view Entry(found: Finding) {
+view Entry(found: Finding, on.fix) {
   live drawn = Figure(comparison.hosts, found)
   live is_accepted = decisions.current.accepts(found)
 
   <RouteFigure figure={@drawn} is_faded={@is_accepted}>
+    <button class="small" aria-label="Fix {@drawn.name}" on.click={on.fix()}>"Fix…"</button>
     if found.verdict != :unchanged {
       <button
-        class="small ghost"
+        class="small"
         aria-label="Accept {@drawn.name}"
         aria-pressed={@is_accepted}
         on.click={

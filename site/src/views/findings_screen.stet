@@ -23,7 +23,13 @@ view Headline() {
 
   <header class="headline">
     <p class="kicker muted">
-      if pasted.is_sample { "A made-up customer · " } "If the mail moved now"
+      if pasted.is_sample { "A made-up customer · " }
+      fixes = comparison.remaining_changes.size
+      if fixes == 0 {
+        "If the mail moved now"
+      } else {
+        "With your {words.counted(fixes, "fix", "fixes")}"
+      }
     </p>
     <h1>
       for i, clause in @clauses {

@@ -1,0 +1,56 @@
+// Where she tries a fix for one address: a suggested one, or a row of her own.
+import icons { Icon }
+import widgets/dialog
+import widgets/toasts
+import ../rules/effect { Effect }
+import ../rules/figure { Figure }
+import ../rules/finding
+import ../rules/plan { Fix }
+import ../rules/suggestions
+import ../state/comparison
+import ../state/decisions
+import ./effect_note { EffectNote }
+import ./route_figure { ColumnHeads, RouteFigure }
+
+pub view FixDialog(address: Str, on.close) {
+  live found = finding.examine(comparison.hosts, address)
+  live drawn = Figure(comparison.hosts, @found)
+  live ideas = suggestions.for_finding(comparison.hosts, @found)
+
+  fn try_fix(fix: Fix) {
+    outcome = effect.of(comparison.hosts, comparison.report, fix).summary(comparison.hosts.home)
+    decisions.try_fix(fix)
+    toasts.show(outcome)
+    on.close()
+  }
+
+  <dialog.Dialog class="fix" aria-label="Try a fix" on.close={on.close()}>
+    <header>
+      <h2>"Try a fix for {@drawn.name}"</h2>
+      <button class="ghost icon" aria-label="Close" on.click={on.close()}>
+        <Icon name={icons.x}/>
+      </button>
+    </header>
+    <p class="muted">
+      "Fixes are tried on a copy of the new host. What you pasted stays as it is."
+    </p>
+    <div>
+      <ColumnHeads/>
+      <RouteFigure figure={@drawn}/>
+    </div>
+    <div class="ways">
+      <section>
+        <h3 class="kicker">"Suggested"</h3>
+        if @ideas.is_empty() { <p class="muted">"There's no obvious fix to suggest."</p> }
+        <ul class="suggestions">
+          for idea in @ideas {
+            <li>
+              <div><b>{idea.title}</b> <EffectNote fix={idea.fix}/></div>
+              <button aria-label="Try: {idea.title}" on.click={try_fix(idea.fix)}>"Try"</button>
+            </li>
+          }
+        </ul>
+      </section>
+    </div>
+  </dialog.Dialog>
+}
