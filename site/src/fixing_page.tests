@@ -1,4 +1,4 @@
-import test_tabs { css }
+import test_tabs { BrowserTab, css }
 import ./page_steps {
   counts_of, drawn_in, headline_of, lines_of, new_readers_of, open_sample, try_suggestion,
 }
@@ -36,4 +36,49 @@ test "an accepted difference is open again once a fix makes it another one" {
   try_suggestion(tab, "felix@", "Remove the catch-all")
   expect tab.attribute("Accept hr@", "aria-pressed") == "false"
   expect tab.is_visible("10 differences need a decision.")
+}
+
+fn add_target(tab: BrowserTab, typed: Str) {
+  tab.type("Sends mail on to", typed)
+  tab.focus("Kind")
+}
+
+test "a row of her own is drawn before it's tried, and its new reader is called out" {
+  tab = open_sample()
+  tab.click("Fix invoices@")
+  tab.type("Row", "margit@marlowe.example")
+  tab.type("Kind", "forward")
+  add_target(tab, "Books@Firm.example")
+  expect tab.texts(css("dialog .after li"))
+    == ["accounts@ alias margit@ forward books@firm.example outside address, starts getting it"]
+  expect tab.has_text(css(".draft-check"), "Gives new mail to books@firm.example.")
+  tab.click("Try this row")
+  expect counts_of(tab) == "0 2 8 2 11"
+  expect new_readers_of(tab)[0] == "books@firm.example"
+}
+
+test "a half-written row can't be tried, and isn't there next time" {
+  tab = open_sample()
+  tab.click("Fix hr@")
+  expect tab.is_disabled("Try this row")
+  tab.type("Kind", "alias")
+  expect tab.is_visible("Say where its mail goes.") and tab.is_disabled("Try this row")
+  add_target(tab, "nobody")
+  expect tab.is_visible("“nobody” isn't an address.") and tab.is_disabled("Try this row")
+  tab.click("Close")
+  tab.click("Fix hr@")
+  expect tab.value("Kind") == ""
+  tab.type("Kind", "alias")
+  add_target(tab, "nadia@")
+  tab.click("Try this row")
+  expect tab.is_visible("Mends hr@.") and not drawn_in(tab).contains("hr@")
+}
+
+test "a row can be removed by hand" {
+  tab = open_sample()
+  tab.click("Fix press@")
+  tab.type("Kind", "no row")
+  tab.click("Try this row")
+  expect lines_of(tab, "press@", "after")
+    == ["*@ catch-all reception@ forward june@ mailbox, starts getting it"]
 }

@@ -10,8 +10,7 @@ const most_named = 3
 // The addresses that the mail visits on both hosts, but whose rows differ. A catch-all counts if
 // either host uses it, since no row leads to one.
 pub fn of(hosts: Hosts, found: Finding) -> List<Text> {
-  stops = Set.of(found.after.visited.keys() + found.before.visited.keys()).into_list()
-  stops.filter(stop => {
+  found.stops().filter(stop => {
     is_on_both = found.before.visited.has(stop) and found.after.visited.has(stop)
     (is_on_both or addresses.is_catch_all(stop)) and not hosts.rows_match(stop)
   })

@@ -53,6 +53,11 @@ pub fn examine(hosts: Hosts, address: Str) -> Finding {
   }
 }
 
+// Every address that the mail visits on either host.
+pub fn Finding.stops(self) -> List<Text> {
+  Set.of(@after.visited.keys() + @before.visited.keys()).into_list()
+}
+
 // An address can be several things at once, such as a group with one new member and one deleted
 // one. It gets the first verdict here that fits.
 fn judge(hosts: Hosts, address: Str, before: Route, after: Route) -> Verdict {

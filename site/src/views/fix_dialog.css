@@ -1,6 +1,6 @@
-.fix { width: min(76rem, 100vw - 1rem); max-width: none; background: var(--background) }
+.fix { width: min(76rem, 100vw - 1rem); max-width: none; max-height: 90dvh; margin-block-start: 5dvh; background: var(--background) }
 header { display: flex; align-items: start; justify-content: space-between; gap: 1rem; margin: 0 }
-header + p { margin: 0 }
+header + p { margin: 0 0 1rem }
 h2 { font: 700 1.6rem var(--font-heading); overflow-wrap: anywhere }
 h3 { margin-block-end: 0.6rem }
 

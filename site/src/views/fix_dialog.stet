@@ -2,7 +2,8 @@
 import icons { Icon }
 import widgets/dialog
 import widgets/toasts
-import ../rules/effect { Effect }
+import ../rules/draft { Check, Draft, editable_on }
+import ../rules/effect
 import ../rules/figure { Figure }
 import ../rules/finding
 import ../rules/plan { Fix }
@@ -11,10 +12,14 @@ import ../state/comparison
 import ../state/decisions
 import ./effect_note { EffectNote }
 import ./route_figure { ColumnHeads, RouteFigure }
+import ./row_editor { RowEditor }
 
 pub view FixDialog(address: Str, on.close) {
+  var written = Draft(comparison.hosts, address)
+
+  live check = @written.check(comparison.hosts)
   live found = finding.examine(comparison.hosts, address)
-  live drawn = Figure(comparison.hosts, @found)
+  live drawn = preview(address, @check)
   live ideas = suggestions.for_finding(comparison.hosts, @found)
 
   fn try_fix(fix: Fix) {
@@ -51,6 +56,22 @@ pub view FixDialog(address: Str, on.close) {
           }
         </ul>
       </section>
+      <section>
+        <h3 class="kicker">"Or change any row on its way"</h3>
+        <RowEditor
+          choices={editable_on(comparison.hosts, @found)}
+          draft={edit @written}
+          check={@check}
+          on.fix={try_fix(value)}
+        />
+      </section>
     </div>
   </dialog.Dialog>
+}
+
+// The address's figure, as it would be with the row that's being written.
+fn preview(address: Str, check: Check) -> Figure {
+  var hosts = copy comparison.hosts
+  if check is :ready(fix) { hosts.set_row(fix.address, fix.row) }
+  Figure(hosts, finding.examine(hosts, address))
 }

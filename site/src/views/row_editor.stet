@@ -1,0 +1,74 @@
+// A form for writing one row of the new host by hand.
+import widgets/combobox { MultiSelect, Option }
+import ../rules/addresses
+import ../rules/draft { Check, Draft }
+import ../rules/plan { Fix }
+import ../rules/rows { Kind }
+import ../state/comparison
+import ./effect_note { EffectNote }
+
+const most_rows_offered = 100
+
+// A longer list would cover the drawing.
+const most_targets_offered = 6
+
+pub view RowEditor(choices: [Text], edit draft: Draft, check: Check, on.fix: Fix) {
+  <form on.submit={if check is :ready(fix) { on.fix(fix) }}>
+    <div class="columns" style.--column-width="10rem">
+      <label>
+        "Row"
+        <select value={@draft.address} on.change={@draft = Draft(comparison.hosts, value)}>
+          for address in choices.first_items(most_rows_offered) {
+            <option value={address}>{address}</option>
+          }
+        </select>
+      </label>
+      <label>
+        "Kind"
+        <select value={edit @draft.kind}>
+          <option value="">"no row"</option>
+          for kind in Kind.all { <option value={kind.name}>{kind.name}</option> }
+        </select>
+      </label>
+    </div>
+    if @draft.takes_targets() {
+      <Targets key={@draft.address} targets={edit @draft.targets}/>
+    }
+    <div class="draft-check" role="status">
+      match check {
+        :untouched => <p class="muted">
+          "Change the row, and the drawing shows what would happen."
+        </p>
+        :flawed(message) => <p class="danger">{message}</p>
+        :ready(fix) => <EffectNote fix={fix}/>
+      }
+    </div>
+    <footer>
+      <button class="primary" disabled={check is not :ready(_)}>"Try this row"</button>
+    </footer>
+  </form>
+}
+
+view Targets(edit targets: List<Text>) {
+  var search = ""
+
+  <div class="stack" style.--gap="0.35rem">
+    <label for="targets">"Sends mail on to"</label>
+    <MultiSelect
+      id="targets"
+      allows_custom={true}
+      chosen={@targets.map(option_for)}
+      options={known_targets(@search).first_items(most_targets_offered).map(option_for)}
+      on.search={@search = value}
+      on.change={@targets = value.map(option => option.value)}
+    />
+  </div>
+}
+
+fn known_targets(search: Str) -> List<Text> {
+  typed = search.trim().lower_ascii()
+  comparison.hosts.after.rows.keys()
+    .filter(address => address.contains(typed) and not addresses.is_catch_all(address))
+}
+
+fn option_for(address: Text) -> Option { Option { value: address, label: address } }
