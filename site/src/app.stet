@@ -5,14 +5,20 @@ import widgets/tabs
 import widgets/toasts
 import widgets/tooltips
 import ./state/browsing { Screen }
+import ./state/comparison
 import ./state/decisions
 import ./state/desk
 import ./state/pasted
+import ./views/changes_screen { ChangesScreen }
 import ./views/exports_screen { ExportsScreen }
 import ./views/findings_screen { FindingsScreen }
 
 view Page() {
-  live locked: List<Int> = if pasted.is_ready { [] } else { [Int(Screen.findings)] }
+  live locked: List<Int> = if pasted.is_ready {
+    []
+  } else {
+    [Int(Screen.findings), Int(Screen.changes)]
+  }
 
   <div class="sheet">
     <header class="masthead">
@@ -26,7 +32,11 @@ view Page() {
         disabled={@locked}
         on.select={browsing.go_to(value)}
       >
-        view label(screen) { {screen.label} }
+        view label(screen) {
+          count = comparison.remaining_changes.size
+          {screen.label}
+          if screen == :changes and count > 0 { " " <span class="badge primary">{count}</span> }
+        }
       </tabs.Tabs>
       <div class="tools">
         if browsing.screen != :exports { <UndoButtons/> }
@@ -40,6 +50,7 @@ view Page() {
         match browsing.screen {
           :exports => <ExportsScreen/>
           :findings => <FindingsScreen/>
+          :changes => <ChangesScreen/>
         }
       </tabs.Panel>
     </main>

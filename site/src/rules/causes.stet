@@ -53,8 +53,7 @@ fn describe(hosts: Hosts, address: Str) -> Text {
 }
 
 fn differences(was: Row, now: Row, home: Str) -> List<Text> {
-  added = Set.of(now.targets).difference(Set.of(was.targets)).into_list()
-  dropped = Set.of(was.targets).difference(Set.of(now.targets)).into_list()
+  (added, dropped) = (now.targets_beyond(was), was.targets_beyond(now))
   var parts = List<Text>()
   if was.kind != now.kind {
     parts.push("has gone from {was.kind.name} to {now.kind.name}")

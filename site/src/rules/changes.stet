@@ -15,12 +15,28 @@ pub fn between(pasted: Rows, fixed: Rows) -> List<Change> {
     pasted.get(address) == fixed.get(address) or any change in result { change.address == address }
   }
 
+  // Removals come last, since a row may be needed until the one that replaces it is there.
   var changes = List<Change>()
-  for address in Set.of(pasted.keys() + fixed.keys()) {
+  for address in Set.of(fixed.keys() + pasted.keys()) {
     if pasted.get(address) != fixed.get(address) {
       changes.push(Change { address, was: pasted.get(address), now: fixed.get(address) })
     }
   }
 
   changes
+}
+
+// What to do at the new host. It names only the targets that change, since a group can be large.
+pub fn Change.instruction(self) -> Text {
+  now = @now else return "Remove its row."
+  was = @was else return "Create it as {now.spelled(@address)}."
+  (added, dropped) = (now.targets_beyond(was), was.targets_beyond(now))
+  var steps = List<Text>()
+  if was.kind != now.kind {
+    steps.push("Change from {was.kind.name} to {now.kind.name}.")
+  }
+
+  if not added.is_empty() { steps.push("Send to {added.join(", ")}.") }
+  if not dropped.is_empty() { steps.push("Stop sending to {dropped.join(", ")}.") }
+  steps.join(" ")
 }

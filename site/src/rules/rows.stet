@@ -42,3 +42,8 @@ pub fn Row.role(self, address: Str) -> Text {
 
 // The row as it's written in an export, after its address.
 pub fn Row.spelled(self, address: Str) -> Text { "{@role(address)} {@targets.join(", ")}".trim() }
+
+// The targets that this row has and the other lacks.
+pub fn Row.targets_beyond(self, other: Row) -> List<Text> {
+  Set.of(@targets).difference(Set.of(other.targets)).into_list()
+}

@@ -6,6 +6,7 @@ import ./pasted
 pub table Screen | label: Str {
   exports        | "Exports"
   findings       | "Findings"
+  changes        | "Changes"
 }
 
 var chosen: Screen = if pasted.is_ready { :findings } else { :exports }

@@ -14,6 +14,7 @@ pub live can_undo = @history.can_undo()
 pub live can_redo = @history.can_redo()
 
 pub fn try_fix(fix: Fix) { change(it => it.try_fix(fix)) }
+pub fn drop_fix(address: Str) { change(it => it.drop_fix(address)) }
 pub fn accept(found: Finding) { change(it => it.accept(found)) }
 pub fn reopen(address: Str) { change(it => it.reopen(address)) }
 

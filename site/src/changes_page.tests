@@ -1,0 +1,65 @@
+import test_tabs { css }
+import ./page_steps { counts_of, headline_of, open_sample, open_with, try_suggestion }
+
+with test_tabs
+
+test "what's copied has the changes, what's open, what's accepted and the new readers" {
+  tab = open_with(
+    "p@ mailbox / a@ alias p@ / b@ alias p@ / c@ mailbox / d@ alias p@",
+    "p@ mailbox / a@ forward spy@else.test / b@ deleted / d@ alias d@ / *@ catch-all me@home.test",
+  )
+  try_suggestion(tab, "a@", "Put a@ back as it was")
+  tab.click("Accept any unlisted address")
+  tab.click("Changes 1")
+  tab.click("Copy the changes")
+  expect tab.copied() == """
+    With the changes below, 1 address would bounce, 1 would loop and 1 would reach different people.
+    Of 6 addresses in all, 2 are unchanged and 1 is new.
+
+    CHANGES TO MAKE ON THE NEW HOST (1)
+    - [ ] a@x.test: Change from forward to alias. Send to p@x.test. Stop sending to spy@else.test.
+
+    STILL TO DECIDE (3)
+    - b@x.test: bouncing; bounces at b@x.test; stops reaching p@x.test
+    - d@x.test: looping; loops through d@x.test; stops reaching p@x.test
+    - c@x.test: rerouted; starts reaching me@home.test; stops reaching c@x.test
+
+    ACCEPTED AS INTENDED (1)
+    - *@x.test: new; starts reaching me@home.test
+
+    WOULD START RECEIVING MAIL (1)
+    - me@home.test (outside): mail for c@x.test (by catch-all), *@x.test (by catch-all)
+
+    """
+}
+
+test "each fix is listed, and can be taken back" {
+  tab = open_sample()
+  try_suggestion(tab, "hr@", "Put hr@ back as it was")
+  try_suggestion(tab, "felix@", "Remove the catch-all")
+  tab.click("Changes 2")
+  expect headline_of(tab) == "2 changes to make on the new host"
+  expect tab.texts(css("td.instruction"))
+    == ["Create it as alias nadia@marlowe.example.", "Remove its row."]
+  tab.click("Take back hr@marlowe.example")
+  tab.click("Take back *@marlowe.example")
+  expect headline_of(tab) == "No changes to make on the new host yet"
+  tab.click("Findings")
+  expect counts_of(tab) == "3 2 5 2 11"
+}
+
+test "a change drops off the list once a fresh export has it" {
+  set_time_limit(120s)
+  tab = open_sample()
+  try_suggestion(tab, "invoices@", "Put margit@ back as it was")
+  tab.click("Changes 1")
+  tab.click("Download the fixed list")
+  tab.click("Findings")
+  try_suggestion(tab, "hr@", "Put hr@ back as it was")
+  tab.click("Exports")
+  tab.type("New host's export", tab.downloads()[0].text())
+  tab.click("Follow the mail")
+  expect counts_of(tab) == "0 2 4 2 15"
+  tab.click("Changes 1")
+  expect tab.texts(css("td.instruction")) == ["Create it as alias nadia@marlowe.example."]
+}
