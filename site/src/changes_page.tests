@@ -49,7 +49,6 @@ test "each fix is listed, and can be taken back" {
 }
 
 test "a change drops off the list once a fresh export has it" {
-  set_time_limit(120s)
   tab = open_sample()
   try_suggestion(tab, "invoices@", "Put margit@ back as it was")
   tab.click("Changes 1")
@@ -57,7 +56,8 @@ test "a change drops off the list once a fresh export has it" {
   tab.click("Findings")
   try_suggestion(tab, "hr@", "Put hr@ back as it was")
   tab.click("Exports")
-  tab.type("New host's export", tab.downloads()[0].text())
+  tab.type("New host's export", "")
+  tab.paste("New host's export", tab.downloads()[0].text())
   tab.click("Follow the mail")
   expect counts_of(tab) == "0 2 4 2 15"
   tab.click("Changes 1")
