@@ -11,8 +11,8 @@ pub data Draft { address: Text, kind: Kind?, targets: List<Text> }
 pub type Check = untouched | flawed(message: Text) | ready(fix: Fix)
 
 pub fn Draft.new(hosts: Hosts, address: Str) -> Draft {
-  row = hosts.after.rows.get(address)
-  Draft { address, kind: row?.kind, targets: row?.targets else [] }
+  row = hosts.after.rows.get(address) else return Draft { address, kind: none, targets: [] }
+  Draft { address, kind: row.kind, targets: row.targets }
 }
 
 pub fn Draft.takes_targets(self) -> Bool { @kind is not none and @kind != :deleted }

@@ -11,18 +11,22 @@ pub data Export { rows: Rows = Map(), problems: List<Problem> = [] }
 
 data Unreadable { message: Text }
 
+// What the lines so far say about an address. Many hosts export a group as a line for each member.
+data Listing { kind: Kind, targets: List<Text> = [] }
+
 pub fn read(text: Str) -> Export {
-  var found = Export {}
+  var listings = Map<Text, Listing>(), problems = List<Problem>()
   for index, line in text.lines() {
     words = words_of(line)
-    is_first = found.rows.is_empty() and found.problems.is_empty()
+    is_first = listings.is_empty() and problems.is_empty()
     if words.is_empty() or (is_first and is_header(words)) { continue }
-    add_line(edit found.rows, words) catch unreadable {
-      found.problems.push(Problem { line: index + 1, message: unreadable.message })
+    add_line(edit listings, words) catch unreadable {
+      problems.push(Problem { line: index + 1, message: unreadable.message })
     }
   }
 
-  found
+  rows = listings.map((address, listing) => (address, Row(listing.kind, listing.targets)))
+  Export { rows: Map.of_pairs(rows), problems }
 }
 
 // A line that can't be read could hide a reader, so an export that has one isn't compared.
@@ -47,27 +51,21 @@ fn is_header(words: [Str]) -> Bool {
   words.all(word => not word.has('@')) and words[0].lower_ascii() is "address" | "email"
 }
 
-fn add_line(edit rows: Rows, words: [Str]) {
+fn add_line(edit listings: Map<Text, Listing>, words: [Str]) {
   address = read_address(words[0])
   kind = read_kind(words.get(1) else "")
   if kind == :deleted and words.size > 2 {
     fail Unreadable { message: "A deleted account can't send mail on." }
   }
 
-  var targets = words[2..].map(read_address)
-
-  // Many hosts export a group as one line for each member.
-  if rows.get(address) is some(earlier) {
-    if earlier.kind != kind {
-      fail Unreadable { message: "{address} is already listed as “{earlier.role(address)}”." }
-    }
-
-    targets.extend(earlier.targets)
+  targets = words[2..].map(read_address)
+  if Row(kind, targets).flaw(address) is some(message) { fail Unreadable { message } }
+  edit listing = listings.get_or_insert(address, Listing { kind })
+  if listing.kind != kind {
+    fail Unreadable { message: "{address} is already listed as “{listing.kind.name}”." }
   }
 
-  row = Row(kind, targets)
-  if row.flaw(address) is some(message) { fail Unreadable { message } }
-  rows[address] = row
+  listing.targets.extend(targets)
 }
 
 fn read_address(word: Str) -> Text {

@@ -33,6 +33,11 @@ test "an export with no rows isn't usable" {
   expect not read(each("", "# nothing", "address,kind")).is_usable()
 }
 
+test "a group of twenty thousand can have a line for each member" {
+  text = List.filled_by(20_000, i => "all@x.test group p{i}@x.test\n").join("")
+  expect read(text).rows["all@x.test"].targets.size == 20_000
+}
+
 type Name = ann | bo | cy
 
 test "what's written reads back" (listed: [(Name?, Kind, List<Name>)]) {
