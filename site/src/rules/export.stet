@@ -40,9 +40,12 @@ pub fn write(rows: Rows) -> Text {
 // all of those reads CSV and spreadsheet cells too.
 fn words_of(line: Str) -> List<Str> {
   var words = unicode.split_where(line, is_separator).filter(word => not word.is_empty())
-  words.truncate(words.find_where(word => word.starts_with("#")) else words.size)
+  words.truncate(words.find_where(starts_comment) else words.size)
   words
 }
+
+// An address can begin with #, and taking one for a comment would hide its readers.
+fn starts_comment(word: Str) -> Bool { word.starts_with("#") and addresses.read(word) is none }
 
 // A spreadsheet may add no-break spaces and a byte order mark.
 fn is_separator(c: Char) -> Bool { c is ' ' | '\t' | ',' | ';' | '"' | '\u{a0}' | '\u{feff}' }

@@ -29,6 +29,11 @@ test "a line that can't be read is reported with its number" {
   expect not found.is_usable()
 }
 
+test "an address that begins with # isn't a comment" {
+  line = "#all@x.test group #ops@x.test, ann@x.test\n"
+  expect write(read(line).rows) == line
+}
+
 test "an export with no rows isn't usable" {
   expect not read(each("", "# nothing", "address,kind")).is_usable()
 }

@@ -55,11 +55,13 @@ pub view ExportField(title: Str, text: Str, found: Export, on.change: Text) {
           "Open a file"
         </uploads.FileButton>
       </header>
+      // Copied spreadsheet cells come with a picture, which the drop zone mustn't take as a file.
       <code_view.CodeField
         aria-label="{title}'s export"
         placeholder={example}
         value={edit @draft}
         marks={marks(text, found)}
+        on.paste={event.stop_propagation()}
       />
     </uploads.DropZone>
     if not found.problems.is_empty() { <Problems found={found}/> }
@@ -77,7 +79,7 @@ view Problems(found: Export) {
       }
     </ul>
     <p class="muted">
-      "A skipped line could hide a reader. Mend each one, or put # in front of it."
+      "A skipped line could hide a reader. Mend each one, or put # and a space in front of it."
     </p>
   </div>
 }

@@ -58,7 +58,7 @@ view FormatGuide() {
       <p>
         "Each line has an address, its kind, and the addresses that its mail goes on to. Spaces, "
         "tabs, commas and semicolons all separate them, so CSV and spreadsheet cells work. "
-        "A group can take one line for each member, and # starts a comment."
+        "A group can take one line for each member, and a # with a space after it starts a comment."
       </p>
       <p>"What you paste stays in this browser, and is never sent anywhere."</p>
     </div>
