@@ -1,5 +1,5 @@
 import test_tabs { css, open_tab }
-import ./page_steps { counts_of, headline_of, new_readers_of, open_sample, open_with }
+import ./page_steps { counts_of, drawn_in, headline_of, new_readers_of, open_sample, open_with }
 
 with test_tabs
 
@@ -46,4 +46,23 @@ test "starting over asks first, and then forgets the decisions" {
   tab.click("Erase")
   tab.click("Open the made-up pair")
   expect tab.is_visible("12 differences need a decision.") and tab.is_disabled("Undo")
+}
+
+test "all that a search finds can be accepted at once, and undone at once" {
+  tab = open_sample()
+  tab.click(css(".new-readers button", text: "june@"))
+  tab.click("Accept all 3")
+  tab.click("Show all differences")
+  tab.click("Only undecided")
+  expect drawn_in(tab) == "invoices@ accounts@ margit@ support@ help@ sales@ oskar@ press@ careers@"
+  tab.click("Undo")
+  expect tab.is_visible("12 differences need a decision.")
+}
+
+test "deciding the only address on the last page goes back a page" {
+  tab = open_with(List.filled_by(27, i => "p{i}@ mailbox").join(" / "), "p0@ mailbox")
+  tab.click("Only undecided")
+  tab.click("Next page")
+  tab.click("Accept p26@")
+  expect tab.count(css(".figure")) == 25
 }

@@ -18,6 +18,13 @@ pub fn drop_fix(address: Str) { change(it => it.drop_fix(address)) }
 pub fn accept(found: Finding) { change(it => it.accept(found)) }
 pub fn reopen(address: Str) { change(it => it.reopen(address)) }
 
+// However many there are, it's one step to undo.
+pub fn accept_all(findings: [Finding]) {
+  change(it => {
+    for found in findings { it.accept(found) }
+  })
+}
+
 fn change(make_change: fn(edit Plan)) {
   var next = copy @current
   make_change(edit next)

@@ -15,8 +15,12 @@ const page_size = 25
 
 pub view AddressList() {
   var fixing: Text? = none
+  var is_undecided_only = false
 
   live matches = shortlist.matching(comparison.hosts, comparison.report, browsing.query)
+  live undecided =
+    @matches.filter(address => decisions.current.leaves_open(comparison.report.findings[address]))
+  live shown = if @is_undecided_only { @undecided } else { @matches }
   live unlisted = shortlist.unlisted(comparison.hosts, browsing.query.search)
 
   <section id="addresses" aria-label="Addresses" tabindex="-1">
@@ -24,6 +28,17 @@ pub view AddressList() {
       <h2>{title(browsing.query, @matches.size)}</h2>
       if browsing.query != (Query {}) {
         <button class="link" on.click={browsing.show_differences()}>"Show all differences"</button>
+      }
+      <label><input type="checkbox" checked={edit @is_undecided_only}/>"Only undecided"</label>
+      if browsing.query != (Query {}) and @undecided.size > 1 {
+        <button
+          class="small"
+          on.click={decisions.accept_all(
+            @undecided.map(address => comparison.report.findings[address])
+          )}
+        >
+          "Accept all {@undecided.size.with_commas()}"
+        </button>
       }
       <input
         type="search"
@@ -38,14 +53,18 @@ pub view AddressList() {
       <RouteFigure figure={Figure(comparison.hosts, found)}>
         <small>"Not listed, so not counted"</small>
       </RouteFigure>
-    } else if @matches.is_empty() {
+    } else if @shown.is_empty() {
       <p class="nothing">
-        "There's nothing to draw here. Pick a count above, or search for any address."
+        if @matches.is_empty() {
+          "There's nothing to draw here. Pick a count above, or search for any address."
+        } else {
+          "None of these needs a decision."
+        }
       </p>
     }
     <Pages
       key={(browsing.query.verdict, browsing.query.search)}
-      addresses={@matches}
+      addresses={@shown}
       on.fix={@fixing = value}
     />
   </section>
