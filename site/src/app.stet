@@ -20,7 +20,7 @@ view Page() {
     [Int(Screen.findings), Int(Screen.changes)]
   }
 
-  <div class="sheet">
+  <div id="sheet">
     <header class="masthead">
       <p class="nameplate">"Where the Mail Lands"</p>
       <tabs.Tabs

@@ -1,4 +1,5 @@
 import test_tabs { css, open_tab }
+import ./page_steps { open_sample, try_suggestion }
 
 with test_tabs
 
@@ -42,4 +43,17 @@ test "her own exports are only erased once she agrees" {
   tab.click(button)
   tab.click("Erase")
   expect tab.stored(:local, "exports") is some(saved) and not saved.contains("a@x.test")
+}
+
+test "each screen fits a phone, and opens at its top" {
+  tab = open_sample()
+  tab.resize(360, 700)
+  try_suggestion(tab, "hr@", "Put hr@ back as it was")
+  for screen in ["Findings", "Changes 1", "Exports"] {
+    tab.click(screen)
+    expect not tab.overflows_horizontally(css("html"))
+  }
+
+  tab.click("Follow the mail")
+  expect 0.0 < tab.bounding_box(css("h1")).y < 300.0
 }

@@ -40,7 +40,7 @@ test "each fix is listed, and can be taken back" {
   tab.click("Changes 2")
   expect headline_of(tab) == "2 changes to make on the new host"
   expect tab.texts(css("td.instruction"))
-    == ["Create it as alias nadia@marlowe.example.", "Remove its row."]
+    == ["Create this alias. Send to nadia@marlowe.example.", "Remove its row."]
   tab.click("Take back hr@marlowe.example")
   tab.click("Take back *@marlowe.example")
   expect headline_of(tab) == "No changes to make on the new host yet"
@@ -58,8 +58,9 @@ test "a change drops off the list once a fresh export has it" {
   tab.click("Exports")
   tab.type("New host's export", "")
   tab.paste("New host's export", tab.downloads()[0].text())
+  expect tab.has_text(css(".go"), "The findings will include your 1 fix.")
   tab.click("Follow the mail")
   expect counts_of(tab) == "0 2 4 2 15"
   tab.click("Changes 1")
-  expect tab.texts(css("td.instruction")) == ["Create it as alias nadia@marlowe.example."]
+  expect tab.texts(css("td.instruction")) == ["Create this alias. Send to nadia@marlowe.example."]
 }

@@ -72,3 +72,9 @@ test "a long list is in pages, and a new search starts at the first" {
   tab.type("Find an address or a reader", "p")
   expect drawn_in(tab).starts_with("p1@ p2@ ")
 }
+
+test "a fold names what's in it" {
+  tab = open_with("a@ group {List.filled_by(6, i => "p{i}@y.test").join(" ")}", "a@ mailbox")
+  expect lines_of(tab, "a@", "before").last() == "2 more each stops getting it"
+  expect tab.attribute(css("li.fold b"), "data-tip") == "p4@y.test and p5@y.test"
+}

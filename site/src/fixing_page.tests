@@ -50,7 +50,7 @@ test "a row of her own is drawn before it's tried, and its new reader is called 
   tab.type("Kind", "forward")
   add_target(tab, "Books@Firm.example")
   expect tab.texts(css("dialog .after li"))
-    == ["accounts@ alias margit@ forward books@firm.example outside address, starts getting it"]
+    == ["accounts@ alias margit@ forward books@firm.example outside, starts getting it"]
   expect tab.has_text(css(".draft-check"), "Gives new mail to books@firm.example.")
   tab.click("Try this row")
   expect counts_of(tab) == "0 2 8 2 11"

@@ -29,9 +29,11 @@ pub fn between(pasted: Rows, fixed: Rows) -> List<Change> {
 // What to do at the new host. It names only the targets that change, since a group can be large.
 pub fn Change.instruction(self) -> Text {
   now = @now else return "Remove its row."
-  was = @was else return "Create it as {now.spelled(@address)}."
+  if now.kind == :deleted { return "Make it refuse all mail." }
+  was = @was else Row(now.kind)
   (added, dropped) = (now.targets_beyond(was), was.targets_beyond(now))
   var steps = List<Text>()
+  if @was is none { steps.push("Create this {now.role(@address)}.") }
   if was.kind != now.kind {
     steps.push("Change from {was.kind.name} to {now.kind.name}.")
   }

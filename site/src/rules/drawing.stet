@@ -29,7 +29,8 @@ pub data Line {
   stops: List<Stop> = [],
   shared: Size = 0,
   parent: Size = 0,
-  is_fold: Bool = false,
+  // The ends that this line stands for, if it's a fold.
+  folded: List<Text> = [],
 }
 
 // `way` has the addresses on the way, without the first and the last.
@@ -77,7 +78,7 @@ fn draw(host: Host, home: Str, ends: [End]) -> List<Line> {
       tone,
       label: "{(group.size - kept).with_commas()} more",
       note: "each {tone.note}",
-      is_fold: true,
+      folded: group[kept..].map(end => end.address),
     })
   }
 

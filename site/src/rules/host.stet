@@ -7,7 +7,7 @@ pub data Host { rows: Rows, domains: Set<Text> }
 
 pub table Fate | is_read: Bool | is_dead_end: Bool | label: Str {
   kept         | true          | false             | "mailbox"
-  sent_outside | true          | false             | "outside address"
+  sent_outside | true          | false             | "outside"
   passed_on    | false         | false             | "passed on"
   deleted      | false         | true              | "deleted account"
   unknown      | false         | true              | "no such address"

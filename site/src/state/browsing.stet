@@ -21,7 +21,10 @@ task stay_at_exports {
   @chosen = :exports
 }
 
-pub fn go_to(next: Screen) { @chosen = next }
+pub fn go_to(next: Screen) {
+  @chosen = next
+  Window.scroll_to("sheet")
+}
 
 pub fn show_differences() { @query = Query {} }
 

@@ -2,7 +2,11 @@ section { margin-block-start: 2rem; outline: none; scroll-margin-block-start: ca
 header { display: flex; flex-wrap: wrap; align-items: center; gap: 0.5rem 1rem; margin-block-end: 0.5rem }
 h2 { font: 700 1.5rem var(--font-heading) }
 header label { width: auto; margin: 0; color: var(--muted-foreground); font-weight: 400 }
-input[type="search"] { width: min(20rem, 100%); margin-inline-start: auto }
+input[type="search"] { width: 100% }
+
+@media (min-width: 44rem) {
+  input[type="search"] { width: 20rem; margin-inline-start: auto }
+}
 
 section :global(.heads) { position: sticky; top: var(--masthead-height); z-index: 2; background: var(--background) }
 

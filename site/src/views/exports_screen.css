@@ -12,7 +12,7 @@
 .example > p { font: italic 0.95rem var(--font-heading) }
 .example :global(.figure) { border: 0 }
 
-.go { margin-block-start: 1.25rem; text-align: center }
+.go { display: grid; justify-items: center; gap: 0.4rem; margin-block-start: 1.25rem }
 .go button { padding: 0.6rem 2rem; font-size: 1rem }
 
 .guide { margin-block-start: 2rem; color: var(--muted-foreground) }

@@ -1,7 +1,9 @@
 // Where the two exports are pasted.
 import ../rules/rows { Kind }
 import ../rules/sample
+import ../rules/words
 import ../state/browsing
+import ../state/comparison
 import ../state/desk
 import ../state/pasted
 import ./export_field { ExportField }
@@ -47,6 +49,10 @@ pub view ExportsScreen() {
     >
       "Follow the mail"
     </button>
+    fixes = comparison.remaining_changes.size
+    if fixes > 0 {
+      <small>"The findings will include your {words.counted(fixes, "fix", "fixes")}."</small>
+    }
   </p>
   <FormatGuide/>
 }

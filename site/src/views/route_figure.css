@@ -50,7 +50,7 @@ li.fold path { stroke-dasharray: 2 3 }
 }
 
 .stop span { color: var(--foreground); font-size: 0.78rem; line-height: 16px }
-.stop span, .stop i, .landing b { direction: ltr; overflow: hidden; text-overflow: ellipsis; white-space: nowrap }
+.stop span, .stop i, .landing > * { direction: ltr; overflow: hidden; text-overflow: ellipsis; white-space: nowrap }
 
 .stop::before, .landing::before {
   content: "";
@@ -76,8 +76,8 @@ li.fold path { stroke-dasharray: 2 3 }
   padding-inline-start: 16px;
 }
 
-.landing b { flex: none; max-width: 100%; font-size: 0.85rem; line-height: 1.2 }
-.landing i { direction: ltr }
+.landing > * { flex: none; max-width: 100%; line-height: 1.2 }
+.landing b { font-size: 0.85rem }
 .landing::before { width: 9px; height: 9px; margin-inline-start: 0; background: var(--tone) }
 
 /* Each kind of ending has its own shape, so that none is told by color alone. */

@@ -2,10 +2,13 @@
 // Only the lines are SVG. The labels are ordinary text, so they keep their size at any width.
 import ../rules/drawing { Line }
 import ../rules/figure { Figure }
+import ../rules/words
 
 // Heights are in pixels, and distances across are percentages of a line's length.
 const line_height = 40
 const bend_width = 12
+
+const most_in_a_tip = 30
 
 pub view RouteFigure(figure: Figure, is_faded: Bool = false, children: view()) {
   <article
@@ -45,7 +48,7 @@ view Side(title: Str, lines: [Line], children: view(), ...div) {
 }
 
 view Branch(row: Int, line: Line) {
-  <li data-tone={line.tone} class.fold={line.is_fold} style.height="{line_height}px">
+  <li data-tone={line.tone} class.fold={not line.folded.is_empty()} style.height="{line_height}px">
     <div class="wire">
       <svg viewBox="0 0 100 {line_height}" preserveAspectRatio="none" aria-hidden="true">
         <Wire shared={line.shared} rows_up={row - line.parent}/>
@@ -63,7 +66,7 @@ view Branch(row: Int, line: Line) {
       }
     </div>
     <div class="landing">
-      <b data-tip={line.label}>{line.label}</b> " " <i>{line.note}</i>
+      <b data-tip={tip_for(line)}>{line.label}</b> " " <i>{line.note}</i>
     </div>
   </li>
 }
@@ -76,6 +79,11 @@ view Wire(shared: Int, rows_up: Int) {
   middle = x + bend_width / 2
 
   <path d="M{x} {top}C{middle} {top} {middle} {y} {x + bend_width} {y}H100"/>
+}
+
+// A label may be cut short, or may stand for several addresses.
+fn tip_for(line: Line) -> Text {
+  if line.folded.is_empty() { line.label } else { words.name_some(line.folded, "", most_in_a_tip) }
 }
 
 fn stop_x(index: Int) -> Int { 31 + 41 * index }
