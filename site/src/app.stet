@@ -13,6 +13,14 @@ import ./views/changes_screen { ChangesScreen }
 import ./views/exports_screen { ExportsScreen }
 import ./views/findings_screen { FindingsScreen }
 
+// No fix, acceptance or undo can alter the pasted exports. Only their own screen and starting over
+// do.
+claim never uses pasted.set_old except [ExportsScreen, desk.start_over, desk.open_sample]
+claim never uses pasted.set_new except [ExportsScreen, desk.start_over, desk.open_sample]
+
+// A customer's addresses never leave the browser.
+claim never uses network
+
 view Page() {
   live locked: List<Int> = if pasted.is_ready {
     []

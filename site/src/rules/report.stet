@@ -15,6 +15,9 @@ pub type Report {
 pub fn Report.new(hosts: Hosts) -> Report {
   // Every address has one finding, and there are no others.
   claim every address: Text { result.findings.has(address) == hosts.lists(address) }
+  claim every address, found in result.findings {
+    identical(found, finding.examine(hosts, address))
+  }
 
   // For the addresses that are listed, the new readers are exactly right.
   claim every address: Text {
