@@ -24,30 +24,11 @@ pub view AddressList() {
   live unlisted = shortlist.unlisted(comparison.hosts, browsing.query.search)
 
   <section id="addresses" aria-label="Addresses" tabindex="-1">
-    <header>
-      <h2>{title(browsing.query, @matches.size)}</h2>
-      if browsing.query != (Query {}) {
-        <button class="link" on.click={browsing.show_differences()}>"Show all differences"</button>
-      }
-      <label><input type="checkbox" checked={edit @is_undecided_only}/>"Only undecided"</label>
-      if browsing.query != (Query {}) and @undecided.size > 1 {
-        <button
-          class="small"
-          on.click={decisions.accept_all(
-            @undecided.map(address => comparison.report.findings[address])
-          )}
-        >
-          "Accept all {@undecided.size.with_commas()}"
-        </button>
-      }
-      <input
-        type="search"
-        aria-label="Find an address or a reader"
-        placeholder="Find an address or a reader"
-        value={browsing.query.search}
-        on.input={browsing.search(value)}
-      />
-    </header>
+    <Toolbar
+      count={@matches.size}
+      undecided={@undecided}
+      is_undecided_only={edit @is_undecided_only}
+    />
     <ColumnHeads/>
     if @unlisted is some(found) {
       <RouteFigure figure={Figure(comparison.hosts, found)}>
@@ -69,6 +50,34 @@ pub view AddressList() {
     />
   </section>
   if @fixing is some(address) { <FixDialog address={address} on.close={@fixing = none}/> }
+}
+
+view Toolbar(count: Int, undecided: [Text], edit is_undecided_only: Bool) {
+  live is_narrowed = browsing.query != Query {}
+
+  fn accept_all() {
+    decisions.accept_all(undecided.map(address => comparison.report.findings[address]))
+  }
+
+  <header>
+    <h2>{title(browsing.query, count)}</h2>
+    if @is_narrowed {
+      <button class="link" on.click={browsing.show_differences()}>"Show all differences"</button>
+    }
+    <label><input type="checkbox" checked={edit @is_undecided_only}/>"Only undecided"</label>
+    if @is_narrowed and undecided.size > 1 {
+      <button class="small" on.click={accept_all()}>
+        "Accept all {undecided.size.with_commas()}"
+      </button>
+    }
+    <input
+      type="search"
+      aria-label="Find an address or a reader"
+      placeholder="Find an address or a reader"
+      value={browsing.query.search}
+      on.input={browsing.search(value)}
+    />
+  </header>
 }
 
 fn title(query: Query, count: Int) -> Text {
