@@ -22,9 +22,9 @@ test "each figure runs from the address to its old and new readers" {
 test "a branch is drawn from the line that it leaves" {
   tab = open_sample()
   expect tab.attribute(css("[aria-label='press@'] .before li:last-child path"), "d")
-    == "M81 -20C87 -20 87 20 93 20H100"
+    == "M81 -22C87 -22 87 22 93 22H100"
   expect tab.attribute(css("[aria-label='sales@'] .after li:last-child path"), "d")
-    == "M0 -60C6 -60 6 20 12 20H100"
+    == "M0 -66C6 -66 6 22 12 22H100"
 }
 
 test "the first screen shows an example" {

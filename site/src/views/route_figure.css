@@ -19,7 +19,8 @@
 
 .faded ul, .faded .note { opacity: 0.6 }
 
-h3 { font: 700 1.25rem/1.2 var(--font-heading); overflow-wrap: anywhere }
+h3 { font: 700 1.25rem/24px var(--font-heading); overflow-wrap: anywhere }
+h3.long { font-size: 0.95rem }
 header p { color: var(--muted-foreground); font-size: 0.75rem }
 header .kicker { margin-inline-end: 0.2rem; color: var(--verdict); font-size: 0.68rem }
 footer { display: flex; flex-wrap: wrap; align-items: start; gap: 0.35rem }
@@ -77,7 +78,16 @@ li.fold path { stroke-dasharray: 2 3 }
 }
 
 .landing > * { flex: none; max-width: 100%; line-height: 1.2 }
-.landing b { font-size: 0.85rem }
+.landing b {
+  display: -webkit-box;
+  -webkit-box-orient: vertical;
+  -webkit-line-clamp: 2;
+  font-size: 0.85rem;
+  line-height: 1.08;
+  white-space: normal;
+  overflow-wrap: anywhere;
+}
+
 .landing::before { width: 9px; height: 9px; margin-inline-start: 0; background: var(--tone) }
 
 /* Each kind of ending has its own shape, so that none is told by color alone. */
@@ -101,10 +111,11 @@ li.fold path { stroke-dasharray: 2 3 }
   header { grid-area: 1 / 2; text-align: center }
   footer { grid-area: 2 / 2; justify-content: center }
 
-  h3 { display: flex; align-items: start; gap: 0.5rem; padding-block-start: 8px }
+  h3 { display: flex; align-items: start; gap: 0.5rem; padding-block-start: 10px }
   h3::before, h3::after { content: ""; flex: 1; margin-block-start: 11.5px; border-block-start: 1px solid var(--unchanged) }
 
   .before { grid-area: 1 / 1 / 3; direction: rtl }
+  .before .landing { text-align: right }
   .before svg { scale: -1 1 }
   .after { grid-area: 1 / 3 / 3 }
   .note { margin-inline-start: 12% }

@@ -5,9 +5,10 @@ import ../rules/figure { Figure }
 import ../rules/words
 
 // Heights are in pixels, and distances across are percentages of a line's length.
-const line_height = 40
+const line_height = 44
 const bend_width = 12
 
+const long_name = 20
 const most_in_a_tip = 30
 
 pub view RouteFigure(figure: Figure, is_faded: Bool = false, children: view()) {
@@ -18,7 +19,7 @@ pub view RouteFigure(figure: Figure, is_faded: Bool = false, children: view()) {
     aria-label={figure.name}
   >
     <header>
-      <h3>{figure.name}</h3>
+      <h3 class.long={figure.name.size > long_name}>{figure.name}</h3>
       <p><span class="kicker">{figure.verdict.label}</span> " " <span>{figure.roles}</span></p>
     </header>
     <Side class="before" title="Old host" lines={figure.before}/>
