@@ -78,3 +78,23 @@ test "a fold names what's in it" {
   expect lines_of(tab, "a@", "before").last() == "2 more each stops getting it"
   expect tab.attribute(css("li.fold b"), "data-tip") == "p4@y.test and p5@y.test"
 }
+
+test "hops are placed in order, outward from the address, and each line has its tone" {
+  tab = open_sample()
+  tab.resize(1280, 900)
+  across = [
+    ".before .landing",
+    ".before .stop:last-child",
+    ".before .stop:first-of-type",
+    "h3",
+    ".after .stop",
+    ".after .landing",
+  ].map(part => tab.bounding_box(css("[aria-label='invoices@'] {part}")).x)
+  for i in 1..across.size { expect across[i - 1] < across[i] }
+  expect tab.texts(css("[aria-label='sales@'] [data-tone=gained] b")) == ["oskar@homemail.example"]
+}
+
+test "only the domain with the most rows is left out of an address" {
+  tab = open_with("a@y.test mailbox / a@ mailbox / b@ mailbox", "b@ mailbox")
+  expect drawn_in(tab) == "a@y.test a@"
+}

@@ -82,3 +82,13 @@ test "a row can be removed by hand" {
   expect lines_of(tab, "press@", "after")
     == ["*@ catch-all reception@ forward june@ mailbox, starts getting it"]
 }
+
+test "adding a member by hand keeps the group's others" {
+  tab = open_sample()
+  tab.click("Fix sales@")
+  tab.type("Sends mail on to", "WE")
+  tab.click(css("[role=option]", text: "wen@marlowe.example"))
+  tab.click("Try this row")
+  tab.click("Changes 1")
+  expect tab.texts(css("td.instruction")) == ["Send to wen@marlowe.example."]
+}

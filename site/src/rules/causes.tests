@@ -21,3 +21,10 @@ test "a difference is explained by the rows that cause it" {
   hosts = hosts_of("p@ mailbox / q@ mailbox / {before}", "p@ mailbox / q@ mailbox / {after}")
   expect explain(hosts, finding.examine(hosts, "a@x.test")) == explanation
 }
+
+test "past three causes, the rest are counted" {
+  group = "a@ group b@ c@ d@ e@"
+  hosts = hosts_of("{group} / b@ mailbox / c@ mailbox / d@ mailbox / e@ mailbox", group)
+  explanation = explain(hosts, finding.examine(hosts, "a@x.test"))
+  expect explanation.ends_with("d@ has no row on the new host; 1 more row differs.")
+}

@@ -56,3 +56,8 @@ test "a fix does what its effect foretold" (old_list: Listing, new_list: Listing
     }
   }
 }
+
+test "a mailbox that's sent straight to its old readers still keeps its own copy" {
+  hosts = hosts_of("a@ mailbox b@ / b@ alias p@ / p@ mailbox", "a@ mailbox b@ / p@ mailbox")
+  expect offered(hosts, "a@").last() == "Send a@ straight to a@ and p@: Mends a@."
+}
