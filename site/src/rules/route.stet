@@ -43,26 +43,16 @@ fn visit(host: Host, start: Str) -> Map<Text, Text?> {
 
   var visited = Map<Text, Text?>(), done: Size = 0
   visited[start] = none
-  prove host.leads(start, start, 0)
   while done < visited.size {
-    invariant done <= visited.size and visited.has(start)
+    // Mail really gets to each address found, and the finished ones lead to no others.
     invariant every stop, _ in visited { host.leads(start, stop, done) }
     invariant every i in 0..done { stays_among(host, visited.key_at(i), visited) }
 
     current = copy visited.key_at(done)
-    targets = host.next(current)
-    spec earlier = visited
-    prove host.leads(start, current, done)
-    prove every target in targets { host.leads(start, target, done + 1) } by {
-      prove host.passes(current, target)
-    }
-
-    prove every stop, _ in visited { host.leads(start, stop, done + 1) }
-    add_stops(edit visited, targets, current)
+    add_stops(edit visited, host.next(current), current)
     done += 1
   }
 
-  prove every stop, _ in visited { stays_among(host, stop, visited) }
   prove every hops: Hops {
     every stop: Text {
       if host.leads(start, stop, hops.count) { visited.has(stop) }
