@@ -67,9 +67,14 @@ view Branch(row: Int, line: Line) {
       }
     </div>
     <div class="landing">
-      <b data-tip={tip_for(line)}>{line.label}</b> " " <i>{line.note}</i>
+      <b data-tip={tip_for(line)}><Breakable address={line.label}/></b> " " <i>{line.note}</i>
     </div>
   </li>
+}
+
+// If an address needs two lines, it breaks after its @.
+view Breakable(address: Str) {
+  for i, part in address.split_inclusive('@') key i { {part} <wbr/> }
 }
 
 // A wire leaves its parent's just past their last shared stop, and bends down to its own row.
