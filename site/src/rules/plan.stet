@@ -17,7 +17,14 @@ pub Plan is Json
 
 pub fn Plan.new() -> Plan { Plan { fixes: Map(), accepted: Map() } }
 
-pub fn Plan.try_fix(edit self, fix: Fix) { @fixes[fix.address] = fix }
+pub fn Plan.try_fix(edit self, fix: Fix) {
+  claim @fixes.get(fix.address) == fix
+  claim every other: Text {
+    other == fix.address or @fixes.get(other) == (old @fixes).get(other)
+  }
+
+  @fixes[fix.address] = fix
+}
 
 pub fn Plan.drop_fix(edit self, address: Str) { @fixes.retain((fixed, _) => fixed != address) }
 
