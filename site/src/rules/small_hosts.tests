@@ -7,6 +7,7 @@ pub table Name | address: Str {
   cy           | "cy@x.test"
   di           | "di@y.test"
   anyone       | "*@x.test"
+  anyone_at_y  | "*@y.test"
 }
 
 pub type Listing = List<(Name, Kind, List<Name>)>
@@ -14,7 +15,8 @@ pub type Listing = List<(Name, Kind, List<Name>)>
 pub fn rows_from(listing: Listing) -> Rows {
   var rows: Rows = Map()
   for (name, kind, targets) in listing {
-    row = Row(kind, targets.first_items(2).map(target => target.address))
+    people = targets.filter(target => target is not :anyone | :anyone_at_y)
+    row = Row(kind, people.map(target => target.address))
     if row.flaw(name.address) is none { rows[name.address] = row }
   }
 

@@ -1,0 +1,86 @@
+// Generated pairs of hosts that look almost alike, as real ones do. They have up to three domains
+// with a catch-all each, outside readers, and groups too large to be named or drawn in full.
+import random
+import ./hosts { Hosts }
+import ./model
+import ./rows { Kind, Row, Rows }
+
+// Some names and domains end with others, so that a loose comparison mixes them up.
+const names: List<Text> = ["ann", "joann", "bo", "cy", "di"]
+const domains: List<Text> = ["x.test", "shop.x.test", "y.test"]
+const outsiders: List<Text> = ["ann@else.test", "bo@else.test", "ann@x.test.example"]
+
+const own_addresses = domains.flat_map(domain => names.map(name => "{name}@{domain}"))
+const row_addresses = own_addresses + domains.map(domain => "*@{domain}")
+const all_targets = own_addresses + outsiders
+
+pub fn from_seed(seed: u32) -> Hosts {
+  var rng = random.new(seed), before: Rows = Map()
+  for address in row_addresses { redraw(edit rng, edit before, address) }
+  var after = copy before
+  for _ in 0..=rng.below(8) {
+    redraw(edit rng, edit after, row_addresses[rng.below(row_addresses.size)])
+  }
+
+  for _ in 0..rng.below(5) { add_target(edit rng, edit after) }
+  Hosts(before, after)
+}
+
+// Gives the address another row, or none.
+fn redraw(edit rng: random.Rng, edit rows: Rows, address: Str) {
+  rows.swap_remove(address)
+  is_catch_all = address.starts_with("*")
+  if rng.chance(if is_catch_all { 0.1 } else { 0.35 }) { return }
+  size = if rng.chance(0.4) { rng.below(12) } else { 1 }
+  row = if not is_catch_all and rng.chance(0.55) {
+    Row(:mailbox)
+  } else {
+    targets = List.filled_by(size, _ => all_targets[rng.below(all_targets.size)])
+    Row(Kind.all[rng.below(Kind.all.size)], targets)
+  }
+
+  if row.flaw(address) is none { rows[address] = row }
+}
+
+// One more target can start a bounce or a loop, and leave the readers as they were.
+fn add_target(edit rng: random.Rng, edit rows: Rows) {
+  address = rng.choice(rows.keys()) else return
+  row = copy rows[address]
+  rows[address] = Row(row.kind, row.targets + rng.sample(own_addresses, 1))
+}
+
+test "the hard cases each turn up in at least one pair in ten" {
+  pairs = List.filled_by(100, seed => model.outcomes(from_seed(u32(seed))).values())
+  is_common = each(
+    passes_between_catch_alls, meets_a_catch_all_late, gains_many_readers, only_starts_to_bounce,
+    only_starts_to_loop,
+  )
+  expect pairs.count(outcomes => outcomes.any(is_common)) >= 10
+}
+
+fn ways_to_new_readers(outcome: model.Outcome) -> List<List<Text>> {
+  outcome.after.ways.filter(way => not outcome.before.readers.has(way[way.size - 1]))
+}
+
+fn passes_between_catch_alls(outcome: model.Outcome) -> Bool {
+  ways_to_new_readers(outcome).any(way => way.count(stop => stop.starts_with("*")) > 1)
+}
+
+fn meets_a_catch_all_late(outcome: model.Outcome) -> Bool {
+  ways_to_new_readers(outcome)
+    .any(way => (way.find_where(stop => stop.starts_with("*")) else 0) > 1)
+}
+
+fn gains_many_readers(outcome: model.Outcome) -> Bool { outcome.gained().size > 5 }
+
+fn only_starts_to_bounce(outcome: model.Outcome) -> Bool {
+  outcome.verdict == :bouncing
+    and outcome.before.dead_ends.is_empty()
+    and outcome.before.readers == outcome.after.readers
+}
+
+fn only_starts_to_loop(outcome: model.Outcome) -> Bool {
+  outcome.verdict == :looping
+    and outcome.before.circles.is_empty()
+    and outcome.before.readers == outcome.after.readers
+}
