@@ -23,10 +23,23 @@ pub fn Plan.try_fix(edit self, fix: Fix) {
     other == fix.address or @fixes.get(other) == (old @fixes).get(other)
   }
 
+  claim identical(@accepted, old @accepted)
+
   @fixes[fix.address] = fix
 }
 
-pub fn Plan.drop_fix(edit self, address: Str) { @fixes.retain((fixed, _) => fixed != address) }
+pub fn Plan.drop_fix(edit self, address: Str) {
+  claim not @fixes.has(address)
+
+  // Taking back one fix loses none of her other decisions.
+  claim every other: Text {
+    other == address or @fixes.get(other) == (old @fixes).get(other)
+  }
+
+  claim identical(@accepted, old @accepted)
+
+  @fixes.retain((fixed, _) => fixed != address)
+}
 
 // A fix for another domain is left over from another customer's exports, and does nothing.
 pub fn Plan.laid_over(self, pasted: Hosts) -> Hosts {
@@ -49,20 +62,36 @@ pub fn Plan.laid_over(self, pasted: Hosts) -> Hosts {
 
 pub fn Plan.accept(edit self, found: Finding) {
   claim @accepts(found)
+  claim identical(@fixes, old @fixes)
 
-  // Accepting one difference never accepts a later one with other readers, or another address's.
+  // An acceptance is for one exact difference, and lasts for as long as that's the difference.
   claim every other: Finding {
     if other.address != found.address {
       @accepts(other) == (old self).accepts(other)
-    } else if @accepts(other) {
-      other.verdict == found.verdict and other.gained == found.gained and other.lost == found.lost
+    } else {
+      @accepts(other) == is_same_difference(found, other)
     }
   }
 
   @accepted[found.address] = difference_in(found)
 }
 
-pub fn Plan.reopen(edit self, address: Str) { @accepted.swap_remove(address) }
+spec fn is_same_difference(seen: Finding, now: Finding) -> Bool {
+  seen.verdict == now.verdict
+    and seen.gained == now.gained
+    and seen.lost == now.lost
+    and seen.after.dead_ends == now.after.dead_ends
+}
+
+pub fn Plan.reopen(edit self, address: Str) {
+  claim every found: Finding {
+    @accepts(found) == (found.address != address and (old self).accepts(found))
+  }
+
+  claim identical(@fixes, old @fixes)
+
+  @accepted.swap_remove(address)
+}
 
 pub fn Plan.accepts(self, found: Finding) -> Bool {
   @accepted.get(found.address) is some(seen) and seen == difference_in(found)

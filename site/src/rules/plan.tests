@@ -12,6 +12,31 @@ test "an acceptance lapses while the difference is another one" {
   expect plan.accepts(finding.examine(plan.laid_over(pasted), "a@x.test"))
 }
 
+fn finding_for_a(after: Str) -> Finding {
+  finding.examine(hosts_of("a@ mailbox", after), "a@x.test")
+}
+
+test "an accepted bounce is open again when it bounces somewhere else" {
+  (after, is_open) = each(
+    ("a@ group gone@ other@", true),
+    ("a@ group gone@ left@ other@", true),
+    ("a@ group gone@", true),
+    ("a@ group left@ via@ / via@ alias gone@", false),
+  )
+  var plan = Plan()
+  plan.accept(finding_for_a("a@ group gone@ left@"))
+  expect plan.leaves_open(finding_for_a(after)) == is_open
+}
+
+test "taking back a fix leaves the one for a similar address" {
+  similar = each("joann@x.test", "nn@x.test", "ann@x.test.example", "ann@shop.x.test")
+  pasted = hosts_of("ann@ mailbox / {similar} mailbox", "p@ mailbox")
+  var plan = Plan()
+  for address in ["ann@x.test", similar] { plan.try_fix(Fix { address, row: Row(:mailbox) }) }
+  plan.drop_fix("ann@x.test")
+  expect plan.laid_over(pasted).after.rows.keys() == ["p@x.test", similar]
+}
+
 test "a fix doesn't carry over to another customer's exports" {
   var plan = Plan()
   plan.try_fix(alias_a(["p@x.test"]))
