@@ -9,7 +9,15 @@ pub data Fix { address: Text, row: Row? }
 pub Fix is Json
 
 // What she saw when she accepted an address's difference.
-data Difference { verdict: Verdict, gained: Set<Text>, lost: Set<Text>, dead_ends: Set<Text> }
+data Difference {
+  verdict: Verdict,
+  gained: Set<Text>,
+  lost: Set<Text>,
+  dead_ends: Set<Text>,
+  // Older plans were saved without this, so a loop that they accepted is open again.
+  circle: Set<Text> = Set(),
+}
+
 Difference is Json
 
 pub type Plan { fixes: Map<Text, Fix>, accepted: Map<Text, Difference> }
@@ -81,6 +89,7 @@ spec fn is_same_difference(seen: Finding, now: Finding) -> Bool {
     and seen.gained == now.gained
     and seen.lost == now.lost
     and seen.after.dead_ends == now.after.dead_ends
+    and every stop: Text { seen.after.circle.has(stop) == now.after.circle.has(stop) }
 }
 
 pub fn Plan.reopen(edit self, address: Str) {
@@ -107,5 +116,6 @@ fn difference_in(found: Finding) -> Difference {
     gained: found.gained,
     lost: found.lost,
     dead_ends: found.after.dead_ends,
+    circle: Set.of(found.after.circle),
   }
 }

@@ -28,6 +28,23 @@ test "an accepted bounce is open again when it bounces somewhere else" {
   expect plan.leaves_open(finding_for_a(after)) == is_open
 }
 
+test "an accepted loop is open again when it loops somewhere else" {
+  (after, is_open) = each(
+    ("a@ alias b@ / b@ alias d@ / d@ alias b@", true),
+    ("a@ alias b@ / b@ alias c@ / c@ alias a@", true),
+    ("a@ alias c@ / b@ alias c@ / c@ alias b@", false),
+  )
+  var plan = Plan()
+  plan.accept(finding_for_a("a@ alias b@ / b@ alias c@ / c@ alias b@"))
+  expect plan.leaves_open(finding_for_a(after)) == is_open
+}
+
+test "a plan that was saved before loops were recorded can still be read" {
+  seen = `{"verdict": "bouncing", "gained": [], "lost": ["a@x.test"], "dead_ends": ["a@x.test"]}`
+  plan = json.decode<Plan>(`{"fixes": {}, "accepted": {"a@x.test": ` + seen + `}}`)
+  expect plan.accepts(finding_for_a("a@ deleted"))
+}
+
 test "taking back a fix leaves the one for a similar address" {
   similar = each("joann@x.test", "nn@x.test", "ann@x.test.example", "ann@shop.x.test")
   pasted = hosts_of("ann@ mailbox / {similar} mailbox", "p@ mailbox")
