@@ -29,6 +29,14 @@ pub fn examine(hosts: Hosts, address: Str) -> Finding {
     result.gained.has(reader) == hosts.starts_delivering(address, reader)
   }
 
+  claim every reader: Text {
+    result.lost.has(reader) == hosts.stops_delivering(address, reader)
+  }
+
+  claim every end: Text {
+    result.after.dead_ends.has(end) == hosts.after.bounces_at(address, end)
+  }
+
   // "Unchanged" never hides someone who starts or stops getting the mail.
   claim if result.verdict == :unchanged {
     every reader: Text {

@@ -20,6 +20,8 @@ pub fn Host.role(self, address: Str) -> Text { @rows.get(address)?.role(address)
 
 pub fn Host.fate(self, address: Str) -> Fate {
   claim result.is_read == @is_inbox(address)
+  claim result.is_dead_end == @is_dead_end(address)
+  claim (result is :deleted | :unknown) == @refuses(address)
 
   // A message never vanishes: it's read, it bounces, or it goes on.
   claim result.is_read or result.is_dead_end or any next: Text { @passes(address, next) }
@@ -54,6 +56,20 @@ pub spec fn Host.is_inbox(self, address: Str) -> Bool {
   }
 }
 
+// The host refuses a deleted account, and an address of the customer's with no row or catch-all.
+pub spec fn Host.refuses(self, address: Str) -> Bool {
+  match @rows.get(address) {
+    some(row) => row.kind == :deleted
+    none => @owns(address) and not @rows.has("*@{addresses.domain(address)}")
+  }
+}
+
+// Mail also bounces at a row that neither keeps it nor has anyone to pass it to.
+pub spec fn Host.is_dead_end(self, address: Str) -> Bool {
+  @refuses(address)
+    or (@rows.get(address) is some(row) and row.kind != :mailbox and row.targets.is_empty())
+}
+
 // An address passes mail to its row's targets. If it has no row, a catch-all takes its mail.
 pub spec fn Host.passes(self, from: Str, to: Str) -> Bool {
   match @rows.get(from) {
@@ -79,4 +95,8 @@ pub spec fn Host.reaches(self, from: Str, to: Str) -> Bool {
 
 pub spec fn Host.delivers(self, address: Str, reader: Str) -> Bool {
   @is_inbox(reader) and @reaches(address, reader)
+}
+
+pub spec fn Host.bounces_at(self, address: Str, end: Str) -> Bool {
+  @is_dead_end(end) and @reaches(address, end)
 }

@@ -43,3 +43,7 @@ pub fn Hosts.short(self, address: Str) -> Text { addresses.short(address, @home)
 pub spec fn Hosts.starts_delivering(self, address: Str, reader: Str) -> Bool {
   @after.delivers(address, reader) and not @before.delivers(address, reader)
 }
+
+pub spec fn Hosts.stops_delivering(self, address: Str, reader: Str) -> Bool {
+  @before.delivers(address, reader) and not @after.delivers(address, reader)
+}

@@ -13,6 +13,7 @@ pub data Route {
 
 pub fn follow(host: Host, address: Str) -> Route {
   claim every reader: Text { result.readers.has(reader) == host.delivers(address, reader) }
+  claim every end: Text { result.dead_ends.has(end) == host.bounces_at(address, end) }
 
   visited = visit(host, address)
   var readers = Set<Text>(), dead_ends = Set<Text>()
@@ -20,6 +21,10 @@ pub fn follow(host: Host, address: Str) -> Route {
     invariant every reader: Text {
       readers.has(reader)
         == (visited.has(reader) and not _rest.has(reader) and host.is_inbox(reader))
+    }
+
+    invariant every end: Text {
+      dead_ends.has(end) == (visited.has(end) and not _rest.has(end) and host.is_dead_end(end))
     }
 
     fate = host.fate(stop)
