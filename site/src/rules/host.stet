@@ -100,3 +100,27 @@ pub spec fn Host.delivers(self, address: Str, reader: Str) -> Bool {
 pub spec fn Host.bounces_at(self, address: Str, end: Str) -> Bool {
   @is_dead_end(end) and @reaches(address, end)
 }
+
+// A message that leaves this address gets back to it.
+pub spec fn Host.comes_back_to(self, stop: Str) -> Bool {
+  any last: Text { @reaches(stop, last) and @passes(last, stop) }
+}
+
+pub spec fn Host.loops(self, address: Str) -> Bool {
+  any stop: Text { @reaches(address, stop) and @comes_back_to(stop) }
+}
+
+// Each of these addresses passes mail to the next.
+pub spec fn Host.is_way(self, stops: [Text]) -> Bool {
+  every i in 1..stops.size { @passes(stops[i - 1], stops[i]) }
+}
+
+// The last passes it back to the first, too.
+pub spec fn Host.is_circle(self, stops: [Text]) -> Bool {
+  stops.size > 0 and @is_way(stops) and @passes(stops[stops.size - 1], stops[0])
+}
+
+// Tells the prover which number of hops to try.
+pub proof fn count_hops(host: Host, from: Str, to: Str, count: Int) {
+  claim if host.leads(from, to, count) { host.reaches(from, to) }
+}

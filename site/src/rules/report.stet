@@ -1,7 +1,7 @@
 // Compares every address that either host lists.
 import ./addresses
 import ./finding { Finding, Verdict }
-import ./host { Hops, Host }
+import ./host { Hops, Host, count_hops }
 import ./hosts { Hosts }
 
 part report_proofs

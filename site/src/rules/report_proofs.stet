@@ -55,8 +55,3 @@ proof fn takes_one_more_hop(host: Host, address: Str, catch_all: Str, hops: Int)
 
   if hops > 0 { takes_one_more_hop(host, address, catch_all, hops - 1) }
 }
-
-// Tells the prover which number of hops to try.
-proof fn count_hops(host: Host, from: Str, to: Str, count: Int) {
-  claim if host.leads(from, to, count) { host.reaches(from, to) }
-}

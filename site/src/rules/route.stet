@@ -1,5 +1,5 @@
 // Follows a message through every alias, group, forward and catch-all to where it ends.
-import graph
+import ./circles
 import ./host { Hops, Host }
 
 pub data Route {
@@ -14,6 +14,9 @@ pub data Route {
 pub fn follow(host: Host, address: Str) -> Route {
   claim every reader: Text { result.readers.has(reader) == host.delivers(address, reader) }
   claim every end: Text { result.dead_ends.has(end) == host.bounces_at(address, end) }
+  claim result.circle.is_empty() == not host.loops(address)
+  claim result.circle.is_empty() or host.is_circle(result.circle)
+  claim every stop in result.circle { host.reaches(address, stop) }
 
   visited = visit(host, address)
   var readers = Set<Text>(), dead_ends = Set<Text>()
@@ -32,7 +35,7 @@ pub fn follow(host: Host, address: Str) -> Route {
     if fate.is_dead_end { dead_ends.add(stop) }
   }
 
-  Route { readers, dead_ends, circle: find_circle(host, visited.keys()), visited }
+  Route { readers, dead_ends, circle: circles.find(host, address), visited }
 }
 
 // The shortest way from the route's own address to one that it visits, with both ends.
@@ -97,12 +100,4 @@ proof fn nothing_is_missed(host: Host, start: Str, visited: Map<Text, Text?>, ho
   }
 
   if hops > 0 { nothing_is_missed(host, start, visited, hops - 1) }
-}
-
-fn find_circle(host: Host, stops: [Text]) -> List<Text> {
-  hops = stops.flat_map(from => host.next(from).map(to => (from, to)))
-  match graph.dependency_order(stops, hops) {
-    :sorted(_) => []
-    :cycle(circle) => circle
-  }
 }

@@ -47,3 +47,17 @@ test "a chain of two thousand hops is followed to its end" {
   chain = List.filled_by(2000, i => "h{i}@ alias h{i + 1}@").join(" / ")
   expect shorten(route_of_a("a@ alias h0@ / {chain} / h2000@ mailbox").readers.keys()) == "h2000@"
 }
+
+test "a loop of two thousand hops is found whole, and in order" {
+  chain = List.filled_by(2000, i => "h{i}@ alias h{(i + 1) % 2000}@").join(" / ")
+  expect route_of_a("a@ alias h0@ / {chain}").circle == List.filled_by(2000, i => "h{i}@x.test")
+}
+
+test "groups that share their members aren't searched once for each way to them" {
+  layers = List.filled_by(60, i => {
+    "l{i}@ group l{i + 1}@ r{i + 1}@ / r{i}@ group l{i + 1}@ r{i + 1}@"
+  })
+
+  route = route_of_a("a@ group l0@ z@ / {layers.join(" / ")} / z@ alias z@")
+  expect route.circle == ["z@x.test"]
+}
