@@ -1,7 +1,10 @@
 // What the move does to one address.
 import json { Json }
+import ./host { Hops, Host }
 import ./hosts { Hosts }
 import ./route { Route }
+
+part finding_proofs
 
 // The most urgent comes first.
 pub table Verdict | label: Str  | is_trouble: Bool {
@@ -37,6 +40,15 @@ pub fn examine(hosts: Hosts, address: Str) -> Finding {
     result.after.dead_ends.has(end) == hosts.after.bounces_at(address, end)
   }
 
+  claim result.after.circle.is_empty() == not hosts.after.loops(address)
+  claim result.verdict == verdict_for(hosts, address)
+
+  // No loop is hidden, and nor is a bounce of mail that someone used to get, whoever reads it now.
+  claim if hosts.after.loops(address) { result.verdict == :looping }
+  claim if hosts.after.bounces(address) and hosts.before.has_reader(address) {
+    result.verdict is :bouncing | :looping
+  }
+
   // "Unchanged" never hides someone who starts or stops getting the mail.
   claim if result.verdict == :unchanged {
     every reader: Text {
@@ -51,6 +63,7 @@ pub fn examine(hosts: Hosts, address: Str) -> Finding {
 
   before = route.follow(hosts.before, address)
   after = route.follow(hosts.after, address)
+  proof refused_mail_goes_nowhere(hosts.after, address)
   Finding {
     address,
     verdict: judge(hosts, address, before, after),
@@ -61,6 +74,16 @@ pub fn examine(hosts: Hosts, address: Str) -> Finding {
   }
 }
 
+// README.md's table of verdicts, in terms of what the hosts do and not of what the search found.
+spec fn verdict_for(hosts: Hosts, address: Str) -> Verdict {
+  was_read = hosts.before.has_reader(address)
+  if not was_read and hosts.after.refuses(address) { return :unchanged }
+  if hosts.after.loops(address) { return :looping }
+  if hosts.after.bounces(address) { return :bouncing }
+  if hosts.keeps_readers(address) { return :unchanged }
+  if not was_read and not hosts.before.rows.has(address) { :new } else { :rerouted }
+}
+
 // Every address that the mail visits on either host.
 pub fn Finding.stops(self) -> List<Text> {
   Set.of(@after.visited.keys() + @before.visited.keys()).into_list()
@@ -69,6 +92,13 @@ pub fn Finding.stops(self) -> List<Text> {
 // An address can be several things at once, such as a group with one new member and one deleted
 // one. It gets the first verdict here that fits.
 fn judge(hosts: Hosts, address: Str, before: Route, after: Route) -> Verdict {
+  proved require before.readers.is_empty() == not hosts.before.has_reader(address)
+  proved require after.readers.is_empty() == not hosts.after.has_reader(address)
+  proved require (before.readers == after.readers) == hosts.keeps_readers(address)
+  proved require after.dead_ends.is_empty() == not hosts.after.bounces(address)
+  proved require after.circle.is_empty() == not hosts.after.loops(address)
+  claim result == verdict_for(hosts, address) by { refused_mail_goes_nowhere(hosts.after, address) }
+
   // Closing an address that nobody was reading isn't news.
   is_unread = before.readers.is_empty() and after.readers.is_empty()
   if is_unread and hosts.after.fate(address) is :deleted | :unknown { return :unchanged }

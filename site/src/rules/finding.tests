@@ -18,6 +18,8 @@ test "an address gets the verdict that fits it first" {
     ("", "a@ group", Verdict.bouncing),
     ("a@ alias b@y.test / b@y.test mailbox", "a@ alias b@y.test", Verdict.bouncing),
     ("a@ alias p@", "a@ group p@ a@ gone@", Verdict.looping),
+    ("a@ mailbox", "a@ mailbox b@ / b@ alias a@", Verdict.looping),
+    ("a@ alias a@", "a@ alias a@", Verdict.looping),
     ("", "a@ alias a@", Verdict.looping),
     ("", "a@ alias p@", Verdict.new),
   )

@@ -97,8 +97,16 @@ pub spec fn Host.delivers(self, address: Str, reader: Str) -> Bool {
   @is_inbox(reader) and @reaches(address, reader)
 }
 
+pub spec fn Host.has_reader(self, address: Str) -> Bool {
+  any reader: Text { @delivers(address, reader) }
+}
+
 pub spec fn Host.bounces_at(self, address: Str, end: Str) -> Bool {
   @is_dead_end(end) and @reaches(address, end)
+}
+
+pub spec fn Host.bounces(self, address: Str) -> Bool {
+  any end: Text { @bounces_at(address, end) }
 }
 
 // A message that leaves this address gets back to it.

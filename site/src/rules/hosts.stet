@@ -47,3 +47,9 @@ pub spec fn Hosts.starts_delivering(self, address: Str, reader: Str) -> Bool {
 pub spec fn Hosts.stops_delivering(self, address: Str, reader: Str) -> Bool {
   @before.delivers(address, reader) and not @after.delivers(address, reader)
 }
+
+pub spec fn Hosts.keeps_readers(self, address: Str) -> Bool {
+  every reader: Text {
+    @before.delivers(address, reader) == @after.delivers(address, reader)
+  }
+}

@@ -14,12 +14,19 @@ pub Kind is Json
 
 // The targets are sorted and have no repeats, so that two rows that mean the same are equal.
 pub type Row { pub readonly kind: Kind, pub readonly targets: List<Text> }
+  claim @kind != :deleted or @targets.is_empty()
+
 pub Row is Json
 
 // A host's rows, by address.
 pub type Rows = Map<Text, Row>
 
 pub fn Row.new(kind: Kind, targets: [Text] = []) -> Row {
+  claim result.kind == kind
+  claim every target: Text {
+    result.targets.has(target) == (kind != :deleted and targets.has(target))
+  }
+
   Row { kind, targets: if kind == :deleted { [] } else { Set.of(targets).into_list().sorted() } }
 }
 
