@@ -41,6 +41,7 @@ pub fn examine(hosts: Hosts, address: Str) -> Finding {
   }
 
   claim result.after.circle.is_empty() == not hosts.after.loops(address)
+  claim route.has_real_hops(hosts.after, address, result.after.visited)
   claim result.verdict == verdict_for(hosts, address)
 
   // No loop is hidden, and nor is a bounce of mail that someone used to get, whoever reads it now.

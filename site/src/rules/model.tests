@@ -12,6 +12,12 @@ pub data Delivery {
   circles: List<List<Text>> = [],
 }
 
+pub fn Delivery.shortest_ways_to(self, reader: Str) -> List<List<Text>> {
+  ways = @ways.filter(way => way.last() == reader)
+  shortest = ways.map(way => way.size).min()
+  ways.filter(way => way.size == shortest)
+}
+
 pub data Outcome { verdict: Verdict, before: Delivery, after: Delivery }
 
 pub fn Outcome.gained(self) -> Set<Text> {

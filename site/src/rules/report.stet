@@ -3,6 +3,7 @@ import ./addresses
 import ./finding { Finding, Verdict }
 import ./host { Hops, Host, count_hops }
 import ./hosts { Hosts }
+import ./route
 
 part report_proofs
 
@@ -18,6 +19,8 @@ pub fn Report.new(hosts: Hosts) -> Report {
   claim every address, found in result.findings {
     identical(found, finding.examine(hosts, address))
   }
+
+  claim result.follows(hosts.after)
 
   // For the addresses that are listed, the new readers are exactly right.
   claim every address: Text {
@@ -48,6 +51,10 @@ pub fn Report.new(hosts: Hosts) -> Report {
       }
     }
 
+    invariant every done, earlier in findings {
+      route.has_real_hops(hosts.after, done, earlier.after.visited)
+    }
+
     found = finding.examine(hosts, address)
     call_out(edit new_readers, found.gained, address)
     findings[address] = found
@@ -64,6 +71,11 @@ pub fn Report.new(hosts: Hosts) -> Report {
   }
 
   Report { findings, new_readers }
+}
+
+// The hops that the findings record for the new host are this host's.
+pub spec fn Report.follows(self, host: Host) -> Bool {
+  every address, found in @findings { route.has_real_hops(host, address, found.after.visited) }
 }
 
 spec fn calls_out(new_readers: Map<Text, List<Text>>, reader: Str, address: Str) -> Bool {

@@ -64,8 +64,6 @@ fn compare_route(route: Route, expected: Delivery) {
   }
 
   for reader in route.readers {
-    way = route.way_to(reader)
-    ways = expected.ways.filter(other => other.last() == reader)
-    expect ways.has(way) and ways.all(other => other.size >= way.size)
+    expect expected.shortest_ways_to(reader).has(route.way_to(reader))
   }
 }

@@ -17,6 +17,7 @@ pub fn follow(host: Host, address: Str) -> Route {
   claim result.circle.is_empty() == not host.loops(address)
   claim result.circle.is_empty() or host.is_circle(result.circle)
   claim every stop in result.circle { host.reaches(address, stop) }
+  claim has_real_hops(host, address, result.visited)
 
   visited = visit(host, address)
   var readers = Set<Text>(), dead_ends = Set<Text>()
@@ -38,16 +39,34 @@ pub fn follow(host: Host, address: Str) -> Route {
   Route { readers, dead_ends, circle: circles.find(host, address), visited }
 }
 
+// Each address but the first is said to come from one that really passes mail to it.
+pub spec fn has_real_hops(host: Host, start: Str, visited: Map<Text, Text?>) -> Bool {
+  every stop, from in visited {
+    if from is some(previous) { host.passes(previous, stop) } else { stop == start }
+  }
+}
+
 // The shortest way from the route's own address to one that it visits, with both ends.
 pub fn Route.way_to(self, stop: Str) -> List<Text> {
+  claim result.last() == stop
+  claim result.first() is some(first) and @visited.get(first) is some(none)
+  claim every i in 1..result.size { @visited.get(result[i]) == some(some(result[i - 1])) }
+
   var way: List<Text> = [stop]
-  while @visited[way[way.size - 1]] is some(previous) { way.push(previous) }
+  while @visited[way[way.size - 1]] is some(previous) {
+    invariant way.size > 0 and way[0] == stop
+    invariant every i in 1..way.size { @visited.get(way[i - 1]) == some(some(way[i])) }
+
+    way.push(previous)
+  }
+
   way.reversed()
 }
 
 // A breadth-first search. A Map keeps its keys in order, so it's the queue too.
 fn visit(host: Host, start: Str) -> Map<Text, Text?> {
   claim every stop: Text { result.has(stop) == host.reaches(start, stop) }
+  claim has_real_hops(host, start, result)
 
   var visited = Map<Text, Text?>(), done: Size = 0
   visited[start] = none
@@ -55,6 +74,7 @@ fn visit(host: Host, start: Str) -> Map<Text, Text?> {
     // Mail really gets to each address found, and the finished ones lead to no others.
     invariant every stop, _ in visited { host.leads(start, stop, done) }
     invariant every i in 0..done { stays_among(host, visited.key_at(i), visited) }
+    invariant has_real_hops(host, start, visited)
 
     current = copy visited.key_at(done)
     add_stops(edit visited, host.next(current), current)
@@ -79,6 +99,9 @@ fn add_stops(edit visited: Map<Text, Text?>, stops: [Text], from: Str) {
 
   claim visited.size >= (old visited).size
   claim every i in 0..(old visited).size { visited.key_at(i) == (old visited).key_at(i) }
+  claim every stop, previous in visited {
+    (old visited).get(stop) == some(previous) or (stops.has(stop) and previous == from)
+  }
 
   for stop in stops {
     if not visited.has(stop) { visited[stop] = from }
