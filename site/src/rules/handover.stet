@@ -31,10 +31,17 @@ pub fn write(hosts: Hosts, report: Report, plan: Plan, changes: [Change]) -> Tex
 }
 
 fn section(title: Str, items: [Text]) -> Text {
+  claim every item in items { result.contains("- {item}\n") }
+
   "{title.upper_ascii()} ({items.size})\n{items.map(item => "- {item}\n").join("")}"
 }
 
 fn describe(found: Finding) -> Text {
+  claim every reader in found.gained { result.contains(reader) }
+  claim every reader in found.lost { result.contains(reader) }
+  claim every end in found.after.dead_ends { result.contains(end) }
+  claim every stop in found.after.circle { result.contains(stop) }
+
   facts = [
     ("loops through", found.after.circle),
     ("bounces at", found.after.dead_ends.keys()),
@@ -42,7 +49,11 @@ fn describe(found: Finding) -> Text {
     ("stops reaching", found.lost.keys()),
   ]
   var text = "{found.address}: {found.verdict.name}"
-  for (verb, addresses) in facts {
+  for at, (verb, addresses) in facts {
+    invariant every i in 0..at {
+      every address in facts[i].1 { text.contains(address) }
+    }
+
     if not addresses.is_empty() { text.add("; {verb} {addresses.join(", ")}") }
   }
 
@@ -50,6 +61,10 @@ fn describe(found: Finding) -> Text {
 }
 
 fn call_out(callout: Callout) -> Text {
+  claim result.starts_with(callout.reader)
+  claim every address in callout.direct { result.contains(address) }
+  claim every address in callout.caught { result.contains("{address} (by catch-all)") }
+
   sources = callout.direct + callout.caught.map(address => "{address} (by catch-all)")
   place = if callout.is_outside { " (outside)" } else { "" }
   "{callout.reader}{place}: mail for {sources.join(", ")}"
