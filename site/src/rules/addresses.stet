@@ -16,6 +16,12 @@ pub fn read_short(text: Str, home: Str) -> Text? {
 
 pub fn domain(address: Str) -> Str { address.cut_last('@').1 else "" }
 
+// The other claims take `domain` on trust, so this says what it is.
+pub proof fn domain_follows_the_at(address: Str, name: Str, rest: Str) {
+  require address == "{name}@{rest}" and not rest.has('@')
+  claim domain(address) == rest
+}
+
 pub fn catch_all_for(address: Str) -> Text { "*@{domain(address)}" }
 
 pub fn is_catch_all(address: Str) -> Bool { address.starts_with("*@") }

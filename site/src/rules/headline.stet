@@ -19,6 +19,17 @@ pub fn clauses(report: Report) -> List<Clause> {
     }
   }
 
+  claim every verdict: Verdict {
+    if trouble == 0 and report.count(verdict) > 0 {
+      any clause in result { clause.verdict == verdict }
+    }
+  }
+
+  // No address is counted in two clauses.
+  claim every later in 0..result.size {
+    every earlier in 0..later { result[earlier].verdict != result[later].verdict }
+  }
+
   counted = Verdict.all.map(verdict => Clause { verdict, count: report.count(verdict) })
   has_trouble = counted.any(clause => clause.verdict.is_trouble and clause.count > 0)
   counted.filter(clause => clause.count > 0 and clause.verdict.is_trouble == has_trouble)

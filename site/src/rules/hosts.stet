@@ -10,8 +10,23 @@ pub type Hosts { pub readonly before: Host, pub readonly after: Host, pub readon
 // A domain in either export counts as the customer's on both hosts. So if the new host has
 // forgotten a whole domain, its mail bounces, and isn't taken for mail to an outsider.
 pub fn Hosts.new(before: Rows, after: Rows) -> Hosts {
+  claim identical(result.before.rows, before) and identical(result.after.rows, after)
+  claim every address: Text {
+    result.after.owns(address) == any listed: Text {
+      result.lists(listed) and addresses.domain(listed) == addresses.domain(address)
+    }
+  }
+
   var row_counts = Map<Text, Int>()
-  for address in before.keys() + after.keys() { row_counts.increment(addresses.domain(address)) }
+  all = before.keys() + after.keys()
+  for at, address in all {
+    invariant every domain: Text {
+      row_counts.has(domain) == any i in 0..at { addresses.domain(all[i]) == domain }
+    }
+
+    row_counts.increment(addresses.domain(address))
+  }
+
   domains = Set.of(row_counts.keys())
   Hosts {
     before: Host { rows: before, domains },

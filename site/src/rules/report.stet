@@ -15,7 +15,11 @@ pub type Report {
 
 pub fn Report.new(hosts: Hosts) -> Report {
   // Every address has one finding, and there are no others.
-  claim every address: Text { result.findings.has(address) == hosts.lists(address) }
+  claim every address: Text {
+    result.findings.has(address)
+      == (hosts.before.rows.has(address) or hosts.after.rows.has(address))
+  }
+
   claim every address, found in result.findings {
     identical(found, finding.examine(hosts, address))
   }
@@ -104,6 +108,8 @@ fn call_out(edit new_readers: Map<Text, List<Text>>, readers: Set<Text>, address
 }
 
 pub fn Report.count(self, verdict: Verdict) -> Int {
+  claim result == @findings.values().count(found => found.verdict == verdict)
+
   @findings.count((_, found) => found.verdict == verdict)
 }
 
