@@ -10,3 +10,11 @@ test "an instruction says only what has to change" {
   )
   expect between(rows_of(pasted), rows_of(fixed)).map(change => change.instruction()) == [expected]
 }
+
+test "an instruction names every member who joins or leaves" {
+  leaving = List.filled_by(100, i => "was{i.zero_pad(2)}@x.test").join(", ")
+  joining = leaving.replace("was", "now")
+  changes = between(rows_of("a@ group p@ {leaving}"), rows_of("a@ group p@ {joining}"))
+  expect changes.map(change => change.instruction())
+    == ["Send to {joining}. Stop sending to {leaving}."]
+}

@@ -3,11 +3,31 @@ test "spaces, tabs and CSV all read the same" {
     "all@x.test group ann@x.test bo@x.test",
     "all@x.test\tList\tbo@x.test; ann@x.test; bo@x.test\r\n",
     "\u{feff}Address,Kind,Targets\n\"ALL@x.test\",\"group\",\"Ann@X.test,bo@x.test\"",
+    "Email\tType\nall@x.test\u{a0}group\u{a0}ann@x.test bo@x.test",
     "# Exported today\n\nall@x.test group ann@x.test, bo@x.test  # not cy@x.test",
     "all@x.test group bo@x.test\nall@x.test group ann@x.test",
   )
   expect read(line).is_usable()
   expect write(read(line).rows) == "all@x.test group ann@x.test, bo@x.test\n"
+}
+
+test read_kind {
+  "mailbox"   => :mailbox
+  "user"      => :mailbox
+  "shared"    => :mailbox
+  "alias"     => :alias
+  "catch-all" => :alias
+  "catchall"  => :alias
+  "group"     => :group
+  "list"      => :group
+  "forward"   => :forward
+  "deleted"   => :deleted
+  "disabled"  => :deleted
+  "suspended" => :deleted
+}
+
+test "a first line that has an address isn't skipped as a header" {
+  expect not read("email bo@x.test forward spy@else.test\nann@x.test mailbox").is_usable()
 }
 
 test "a line that can't be read is reported with its number" {
@@ -18,9 +38,11 @@ test "a line that can't be read is reported with its number" {
     ("bo@x.test", "After the address, write"),
     ("bo@x.test ann@x.test", "After the address, write"),
     ("bo@x.test alias", "Say where its mail goes."),
+    ("bo@x.test forward", "Say where its mail goes."),
     ("bo@x.test alias *@x.test", "Mail can't be sent on to a catch-all."),
     ("bo@x.test deleted ann@x.test", "A deleted account can't send mail on."),
     ("*@x.test mailbox", "A catch-all has to pass mail on"),
+    ("*@x.test deleted", "A catch-all has to pass mail on"),
     ("ANN@x.test deleted", "ann@x.test is already listed as “mailbox”."),
   )
   found = read("ann@x.test mailbox\n\n{line}")
@@ -41,6 +63,11 @@ test "an export with no rows isn't usable" {
 test "a group of twenty thousand can have a line for each member" {
   text = List.filled_by(20_000, i => "all@x.test group p{i}@x.test\n").join("")
   expect read(text).rows["all@x.test"].targets.size == 20_000
+}
+
+test "a large group is written in full" {
+  line = "all@x.test group {List.filled_by(1000, i => "p{i.zero_pad(3)}@x.test").join(", ")}\n"
+  expect write(read(line).rows) == line
 }
 
 type Name = ann | bo | cy
