@@ -45,7 +45,7 @@ fn words_of(line: Str) -> List<Str> {
 }
 
 // An address can begin with #, and taking one for a comment would hide its readers.
-fn starts_comment(word: Str) -> Bool { word.starts_with("#") and addresses.read(word) is none }
+fn starts_comment(word: Str) -> Bool { word.starts_with("#") and not word.has('@') }
 
 // A spreadsheet may add no-break spaces and a byte order mark.
 fn is_separator(c: Char) -> Bool { c is ' ' | '\t' | ',' | ';' | '"' | '\u{a0}' | '\u{feff}' }

@@ -56,6 +56,12 @@ test "an address that begins with # isn't a comment" {
   expect write(read(line).rows) == line
 }
 
+test "a mistyped address that begins with # is reported, and doesn't hide the rest of its line" {
+  line = each("#ops@x..test forward spy@else.test", "all@x.test group #ops@x..test spy@else.test")
+  expect read(line).problems
+    == [Problem { line: 1, message: "“#ops@x..test” isn't a whole address." }]
+}
+
 test "an export with no rows isn't usable" {
   expect not read(each("", "# nothing", "address,kind")).is_usable()
 }
