@@ -40,8 +40,9 @@ fn affected_by(report: Report, fix: Fix) -> Set<Text> {
 
 fn Effect.add(edit self, was: Finding, now: Finding) {
   @new_readers.add_all(now.gained.difference(was.gained))
-  has_same_ends =
-    now.after.readers == was.after.readers and now.after.dead_ends == was.after.dead_ends
+  has_same_ends = now.after.readers == was.after.readers
+    and now.after.dead_ends == was.after.dead_ends
+    and Set.of(now.after.circle) == Set.of(was.after.circle)
   if now.verdict == was.verdict and has_same_ends { return }
   if now.verdict == :unchanged {
     @mended.push(now.address)
