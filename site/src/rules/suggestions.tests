@@ -1,3 +1,4 @@
+import ./busy_hosts
 import ./effect
 import ./report { Report }
 import ./sample
@@ -60,4 +61,30 @@ test "a fix does what its effect foretold" (old_list: Listing, new_list: Listing
 test "a mailbox that's sent straight to its old readers still keeps its own copy" {
   hosts = hosts_of("a@ mailbox b@ / b@ alias p@ / p@ mailbox", "a@ mailbox b@ / p@ mailbox")
   expect offered(hosts, "a@").last() == "Send a@ straight to a@ and p@: Mends a@."
+}
+
+// The row that the suggestion with this title would give a@.
+fn row_suggested(before: Str, after: Str, title: Str) -> Row? {
+  hosts = hosts_of(before, after)
+  ideas = for_finding(hosts, finding.examine(hosts, "a@x.test"))
+  (try ideas.first_where(idea => idea.title.starts_with(title))).fix.row
+}
+
+test "dropping a dead end changes nothing else in its row" {
+  rows = "a@ mailbox ann@ joann@ / joann@ mailbox"
+  expect row_suggested(rows, rows, "Drop ann@") == Row(:mailbox, ["joann@x.test"])
+}
+
+test "sending straight reaches every old reader, and not just those in its title" {
+  readers = List.filled_by(100, i => "p{i}@else.test")
+  before = "a@ alias b@ / b@ group {readers.join(" ")}"
+  expect row_suggested(before, "a@ alias b@", "Send a@ straight") == Row(:group, readers)
+}
+
+test "a suggestion is a valid row at one of the customer's addresses" (seed: u32) {
+  hosts = busy_hosts.from_seed(seed)
+  for idea in Report(hosts).findings.values().flat_map(found => for_finding(hosts, found)) {
+    expect hosts.after.owns(idea.fix.address)
+    expect idea.fix.row?.flaw(idea.fix.address) is none
+  }
 }
