@@ -98,3 +98,9 @@ test "only the domain with the most rows is left out of an address" {
   tab = open_with("a@y.test mailbox / a@ mailbox / b@ mailbox", "b@ mailbox")
   expect drawn_in(tab) == "a@y.test a@"
 }
+
+test "a search finds mail that only passed through an address on the old host" {
+  tab = open_sample()
+  tab.type("Find an address or a reader", "comms@")
+  expect drawn_in(tab) == "comms@ press@ media@"
+}
