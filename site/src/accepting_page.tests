@@ -59,6 +59,13 @@ test "all that a search finds can be accepted at once, and undone at once" {
   expect tab.is_visible("12 differences need a decision.")
 }
 
+test "accepting all covers the later pages, and nothing outside the list" {
+  tab = open_with(List.filled_by(30, i => "p{i}@ mailbox").join(" / "), "a@ mailbox")
+  tab.click("30 Bouncing")
+  tab.click("Accept all 30")
+  expect tab.is_visible("1 difference needs a decision, and 30 are accepted.")
+}
+
 test "deciding the only address on the last page goes back a page" {
   tab = open_with(List.filled_by(27, i => "p{i}@ mailbox").join(" / "), "p0@ mailbox")
   tab.click("Only undecided")

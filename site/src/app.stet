@@ -18,6 +18,10 @@ import ./views/findings_screen { FindingsScreen }
 claim never uses pasted.set_old except [ExportsScreen, desk.start_over, desk.open_sample]
 claim never uses pasted.set_new except [ExportsScreen, desk.start_over, desk.open_sample]
 
+// No handler can erase her work without going through the check that asks her first.
+claim before desk.begin(_, _) { desk.may_discard returned true }
+claim never uses decisions.clear except [desk.begin]
+
 // A customer's addresses never leave the browser.
 claim never uses network
 

@@ -45,6 +45,15 @@ test "her own exports are only erased once she agrees" {
   expect tab.stored(:local, "exports") is some(saved) and not saved.contains("a@x.test")
 }
 
+test "erasing asks first even if only the new export is her own" {
+  tab = if each(true, false) { open_sample() } else { open_tab("/") }
+  tab.click("Exports")
+  tab.type("New host's export", "a@x.test mailbox")
+  tab.click("Open the made-up pair")
+  tab.click("Cancel")
+  expect tab.value("New host's export") == "a@x.test mailbox"
+}
+
 test "each screen fits a phone, and opens at its top" {
   tab = open_sample()
   tab.resize(360, 700)

@@ -48,6 +48,15 @@ test "each fix is listed, and can be taken back" {
   expect counts_of(tab) == "3 2 5 2 11"
 }
 
+test "taking back one of many fixes leaves all the others listed" {
+  people = ["ann@", "joann@", "bo@", "cy@", "di@", "ed@", "flo@"]
+  tab = open_with(people.map(name => "{name} mailbox").join(" / "), "p@ mailbox")
+  for name in people { try_suggestion(tab, name, "Put {name} back as it was") }
+  tab.click("Changes 7")
+  tab.click("Take back ann@x.test")
+  expect tab.texts(css("tbody td:first-child")) == people[1..].map(name => "{name}x.test")
+}
+
 test "a change drops off the list once a fresh export has it" {
   tab = open_sample()
   try_suggestion(tab, "invoices@", "Put margit@ back as it was")

@@ -26,6 +26,11 @@ test "nothing is compared until both exports can be read in full" {
   expect tab.is_visible("Nobody would start receiving mail")
 }
 
+test "an unreadable line in the old export stops the comparison too" {
+  tab = open_with("a@ mailbox / b@ forward spy", "a@ mailbox")
+  expect tab.is_disabled("Follow the mail") and tab.is_disabled("Findings")
+}
+
 test "every new reader is called out, with outsiders first" {
   tab = open_sample()
   expect tab.is_visible("3 inboxes would start receiving mail")
@@ -36,6 +41,13 @@ test "every new reader is called out, with outsiders first" {
     "Gets mail through a catch-all for felix@, hr@ and any unlisted address.",
     "Gets mail for careers@.",
   ]
+}
+
+test "the box of new readers is never cut short, and has those who only get their own mail" {
+  people = List.filled_by(120, i => "p{i}@")
+  tab = open_with("a@ mailbox", people.map(name => "{name} mailbox").join(" / "))
+  expect tab.is_visible("120 inboxes would start receiving mail")
+  expect new_readers_of(tab) == people
 }
 
 test "with many addresses, an envelope stands for several" {

@@ -1,6 +1,7 @@
 import test_tabs { BrowserTab, css }
 import ./page_steps {
-  counts_of, drawn_in, headline_of, lines_of, new_readers_of, open_sample, try_suggestion,
+  counts_of, drawn_in, headline_of, lines_of, new_readers_of, open_sample, open_with,
+  try_suggestion,
 }
 import ./rules/sample
 
@@ -36,6 +37,18 @@ test "an accepted difference is open again once a fix makes it another one" {
   try_suggestion(tab, "felix@", "Remove the catch-all")
   expect tab.attribute("Accept hr@", "aria-pressed") == "false"
   expect tab.is_visible("10 differences need a decision.")
+}
+
+test "a suggestion shows every warning, down to the new readers" {
+  shared = "a@ alias p@ / b@ group p@ gone@ / q@ mailbox"
+  tab = open_with("{shared} / p@ alias q@", "{shared} spy@else.test / p@ deleted / c@ alias p@")
+  tab.click("Fix p@")
+  expect tab.texts(css(".suggestions li:first-child .danger")) == [
+    "Leaves p@ and a@ rerouted.",
+    "Leaves b@ bouncing.",
+    "Counts c@ as new.",
+    "Gives new mail to spy@else.test and q@.",
+  ]
 }
 
 fn add_target(tab: BrowserTab, typed: Str) {
