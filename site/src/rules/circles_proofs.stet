@@ -60,9 +60,7 @@ proof fn reaches_along(host: Host, way: [Text], at: Int) {
   require host.is_way(way) and 0 <= at < way.size
   claim host.reaches(way[0], way[at])
 
-  if at == 0 {
-    count_hops(host, way[0], way[0], 0)
-  } else {
+  if at > 0 {
     reaches_along(host, way, at - 1)
     reaches_further(host, way[0], way[at - 1], way[at])
   }
@@ -75,7 +73,6 @@ proof fn reaches_further(host: Host, from: Str, last: Str, to: Str) {
   prove every hops: Hops {
     if host.leads(from, last, hops.count) { host.reaches(from, to) }
   } by {
-    prove host.leads(from, last, max(hops.count, 0))
     count_hops(host, from, to, max(hops.count, 0) + 1)
   }
 }

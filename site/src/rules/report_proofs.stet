@@ -9,7 +9,6 @@ proof fn catch_all_stands_for(hosts: Hosts, address: Str, reader: Str) {
   }
 
   if hosts.lists(address) or not hosts.starts_delivering(address, reader) { return }
-  prove addresses.domain(catch_all) == addresses.domain(address)
   falls_to_catch_all(hosts.after, address, reader)
   falls_to_catch_all(hosts.before, address, reader)
   if not hosts.before.rows.has(catch_all) { falls_to_catch_all(hosts.before, catch_all, reader) }

@@ -54,7 +54,6 @@ pub fn Route.way_to(self, stop: Str) -> List<Text> {
 
   var way: List<Text> = [stop]
   while @visited[way[way.size - 1]] is some(previous) {
-    invariant way.size > 0 and way[0] == stop
     invariant every i in 1..way.size { @visited.get(way[i - 1]) == some(some(way[i])) }
 
     way.push(previous)
@@ -74,7 +73,6 @@ fn visit(host: Host, start: Str) -> Map<Text, Text?> {
     // Mail really gets to each address found, and the finished ones lead to no others.
     invariant every stop, _ in visited { host.leads(start, stop, done) }
     invariant every i in 0..done { stays_among(host, visited.key_at(i), visited) }
-    invariant has_real_hops(host, start, visited)
 
     current = copy visited.key_at(done)
     add_stops(edit visited, host.next(current), current)
