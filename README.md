@@ -27,7 +27,7 @@ The page is written in Stet, whose pages are experimental. It has only been trie
 
 Spaces, tabs, commas, semicolons and double quotes all separate words, so CSV and spreadsheet cells work. A header line that begins with "address" or "email" is skipped. Case is ignored. Several lines for one address add up, if they're of one kind. `user` and `shared` also mean mailbox, `list` means group, and `disabled` and `suspended` mean deleted.
 
-A line that can't be read could hide a reader, so nothing is compared until it's mended or commented out with `# `.
+A line that can't be read could hide a reader, so nothing is compared until it's mended or commented out with `# `. A word such as `#ops@example.com` is an address, and not a comment.
 
 ## The rules
 
@@ -44,8 +44,9 @@ Every address that either host lists, once the fixes are made, gets the first of
 
 - The headline is made from those counts. Accepting a difference changes neither.
 - Anyone who would start receiving mail is called out, whatever the verdict, and even once it's accepted. A catch-all counts as one address, which stands for all the unlisted ones.
+- If mail has several ways to a reader, the shortest is drawn, and decides whether it's said to come through a catch-all. If it meets several loops, only one is shown.
 - Fixes are kept apart from the exports, and laid over a copy of the new one.
-- An acceptance is for one exact difference. If a fix or a fresh export makes it another, it's open again.
+- An acceptance is for one exact difference: its verdict, the readers gained and lost, the dead ends, and the addresses in the loop that's shown. If a fix or a fresh export makes it another, it's open again.
 - A chain with more than two hops on the way is drawn as its first hop and a count. More than five ends of one sort are drawn as four and a count. Point at a count to see what's in it.
 
 ### What the page assumes about mail hosts
@@ -59,23 +60,27 @@ The brief leaves these open, and real hosts differ.
 
 ## What's proved, and what's only tested
 
-These are proved for any rows, whenever the code runs to its end:
+The proofs hold for any rows, whenever the code runs to its end. That it does end, and doesn't panic, is only tested. They begin once the exports have been read into rows, and stop before anything is drawn.
 
-- The readers found for an address are exactly the inboxes that its mail can reach, in any number of hops.
-- Every listed address has one finding, and the five counts add up to the number of addresses.
-- "Unchanged" never hides a reader who's gained or lost, and "new" never hides one who used to get the mail.
-- The numbers chosen for the headline are those counts. They cover every kind of trouble that there is, and are only good news if there's none.
-- Anyone who would start receiving mail for any address, even one that neither host lists, is on the list of people to call out. For the listed addresses, nobody is called out wrongly.
-- Fixes change only their own rows of the new host's copy, and the list of changes has exactly the rows that differ.
-- Accepting a difference accepts no other address's, and none with another verdict or other readers gained or lost.
+| About | Proved | Where the proof stops, and tests take over |
+|-|-|-|
+| Domains | An address's domain is what follows its @. It's the customer's exactly if either export has a row in it. | Which domain is left out of short addresses. |
+| Following mail | The readers and dead ends that are found are exactly those that the mail can reach, in any number of hops. A loop is found exactly when there is one, and the mail really goes round it. | That the way to a reader is the shortest. |
+| Verdicts | Each address gets the verdict in the table above, and exactly its readers gained and lost. Mail that loops is always "looping". Mail that had a reader and now bounces is always "bouncing" or "looping". "Unchanged" never hides a reader who's gained or lost, nor "new" one who's lost. | The sentence that explains the cause. |
+| Counts | Every listed address has one finding, and the five counts add up to the number of addresses. The headline's numbers are those counts, with none twice. They cover all the trouble, and are good news exactly when there's none. | The headline's words, the line under it, and the counts of open and accepted differences. |
+| New readers | Anyone who would start receiving mail for any address, even one that neither host lists, has a callout. It has exactly the listed addresses whose mail they'd gain, and says rightly whether they're outside. Mail that's said to come through a catch-all has a way through one, and the rest has a way through none. | The callouts' order and words. |
+| Fixes | Fixes change only their own rows of the new host's copy. Trying one or taking one back leaves the other fixes, and what she accepted, alone. The list of changes has exactly the rows that differ. | Suggested and hand-written fixes, what they're said to mend or break, each change's instruction, and the downloaded list. |
+| Accepting | An acceptance holds exactly while the difference is the same. Accepting or reopening one touches no other address's, and no fix. | Which differences count as open, and "Accept all". |
+| The copied text | A difference's line has every reader gained or lost, every dead end and the whole loop. A new reader's line has all the mail that they'd gain. A section has every line that it's given. | Which lines each section is given, which words an address comes after, and that there's nothing extra. |
 
-The compiler also checks that the two functions that save the exports are only used by the Exports screen, Start over and the made-up pair, and that the page's code doesn't use the network.
+It's also proved that both exports and the decisions are only erased together after the check that asks first. When that check asks is only tested, and the proof relies on Stet's experimental model of a page. The compiler checks that the two functions that save the exports are only used by the Exports screen, Start over and the made-up pair, and that the page's code doesn't use the network.
 
-These are only tested: reading the paste format, splitting an address at its @, and deciding which domains are the customer's; finding loops and dead ends, and so choosing between looping, bouncing and rerouted, which is compared with a plain model on generated hosts; the suggested fixes and their effects; all wording, including the headline's and the copied text's; saving and Undo; and everything that's drawn.
+Reading the paste format, searching, saving, Undo and everything that's drawn are only tested. The findings, the callouts and the copied text are also compared with a plain model that tries every path, on generated hosts with up to three catch-alls. Two things have no test: the message for a browser that refuses to copy, and ignoring the picture that comes with pasted spreadsheet cells.
 
 ## The code
 
-- `site/src/rules/` has the rules and their claims, with no vars or views. Start at `host.stet`, and then read `route`, `finding` and `report`.
+- `site/src/rules/` has the rules and their claims, with no vars or views. Start at `host.stet`, and then read `route`, `finding` and `report`. The claims are stated in the words that the spec functions in `host.stet` define.
+- The plain model is `site/src/rules/model.tests`, and `small_hosts.tests` and `busy_hosts.tests` generate its hosts.
 - `site/src/state/` has what the page remembers, and `site/src/views/` draws it.
 - The page tests are beside `site/src/app.stet`.
 
