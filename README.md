@@ -71,11 +71,11 @@ The proofs hold for any rows, whenever the code runs to its end. That it does en
 | New readers | Anyone who would start receiving mail for any address, even one that neither host lists, has a callout. It has exactly the listed addresses whose mail they'd gain, and says rightly whether they're outside. Mail that's said to come through a catch-all has a way through one, and the rest has a way through none. | The callouts' order and words. |
 | Fixes | Fixes change only their own rows of the new host's copy. Trying one or taking one back leaves the other fixes, and what she accepted, alone. The list of changes has exactly the rows that differ. | Suggested and hand-written fixes, what they're said to mend or break, each change's instruction, and the downloaded list. |
 | Accepting | An acceptance holds exactly while the difference is the same. Accepting or reopening one touches no other address's, and no fix. | Which differences count as open, and "Accept all". |
-| The copied text | A difference's line has every reader gained or lost, every dead end and the whole loop. A new reader's line has all the mail that they'd gain. A section has every line that it's given. | Which lines each section is given, which words an address comes after, and that there's nothing extra. |
+| The copied text | A difference's line has every reader gained or lost, every dead end and the whole loop. A new reader's line has all the mail that they'd gain. A section has every line that it's given. | Which lines each section is given, that each address stands by itself after the right words, and that there's nothing extra. |
 
-It's also proved that both exports and the decisions are only erased together after the check that asks first. When that check asks is only tested, and the proof relies on Stet's experimental model of a page. The compiler checks that the two functions that save the exports are only used by the Exports screen, Start over and the made-up pair, and that the page's code doesn't use the network.
+It's also proved that the function that erases her work, for Start over and the made-up pair, is only called after the check that asks first. When that check asks is only tested, and the proof relies on Stet's experimental model of a page. The compiler checks that the two functions that save the exports are only used by the Exports screen, Start over and the made-up pair, and that the page's code doesn't use the network.
 
-Reading the paste format, searching, saving, Undo and everything that's drawn are only tested. The findings, the callouts and the copied text are also compared with a plain model that tries every path, on generated hosts with up to three catch-alls. Two things have no test: the message for a browser that refuses to copy, and ignoring the picture that comes with pasted spreadsheet cells.
+Reading the paste format, searching, saving, Undo and everything that's drawn are only tested. The findings, the callouts and the copied text are also compared with a plain model that tries every path, on generated hosts with up to three catch-alls. No test covers the message for a browser that refuses to copy, or ignoring the picture that comes with pasted spreadsheet cells.
 
 ## The code
 
