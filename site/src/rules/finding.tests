@@ -27,3 +27,14 @@ test "an address gets the verdict that fits it first" {
   hosts = hosts_of("{people} / {before}", "{people} / {after}")
   expect examine(hosts, "a@x.test").verdict == verdict
 }
+
+test "mail that the old host sent outside was read, even if the new host has that domain" {
+  (after, verdict, lost) = each(
+    ("info@y.test mailbox", Verdict.bouncing, "books@y.test"),
+    ("info@y.test mailbox / a@ forward books@y.test", Verdict.bouncing, "books@y.test"),
+    ("books@y.test mailbox / a@ forward books@y.test", Verdict.unchanged, ""),
+  )
+  found = examine(hosts_of("a@ forward books@y.test", after), "a@x.test")
+  expect found.verdict == verdict
+  expect found.lost.keys().join(" ") == lost
+}
