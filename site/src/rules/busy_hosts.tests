@@ -9,6 +9,7 @@ import ./rows { Kind, Row, Rows }
 const names: List<Text> = ["ann", "joann", "bo", "cy", "di"]
 const domains: List<Text> = ["x.test", "shop.x.test", "y.test"]
 const outsiders: List<Text> = ["ann@else.test", "bo@else.test", "ann@x.test.example"]
+const moving_in: List<Text> = ["ann@else.test", "cy@else.test", "*@else.test"]
 
 const own_addresses = domains.flat_map(domain => names.map(name => "{name}@{domain}"))
 const row_addresses = own_addresses + domains.map(domain => "*@{domain}")
@@ -23,6 +24,12 @@ pub fn from_seed(seed: u32) -> Hosts {
   }
 
   for _ in 0..rng.below(5) { add_target(edit rng, edit after) }
+
+  // The new host may also take over a domain that the old one sent mail out to.
+  if rng.chance(0.3) {
+    redraw(edit rng, edit after, moving_in[rng.below(moving_in.size)])
+  }
+
   Hosts(before, after)
 }
 

@@ -17,6 +17,17 @@ pub fn Hosts.new(before: Rows, after: Rows) -> Hosts {
     }
   }
 
+  // Whether the old host kept the mail that it passed on is told by its own export alone. An
+  // export that sends mail to a catch-all can't be read.
+  claim every _, row in before {
+    every target in row.targets {
+      addresses.is_catch_all(target)
+        or result.before.owns(target) == any listed: Text {
+          before.has(listed) and addresses.domain(listed) == addresses.domain(target)
+        }
+    }
+  }
+
   var row_counts = Map<Text, Int>()
   all = before.keys() + after.keys()
   for at, address in all {

@@ -38,6 +38,14 @@ test "the report agrees with the model on busy hosts" (seed: u32) {
   compare_with_model(busy_hosts.from_seed(seed))
 }
 
+test "what the old host did with its mail doesn't depend on the new export" (seed: u32) {
+  hosts = busy_hosts.from_seed(seed)
+  report = Report(hosts)
+  for address, alone in Report(Hosts(hosts.before.rows, Map())).findings {
+    expect report.findings[address].before == alone.before
+  }
+}
+
 fn compare_with_model(hosts: Hosts) {
   (report, outcomes) = (Report(hosts), model.outcomes(hosts))
   for verdict in Verdict.all {
