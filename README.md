@@ -54,7 +54,7 @@ Every address that either host lists, once the fixes are made, gets the first of
 The brief leaves these open, and real hosts differ.
 
 - A `deleted` row refuses mail even if there's a catch-all. If your host lets that mail fall to the catch-all, leave the row out.
-- A domain that has a row in either export is the customer's on both hosts. Any other address is an outside inbox, which is taken to work.
+- A domain that has a row in either export is the customer's. Any other address is an outside inbox, which is taken to work. If only the new export has a domain, the addresses in it that the old host sent mail to were outside inboxes until the move.
 - A reader is known by their address, so a renamed mailbox is one reader lost and one gained.
 - `ann+tag@` isn't `ann@`, and there are no aliases for whole domains.
 
@@ -64,7 +64,7 @@ The proofs hold for any rows, whenever the code runs to its end. That it does en
 
 | About | Proved | Where the proof stops, and tests take over |
 |-|-|-|
-| Domains | An address's domain is what follows its @. It's the customer's exactly if either export has a row in it. | Which domain is left out of short addresses. |
+| Domains | An address's domain is what follows its @. It's the customer's exactly if either export has a row in it. Whether the old host sent mail outside depends on the old export alone. | Which domain is left out of short addresses. |
 | Following mail | The readers and dead ends that are found are exactly those that the mail can reach, in any number of hops. A loop is found exactly when there is one, and the mail really goes round it. | That the way to a reader is the shortest. |
 | Verdicts | Each address gets the verdict in the table above, and exactly its readers gained and lost. Mail that loops is always "looping". Mail that had a reader and now bounces is always "bouncing" or "looping". "Unchanged" never hides a reader who's gained or lost, nor "new" one who's lost. | The sentence that explains the cause. |
 | Counts | Every listed address has one finding, and the five counts add up to the number of addresses. The headline's numbers are those counts, with none twice. They cover all the trouble, and are good news exactly when there's none. | The headline's words, the line under it, and the counts of open and accepted differences. |

@@ -7,12 +7,13 @@ import ./words
 
 const most_named = 3
 
-// The addresses that the mail visits on both hosts, but whose rows differ. A catch-all counts if
-// either host uses it, since no row leads to one.
+// The addresses that the mail visits on both hosts, but whose rows differ, or that are no longer
+// outside. A catch-all counts if either host uses it, since no row leads to one.
 pub fn of(hosts: Hosts, found: Finding) -> List<Text> {
   found.stops().filter(stop => {
     is_on_both = found.before.visited.has(stop) and found.after.visited.has(stop)
-    (is_on_both or addresses.is_catch_all(stop)) and not hosts.rows_match(stop)
+    differs = not hosts.rows_match(stop) or hosts.before.owns(stop) != hosts.after.owns(stop)
+    (is_on_both or addresses.is_catch_all(stop)) and differs
   })
 }
 

@@ -13,6 +13,11 @@ test "a difference is explained by the rows that cause it" {
       "Its own row matches, but the catch-all has no row on the new host.",
     ),
     (
+      "a@ alias b@y.test",
+      "a@ alias b@y.test / c@y.test mailbox",
+      "Its own row matches, but b@y.test has no row on the new host.",
+    ),
+    (
       "a@ group p@ q@",
       "a@ alias p@ b@ / b@ mailbox",
       "a@ has gone from group to alias, now sends to b@ and has dropped q@.",

@@ -2,8 +2,9 @@
 import ./addresses
 import ./rows { Rows }
 
-// `domains` are the customer's own. Mail for any other domain leaves the host.
-pub data Host { rows: Rows, domains: Set<Text> }
+// `domains` are the customer's own. Mail for any other domain leaves the host. So does mail for
+// the addresses in `elsewhere`, whose domain was hosted somewhere else before the move.
+pub data Host { rows: Rows, domains: Set<Text>, elsewhere: Set<Text> = Set() }
 
 pub table Fate | is_read: Bool | is_dead_end: Bool | label: Str {
   kept         | true          | false             | "mailbox"
@@ -14,7 +15,9 @@ pub table Fate | is_read: Bool | is_dead_end: Bool | label: Str {
   empty_group  | false         | true              | "empty group"
 }
 
-pub fn Host.owns(self, address: Str) -> Bool { @domains.has(addresses.domain(address)) }
+pub fn Host.owns(self, address: Str) -> Bool {
+  @domains.has(addresses.domain(address)) and not @elsewhere.has(address)
+}
 
 pub fn Host.role(self, address: Str) -> Text { @rows.get(address)?.role(address) else "no row" }
 

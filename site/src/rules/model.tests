@@ -35,7 +35,12 @@ pub fn outcomes(hosts: Hosts) -> Map<Text, Outcome> {
   var found = Map<Text, Outcome>()
   for address in Set.of(listed) {
     var before = Delivery {}, after = Delivery {}
-    send(old_rows, listed, address, [], edit before)
+
+    // Only the old export says what became of the mail that the old host took in or sent on.
+    is_old = old_rows.has(address)
+      or old_rows.any((_, row) => row.targets.has(address))
+      or old_rows.has("*{ending_of(address)}")
+    send(old_rows, if is_old { old_rows.keys() } else { listed }, address, [], edit before)
     send(new_rows, listed, address, [], edit after)
     is_closed = if new_rows.get(address) is some(row) {
       row.kind == :deleted

@@ -53,7 +53,7 @@ pub fn Plan.drop_fix(edit self, address: Str) {
 pub fn Plan.laid_over(self, pasted: Hosts) -> Hosts {
   claim identical(result.before, pasted.before)
   claim every address: Text {
-    if @fixes.get(address) is some(fix) and pasted.before.owns(address) {
+    if @fixes.get(address) is some(fix) and pasted.after.owns(address) {
       result.after.rows.get(address) == fix.row
     } else {
       result.after.rows.get(address) == pasted.after.rows.get(address)
@@ -62,7 +62,7 @@ pub fn Plan.laid_over(self, pasted: Hosts) -> Hosts {
 
   var hosts = pasted
   for address, fix in @fixes {
-    if pasted.before.owns(address) { hosts.set_row(address, fix.row) }
+    if pasted.after.owns(address) { hosts.set_row(address, fix.row) }
   }
 
   hosts
