@@ -62,6 +62,11 @@ test "a mistyped address that begins with # is reported, and doesn't hide the re
     == [Problem { line: 1, message: "“#ops@x..test” isn't a whole address." }]
 }
 
+test "a spreadsheet's error cell is reported, and doesn't hide the readers after it" {
+  expect read("all@x.test\tgroup\t#N/A\tspy@else.test").problems
+    == [Problem { line: 1, message: "“#N/A” isn't a whole address." }]
+}
+
 test "an export with no rows isn't usable" {
   expect not read(each("", "# nothing", "address,kind")).is_usable()
 }
