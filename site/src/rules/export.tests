@@ -67,6 +67,27 @@ test "a spreadsheet's error cell is reported, and doesn't hide the readers after
     == [Problem { line: 1, message: "“#N/A” isn't a whole address." }]
 }
 
+const cells: List<Text> = ["", "ann@x.test", "#ops@x.test", "#", "###", "#REF!", "#ops", "email"]
+const gaps: List<Text> = [" ", "\t", ",", ", ", ";", "\",\""]
+
+test "any address before a # and a space is read, or its line is reported" {
+  (first, second, gap) = (each(cells), each(cells), each(gaps))
+  words = each(
+    ["all@x.test", "group", first, second, "spy@else.test"],
+    [first, second, "all@x.test", "group", "spy@else.test"],
+  )
+  line = words.join(gap)
+  found = read(line)
+  is_read = found.rows.any((_, row) => row.targets.has("spy@else.test"))
+  if line.contains("# ") { expect not is_read } else { expect is_read == found.problems.is_empty() }
+}
+
+test "a comment can be a heading, a rule or empty" {
+  comment = each("#", "# bo@x.test", "#\u{a0}note", "## Staff", "########")
+  found = read("{comment}\nann@x.test mailbox {comment}")
+  expect found.is_usable() and write(found.rows) == "ann@x.test mailbox\n"
+}
+
 test "an export with no rows isn't usable" {
   expect not read(each("", "# nothing", "address,kind")).is_usable()
 }
