@@ -27,7 +27,7 @@ The page is written in Stet, whose pages are experimental. It has only been trie
 
 Spaces, tabs, commas, semicolons and double quotes all separate words, so CSV and spreadsheet cells work. A header line that begins with "address" or "email" is skipped. Case is ignored. Several lines for one address add up, if they're of one kind. `user` and `shared` also mean mailbox, `list` means group, and `disabled` and `suspended` mean deleted.
 
-A line that can't be read could hide a reader, so nothing is compared until it's mended or commented out with `# `. A word such as `#ops@example.com` is an address, and not a comment.
+A line that can't be read could hide a reader, so nothing is compared until it's mended or commented out with `# `. A comment needs that space: `#ops@example.com` is an address, and a spreadsheet's `#N/A` is reported.
 
 ## The rules
 

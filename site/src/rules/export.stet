@@ -39,13 +39,16 @@ pub fn write(rows: Rows) -> Text {
 // The words before any comment. No address has a space, a comma or a quote in it, so splitting at
 // all of those reads CSV and spreadsheet cells too.
 fn words_of(line: Str) -> List<Str> {
-  var words = unicode.split_where(line, is_separator).filter(word => not word.is_empty())
-  words.truncate(words.find_where(starts_comment) else words.size)
-  words
+  unicode.split_where(without_comment(line), is_separator).filter(word => not word.is_empty())
 }
 
-// An address can begin with #, and taking one for a comment would hide its readers.
-fn starts_comment(word: Str) -> Bool { word.starts_with("#") and not word.has('@') }
+// A comment needs a space after its #, or nothing at all. An address can begin with # too, and so
+// does a spreadsheet's #N/A. Taking either for a comment would hide the readers after it.
+fn without_comment(line: Str) -> Str {
+  var rest = line.cut_text("# ").0.cut_text("#\u{a0}").0
+  while rest.strip_suffix("#") is some(shorter) { rest = shorter }
+  rest
+}
 
 // A spreadsheet may add no-break spaces and a byte order mark.
 fn is_separator(c: Char) -> Bool { c is ' ' | '\t' | ',' | ';' | '"' | '\u{a0}' | '\u{feff}' }
