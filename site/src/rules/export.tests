@@ -43,6 +43,7 @@ test "a line that can't be read is reported with its number" {
     ("bo@x.test deleted ann@x.test", "A deleted account can't send mail on."),
     ("*@x.test mailbox", "A catch-all has to pass mail on"),
     ("*@x.test deleted", "A catch-all has to pass mail on"),
+    ("info@x.test catch-all ann@x.test", "Write a catch-all's address as *@x.test."),
     ("ANN@x.test deleted", "ann@x.test is already listed as “mailbox”."),
   )
   found = read("ann@x.test mailbox\n\n{line}")
