@@ -1,4 +1,5 @@
 import ./busy_hosts
+import ./export
 import ./model { Delivery }
 import ./route { Route }
 import ./shorthand { hosts_of, shorten }
@@ -9,6 +10,13 @@ test "a new catch-all's reader is called out, with each address that falls to it
     Report(hosts_of("p@ mailbox / hr@ mailbox / left@ deleted", "p@ mailbox / *@ catch-all p@"))
   expect report.new_readers.keys() == ["p@x.test"]
   expect shorten(report.new_readers["p@x.test"]) == "hr@ left@ *@"
+}
+
+test "however a catch-all is written, it takes the unlisted mail or its line is reported" {
+  name = each("*", "info", "catch-all", "**", "info*", "*info")
+  found = export.read("{name}@x.test {each("catch-all", "CatchAll")} spy@else.test")
+  stray = finding.examine(Hosts(Map(), found.rows), "misspelled@x.test")
+  expect stray.gained.has("spy@else.test") == found.problems.is_empty()
 }
 
 test "mail can pass from one domain's catch-all to another's" {
