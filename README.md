@@ -25,7 +25,7 @@ The page is written in Stet, whose pages are experimental. It has only been trie
     di@example.com     deleted
     *@example.com      catch-all  info@example.com
 
-Spaces, tabs, commas, semicolons and double quotes all separate words, so CSV and spreadsheet cells work. A header line that begins with "address" or "email" is skipped. Case is ignored. Several lines for one address add up, if they're of one kind. `user` and `shared` also mean mailbox, `list` means group, and `disabled` and `suspended` mean deleted.
+Spaces, tabs, commas, semicolons and double quotes all separate words, so CSV and spreadsheet cells work. A header line that begins with "address" or "email" is skipped. Case is ignored. Several lines for one address add up, if they're of one kind. `user` and `shared` also mean mailbox, `list` means group, and `disabled` and `suspended` mean deleted. A catch-all's address has to begin with `*@`.
 
 A line that can't be read could hide a reader, so nothing is compared until it's mended or commented out with `# `. A comment needs that space: `#ops@example.com` is an address, and a spreadsheet's `#N/A` is reported.
 

@@ -60,6 +60,12 @@ fn is_header(words: [Str]) -> Bool {
 fn add_line(edit listings: Map<Text, Listing>, words: [Str]) {
   address = read_address(words[0])
   kind = read_kind(words.get(1) else "")
+  if words[1].lower_ascii() is "catch-all" | "catchall" and not addresses.is_catch_all(address) {
+    fail Unreadable {
+      message: "Write a catch-all's address as {addresses.catch_all_for(address)}.",
+    }
+  }
+
   if kind == :deleted and words.size > 2 {
     fail Unreadable { message: "A deleted account can't send mail on." }
   }
