@@ -33,6 +33,17 @@ test "an export can be dropped as a file, if it's text" {
   expect tab.value("New host's export") == "a@x.test,mailbox"
 }
 
+test "a comment in a file ends at a carriage return" {
+  tab = open_tab("/")
+  tab.add_file(
+    "new.csv",
+    "text/csv",
+    "a@x.test mailbox # Ann\rb@x.test forward spy@else.test".bytes,
+  )
+  tab.drop_files(css("[aria-label='New host'] .drop-zone"), ["new.csv"])
+  expect tab.texts(css("[aria-label='New host'] .row-count")) == ["2 addresses"]
+}
+
 test "her own exports are only erased once she agrees" {
   button = each("Start over", "Open the made-up pair")
   tab = open_tab("/")
