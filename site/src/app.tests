@@ -44,6 +44,15 @@ test "a comment in a file ends at a carriage return" {
   expect tab.texts(css("[aria-label='New host'] .row-count")) == ["2 addresses"]
 }
 
+test "a file is read as the lines that its field shows, however they end" {
+  (first, second) = (each("\n", "\r\n", "\r"), each("\n", "\r\n", "\r"))
+  tab = open_tab("/")
+  tab.add_file("new.csv", "text/csv", "a@x.test,mailbox{first}b@x.test,mailbox{second}oops".bytes)
+  tab.drop_files(css("[aria-label='New host'] .drop-zone"), ["new.csv"])
+  expect tab.texts(css(".problems li")) == ["Line 3: “oops” isn't a whole address."]
+  expect tab.is_visible("2 addresses")
+}
+
 test "her own exports are only erased once she agrees" {
   button = each("Start over", "Open the made-up pair")
   tab = open_tab("/")
