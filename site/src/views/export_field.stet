@@ -34,7 +34,8 @@ pub view ExportField(title: Str, text: Str, found: Export, on.change: Text) {
 
     file = files.first() else return
     match await Files.read_text(file) {
-      some(contents) => @draft = contents
+      // A browser does the same to the line endings of text that's pasted.
+      some(contents) => @draft = contents.replace("\r\n", "\n").replace("\r", "\n")
       none => toasts.show("That file isn't UTF-8 text.", kind: :error)
     }
   }
