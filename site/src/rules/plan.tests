@@ -39,6 +39,13 @@ test "an accepted loop is open again when it loops somewhere else" {
   expect plan.leaves_open(finding_for_a(after)) == is_open
 }
 
+test "an accepted loop is open again when a second one starts beside it" {
+  rows = "a@ group b@ z@ / b@ alias b@ / z@ mailbox"
+  var plan = Plan()
+  plan.accept(finding_for_a(rows))
+  expect plan.leaves_open(finding_for_a("{rows} a@"))
+}
+
 test "a plan that was saved before loops were recorded can still be read" {
   seen = `{"verdict": "bouncing", "gained": [], "lost": ["a@x.test"], "dead_ends": ["a@x.test"]}`
   plan = json.decode<Plan>(`{"fixes": {}, "accepted": {"a@x.test": ` + seen + `}}`)
