@@ -60,7 +60,7 @@ test "the hard cases each turn up in at least one pair in ten" {
   pairs = List.filled_by(100, seed => model.outcomes(from_seed(u32(seed))).values())
   is_common = each(
     passes_between_catch_alls, meets_a_catch_all_late, gains_many_readers, only_starts_to_bounce,
-    only_starts_to_loop,
+    only_starts_to_loop, meets_several_loops,
   )
   expect pairs.count(outcomes => outcomes.any(is_common)) >= 10
 }
@@ -90,4 +90,8 @@ fn only_starts_to_loop(outcome: model.Outcome) -> Bool {
   outcome.verdict == :looping
     and outcome.before.circles.is_empty()
     and outcome.before.readers == outcome.after.readers
+}
+
+fn meets_several_loops(outcome: model.Outcome) -> Bool {
+  outcome.after.circles.first() is some(first) and first.size < outcome.after.looped().size
 }

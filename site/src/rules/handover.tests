@@ -84,6 +84,7 @@ test "the text reads back as the model's differences and new readers" (seed: u32
       expect listed_after(line, "starts reaching") == outcome.gained().keys().sorted()
       expect listed_after(line, "stops reaching") == outcome.lost().keys().sorted()
       expect listed_after(line, "bounces at") == outcome.after.dead_ends.keys().sorted()
+      expect listed_after(line, "loops through") == outcome.after.looped().keys().sorted()
     }
   }
 

@@ -18,6 +18,8 @@ pub fn Delivery.shortest_ways_to(self, reader: Str) -> List<List<Text>> {
   ways.filter(way => way.size == shortest)
 }
 
+pub fn Delivery.looped(self) -> Set<Text> { Set.of(@circles.flat_map(circle => circle)) }
+
 pub data Outcome { verdict: Verdict, before: Delivery, after: Delivery }
 
 pub fn Outcome.gained(self) -> Set<Text> {

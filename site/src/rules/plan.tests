@@ -1,3 +1,5 @@
+import ./busy_hosts
+import ./model
 import ./shorthand { hosts_of }
 
 fn alias_a(targets: [Text]) -> Fix { Fix { address: "a@x.test", row: Row(:alias, targets) } }
@@ -44,6 +46,26 @@ test "an accepted loop is open again when a second one starts beside it" {
   var plan = Plan()
   plan.accept(finding_for_a(rows))
   expect plan.leaves_open(finding_for_a("{rows} a@"))
+}
+
+test "an acceptance lasts just while every path of its mail ends as it did" (seed: u32) {
+  hosts = busy_hosts.from_seed(seed)
+  was = model.outcomes(hosts)
+  var plan = Plan()
+  for address, _ in was { plan.accept(finding.examine(hosts, address)) }
+
+  listed = hosts.after.rows.keys()
+  (from, to) = (listed[seed % listed.size], listed[seed / 100 % listed.size])
+  row = hosts.after.rows[from]
+  plan.try_fix(Fix { address: from, row: Row(row.kind, row.targets + [to.replace("*", "zed")]) })
+  fixed = plan.laid_over(hosts)
+  for address, now in model.outcomes(fixed) {
+    seen = was[address].after
+    is_same = seen.readers == now.after.readers
+      and seen.dead_ends == now.after.dead_ends
+      and seen.looped() == now.after.looped()
+    expect plan.accepts(finding.examine(fixed, address)) == is_same
+  }
 }
 
 test "a plan that was saved before loops were recorded can still be read" {
