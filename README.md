@@ -44,9 +44,9 @@ Every address that either host lists, once the fixes are made, gets the first of
 
 - The headline is made from those counts. Accepting a difference changes neither.
 - Anyone who would start receiving mail is called out, whatever the verdict, and even once it's accepted. A catch-all counts as one address, which stands for all the unlisted ones.
-- If mail has several ways to a reader, the shortest is drawn, and decides whether it's said to come through a catch-all. If it meets several loops, only one is shown.
+- If mail has several ways to a reader, the shortest is drawn, and decides whether it's said to come through a catch-all. If it meets several loops, one is drawn, and the addresses in the others are counted.
 - Fixes are kept apart from the exports, and laid over a copy of the new one.
-- An acceptance is for one exact difference: its verdict, the readers gained and lost, the dead ends, and the addresses in the loop that's shown. If a fix or a fresh export makes it another, it's open again.
+- An acceptance is for one exact difference: its verdict, the readers gained and lost, the dead ends, and the addresses in all of its loops. If a fix or a fresh export makes it another, it's open again.
 - A chain with more than two hops on the way is drawn as its first hop and a count. More than five ends of one sort are drawn as four and a count. Point at a count to see what's in it.
 
 ### What the page assumes about mail hosts
@@ -65,13 +65,13 @@ The proofs hold for any rows, whenever the code runs to its end. That it does en
 | About | Proved | Where the proof stops, and tests take over |
 |-|-|-|
 | Domains | An address's domain is what follows its @. It's the customer's exactly if either export has a row in it. Whether the old host sent mail outside depends on the old export alone. | Which domain is left out of short addresses. |
-| Following mail | The readers and dead ends that are found are exactly those that the mail can reach, in any number of hops. A loop is found exactly when there is one, and the mail really goes round it. | That the way to a reader is the shortest. |
+| Following mail | The readers and dead ends that are found are exactly those that the mail can reach, in any number of hops. A loop is found exactly when there is one, and the mail really goes round it. | That the way to a reader is the shortest, and which addresses are in any further loops. |
 | Verdicts | Each address gets the verdict in the table above, and exactly its readers gained and lost. Mail that loops is always "looping". Mail that had a reader and now bounces is always "bouncing" or "looping". "Unchanged" never hides a reader who's gained or lost, nor "new" one who's lost. | The sentence that explains the cause. |
 | Counts | Every listed address has one finding, and the five counts add up to the number of addresses. The headline's numbers are those counts, with none twice. They cover all the trouble, and are good news exactly when there's none. | The headline's words, the line under it, and the counts of open and accepted differences. |
 | New readers | Anyone who would start receiving mail for any address, even one that neither host lists, has a callout. It has exactly the listed addresses whose mail they'd gain, and says rightly whether they're outside. Mail that's said to come through a catch-all has a way through one, and the rest has a way through none. | The callouts' order and words. |
 | Fixes | Fixes change only their own rows of the new host's copy. Trying one or taking one back leaves the other fixes, and what she accepted, alone. The list of changes has exactly the rows that differ. | Suggested and hand-written fixes, what they're said to mend or break, each change's instruction, and the downloaded list. |
 | Accepting | An acceptance holds exactly while the difference is the same. Accepting or reopening one touches no other address's, and no fix. | Which differences count as open, and "Accept all". |
-| The copied text | A difference's line has every reader gained or lost, every dead end and the whole loop. A new reader's line has all the mail that they'd gain. A section has every line that it's given. | Which lines each section is given, that each address stands by itself after the right words, and that there's nothing extra. |
+| The copied text | A difference's line has every reader gained or lost, every dead end and each loop that was found. A new reader's line has all the mail that they'd gain. A section has every line that it's given. | Which lines each section is given, that each address stands by itself after the right words, and that there's nothing extra. |
 
 It's also proved that the function that erases her work, for Start over and the made-up pair, is only called after the check that asks first. When that check asks is only tested, and the proof relies on Stet's experimental model of a page. The compiler checks that the two functions that save the exports are only used by the Exports screen, Start over and the made-up pair, and that the page's code doesn't use the network.
 

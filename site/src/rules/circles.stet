@@ -1,9 +1,11 @@
-// Finds a loop on a message's way. The graph library can too, but our claims can't be proved of it.
+// Finds the loops on a message's way.
+import graph
 import ./host { Hops, Host, count_hops }
 
 part circles_proofs
 
-// The addresses of the first loop that the message meets, in order. It's empty if there's none.
+// The addresses of the first loop that the message meets, in order. It's empty if there's none. The
+// graph library could find one too, but these claims can't be proved of it.
 pub fn find(host: Host, start: Str) -> List<Text> {
   claim result.is_empty() == not host.loops(start)
   claim result.is_empty() or host.is_circle(result)
@@ -45,4 +47,12 @@ pub fn find(host: Host, start: Str) -> List<Text> {
 
   proof never_leaves(host, cleared, start)
   []
+}
+
+// Given all the addresses that a message visits, returns those that are in any loop.
+pub fn looped_among(host: Host, stops: [Text]) -> List<Text> {
+  hops = stops.flat_map(stop => host.next(stop).map(target => (stop, target)))
+  graph.strongly_connected_components(stops, hops)
+    .filter(group => group.size > 1 or host.next(group[0]).has(group[0]))
+    .flatten()
 }

@@ -38,10 +38,12 @@ data End { tone: Tone, address: Text, way: List<Text> }
 
 pub fn before(hosts: Hosts, found: Finding) -> List<Line> {
   draw(hosts.before, hosts.home, ends_of(found.before, found.lost, :lost))
+    + other_loops(found.before)
 }
 
 pub fn after(hosts: Hosts, found: Finding) -> List<Line> {
   draw(hosts.after, hosts.home, ends_of(found.after, found.gained, :gained))
+    + other_loops(found.after)
 }
 
 fn ends_of(route: Route, changed: Set<Text>, change: Tone) -> List<End> {
@@ -66,6 +68,20 @@ fn end_of_loop(route: Route) -> End {
   entry = route.circle[at]
   way = route.way_to(entry)[1..].list() + route.circle[at + 1..] + route.circle[..at]
   End { tone: :circle, address: entry, way }
+}
+
+// Only one loop is drawn. The addresses in the others are a fold, if there are any.
+fn other_loops(route: Route) -> List<Line> {
+  folded = route.looped.difference(Set.of(route.circle)).into_list()
+  if folded.is_empty() { return [] }
+  [
+    Line {
+      tone: :circle,
+      label: "{folded.size.with_commas()} more",
+      note: "in other loops",
+      folded,
+    },
+  ]
 }
 
 fn draw(host: Host, home: Str, ends: [End]) -> List<Line> {

@@ -23,6 +23,12 @@ test "a loop is drawn once round, in the order that mail takes" {
   expect spell(lines_for_a("a@ alias b@ / b@ alias c@ / c@ alias b@")) == ["b@ > c@ > back to b@"]
 }
 
+test "the addresses in other loops are a fold" {
+  lines = lines_for_a("a@ group b@ c@ / b@ alias b@ / c@ alias d@ / d@ alias c@")
+  expect spell(lines) == ["b@ > back to b@", "2 more"]
+  expect lines[1].folded.sorted() == ["c@x.test", "d@x.test"]
+}
+
 test "a long chain is folded after its first hop" {
   lines = lines_for_a("a@ alias b@ / b@ alias c@ / c@ alias d@ / d@ alias p@ / p@ mailbox")
   expect spell(lines) == ["b@ > 2 more > p@"]

@@ -42,7 +42,7 @@ fn Effect.add(edit self, was: Finding, now: Finding) {
   @new_readers.add_all(now.gained.difference(was.gained))
   has_same_ends = now.after.readers == was.after.readers
     and now.after.dead_ends == was.after.dead_ends
-    and Set.of(now.after.circle) == Set.of(was.after.circle)
+    and now.after.looped == was.after.looped
   if now.verdict == was.verdict and has_same_ends { return }
   if now.verdict == :unchanged {
     @mended.push(now.address)

@@ -14,6 +14,13 @@ test "a fix that only moves the trouble says so" {
   expect of(hosts, Report(hosts), fix).warnings(hosts.home) == [warning]
 }
 
+test "a fix that starts a second loop says so" {
+  rows = "a@ group b@ z@ / b@ alias b@ / z@ mailbox"
+  hosts = hosts_of(rows, rows)
+  fix = Fix { address: "z@x.test", row: Row(:mailbox, ["a@x.test"]) }
+  expect of(hosts, Report(hosts), fix).warnings(hosts.home) == ["Leaves z@ and a@ looping."]
+}
+
 test "any fix names each difference that it would alter, and each new reader" (seed: u32) {
   hosts = busy_hosts.from_seed(seed)
   other = busy_hosts.from_seed(seed +% 1)

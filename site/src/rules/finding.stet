@@ -43,6 +43,7 @@ pub fn examine(hosts: Hosts, address: Str) -> Finding {
   claim result.after.circle.is_empty() == not hosts.after.loops(address)
   claim result.after.circle.is_empty() or hosts.after.is_circle(result.after.circle)
   claim every stop in result.after.circle { hosts.after.reaches(address, stop) }
+  claim every stop in result.after.circle { result.after.looped.has(stop) }
   claim route.has_real_hops(hosts.after, address, result.after.visited)
   claim result.verdict == verdict_for(hosts, address)
 

@@ -40,10 +40,10 @@ fn describe(found: Finding) -> Text {
   claim every reader in found.gained { result.contains(reader) }
   claim every reader in found.lost { result.contains(reader) }
   claim every end in found.after.dead_ends { result.contains(end) }
-  claim every stop in found.after.circle { result.contains(stop) }
+  claim every stop in found.after.looped { result.contains(stop) }
 
   facts = [
-    ("loops through", found.after.circle),
+    ("loops through", found.after.looped.keys()),
     ("bounces at", found.after.dead_ends.keys()),
     ("starts reaching", found.gained.keys()),
     ("stops reaching", found.lost.keys()),

@@ -14,7 +14,8 @@ data Difference {
   gained: Set<Text>,
   lost: Set<Text>,
   dead_ends: Set<Text>,
-  // Older plans were saved without this, so a loop that they accepted is open again.
+  // The addresses in all of its loops. Older plans were saved without this, so a loop that they
+  // accepted is open again.
   circle: Set<Text> = Set(),
 }
 
@@ -89,7 +90,7 @@ spec fn is_same_difference(seen: Finding, now: Finding) -> Bool {
     and seen.gained == now.gained
     and seen.lost == now.lost
     and seen.after.dead_ends == now.after.dead_ends
-    and every stop: Text { seen.after.circle.has(stop) == now.after.circle.has(stop) }
+    and seen.after.looped == now.after.looped
 }
 
 pub fn Plan.reopen(edit self, address: Str) {
@@ -116,6 +117,6 @@ fn difference_in(found: Finding) -> Difference {
     gained: found.gained,
     lost: found.lost,
     dead_ends: found.after.dead_ends,
-    circle: Set.of(found.after.circle),
+    circle: found.after.looped,
   }
 }

@@ -73,6 +73,7 @@ fn compare_with_model(hosts: Hosts) {
 fn compare_route(route: Route, expected: Delivery) {
   expect route.readers == expected.readers
   expect route.dead_ends == expected.dead_ends
+  expect route.looped == expected.looped()
   if expected.circles.is_empty() {
     expect route.circle == []
   } else {

@@ -9,6 +9,8 @@ pub data Route {
   dead_ends: Set<Text>,
   // Addresses that pass the message round in a circle, in order. It's empty if there's no loop.
   circle: List<Text>,
+  // Those addresses, and then the ones in any other loops.
+  looped: Set<Text>,
 }
 
 pub fn follow(host: Host, address: Str) -> Route {
@@ -17,6 +19,7 @@ pub fn follow(host: Host, address: Str) -> Route {
   claim result.circle.is_empty() == not host.loops(address)
   claim result.circle.is_empty() or host.is_circle(result.circle)
   claim every stop in result.circle { host.reaches(address, stop) }
+  claim every stop in result.circle { result.looped.has(stop) }
   claim has_real_hops(host, address, result.visited)
 
   visited = visit(host, address)
@@ -36,7 +39,10 @@ pub fn follow(host: Host, address: Str) -> Route {
     if fate.is_dead_end { dead_ends.add(stop) }
   }
 
-  Route { readers, dead_ends, circle: circles.find(host, address), visited }
+  circle = circles.find(host, address)
+  var looped = Set.of(circle)
+  if not circle.is_empty() { looped.extend(circles.looped_among(host, visited.keys())) }
+  Route { readers, dead_ends, circle, looped, visited }
 }
 
 // Each address but the first is said to come from one that really passes mail to it.
