@@ -1,4 +1,4 @@
-import test_tabs { css, open_tab }
+import test_tabs { css, open_tab, wait }
 import ./page_steps { drawn_in, lines_of, open_sample, open_with }
 
 with test_tabs
@@ -77,6 +77,14 @@ test "a fold names what's in it" {
   tab = open_with("a@ group {List.filled_by(6, i => "p{i}@y.test").join(" ")}", "a@ mailbox")
   expect lines_of(tab, "a@", "before").last() == "2 more each stops getting it"
   expect tab.attribute(css("li.fold b"), "data-tip") == "p4@y.test and p5@y.test"
+}
+
+test "the keyboard can show what's in a fold" {
+  group = "a@ group {List.filled_by(6, i => "p{i}@y.test").join(" ")}"
+  tab = open_with(group, "{group} gone@")
+  tab.press_in("Fix a@", "shift+tab")
+  wait(1s)
+  expect tab.is_visible("p4@y.test and p5@y.test")
 }
 
 test "hops are placed in order, outward from the address, and each line has its tone" {
