@@ -87,6 +87,22 @@ test "the keyboard can show what's in a fold" {
   expect tab.is_visible("p4@y.test and p5@y.test")
 }
 
+test "the keyboard stops at each sort of fold, on both sides" {
+  (rows, tip) = each(
+    ("a@ alias b@ / b@ alias c@ / c@ alias d@ / d@ alias gone@", "c@x.test → d@x.test"),
+    ("a@ group b@ c@ d@ e@ f@ g@", "f@x.test and g@x.test"),
+    ("a@ group b@ c@ / b@ alias b@ / c@ alias c@", "c@x.test"),
+  )
+  tab = open_with(rows, rows)
+  tab.focus("Fix a@")
+  for side in ["after", "before"] {
+    tab.press("shift+tab")
+    wait(1s)
+    expect tab.count(css("[aria-label='a@'] .{side} [data-tip]:focus")) == 1
+    expect tab.is_visible(tip)
+  }
+}
+
 test "hops are placed in order, outward from the address, and each line has its tone" {
   tab = open_sample()
   tab.resize(1280, 900)
