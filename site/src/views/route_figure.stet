@@ -59,6 +59,7 @@ view Branch(row: Int, line: Line) {
         <span
           class="stop"
           class.fold={stop.addresses.size > 1}
+          tabindex={tab_stop_if(stop.addresses.size > 1)}
           style.inset-inline-start="{stop_x(i)}%"
           data-tip={stop.addresses.join(" → ")}
         >
@@ -67,7 +68,10 @@ view Branch(row: Int, line: Line) {
       }
     </div>
     <div class="landing">
-      <b data-tip={tip_for(line)}><Breakable address={line.label}/></b> " " <i>{line.note}</i>
+      <b data-tip={tip_for(line)} tabindex={tab_stop_if(not line.folded.is_empty())}>
+        <Breakable address={line.label}/>
+      </b>
+      " " <i>{line.note}</i>
     </div>
   </li>
 }
@@ -90,6 +94,11 @@ view Wire(shared: Int, rows_up: Int) {
 // A label may be cut short, or may stand for several addresses.
 fn tip_for(line: Line) -> Text {
   if line.folded.is_empty() { line.label } else { words.name_some(line.folded, "", most_in_a_tip) }
+}
+
+// A fold takes the focus, so that the keyboard can show its tip.
+fn tab_stop_if(is_fold: Bool) -> Int? {
+  if is_fold { 0 } else { none }
 }
 
 fn stop_x(index: Int) -> Int { 31 + 41 * index }
