@@ -23,17 +23,11 @@ pub fn for_finding(hosts: Hosts, found: Finding) -> List<Suggestion> {
 
   var kept = List<Suggestion>()
   for idea in ideas {
-    if is_worth_trying(hosts, idea.fix) and not kept.any(other => other.fix == idea.fix) {
-      kept.push(idea)
-    }
+    is_change = hosts.after.rows.get(idea.fix.address) != idea.fix.row
+    if is_change and not kept.any(other => other.fix == idea.fix) { kept.push(idea) }
   }
 
   kept
-}
-
-fn is_worth_trying(hosts: Hosts, fix: Fix) -> Bool {
-  if fix.row is some(row) and row.flaw(fix.address) is not none { return false }
-  hosts.after.rows.get(fix.address) != fix.row
 }
 
 fn restore(hosts: Hosts, address: Str) -> Suggestion {
