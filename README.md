@@ -60,7 +60,7 @@ The brief leaves these open, and real hosts differ.
 
 ## What's proved, and what's only tested
 
-The proofs hold for any rows, whenever the code runs to its end. That it does end, and doesn't panic, is only tested. They begin once the exports have been read into rows, and stop before anything is drawn.
+The proofs hold for any rows, whenever the code runs to its end. That it does end, and doesn't panic, is proved for reading an export, and otherwise only tested. The rest begin once the exports have been read into rows, and stop before anything is drawn.
 
 | About | Proved | Where the proof stops, and tests take over |
 |-|-|-|
@@ -69,13 +69,13 @@ The proofs hold for any rows, whenever the code runs to its end. That it does en
 | Verdicts | Each address gets the verdict in the table above, and exactly its readers gained and lost. Mail that loops is always "looping". Mail that had a reader and now bounces is always "bouncing" or "looping". "Unchanged" never hides a reader who's gained or lost, nor "new" one who's lost. | The sentence that explains the cause. |
 | Counts | Every listed address has one finding, and the five counts add up to the number of addresses. The headline's numbers are those counts, with none twice. They cover all the trouble, and are good news exactly when there's none. | The headline's words, the line under it, and the counts of open and accepted differences. |
 | New readers | Anyone who would start receiving mail for any address, even one that neither host lists, has a callout. It has exactly the listed addresses whose mail they'd gain, and says rightly whether they're outside. Mail that's said to come through a catch-all has a way through one, and the rest has a way through none. | The callouts' order and words. |
-| Fixes | Fixes change only their own rows of the new host's copy. Trying one or taking one back leaves the other fixes, and what she accepted, alone. The list of changes has exactly the rows that differ. | Suggested and hand-written fixes, what they're said to mend or break, each change's instruction, and the downloaded list. |
-| Accepting | An acceptance holds exactly while the difference is the same. Accepting or reopening one touches no other address's, and no fix. | Which differences count as open, and "Accept all". |
+| Fixes | Fixes change only their own rows of the new host's copy. Trying one or taking one back leaves the other fixes, and what she accepted, alone. The list of changes has exactly the rows that differ, once each. | Suggested and hand-written fixes, what they're said to mend or break, each change's instruction, and the downloaded list. |
+| Accepting | An acceptance holds exactly while the difference is the same. Accepting or reopening one touches no other address's, and no fix. Mail that gains or loses a reader is open until it's accepted. | Which other differences count as open, and "Accept all". |
 | The copied text | A difference's line has every reader gained or lost, every dead end and each loop that was found. A new reader's line has all the mail that they'd gain. A section has every line that it's given. | Which lines each section is given, that each address stands by itself after the right words, and that there's nothing extra. |
 
-It's also proved that the function that erases her work, for Start over and the made-up pair, is only called after the check that asks first. When that check asks is only tested, and the proof relies on Stet's experimental model of a page. The compiler checks that the two functions that save the exports are only used by the Exports screen, Start over and the made-up pair, and that the page's code doesn't use the network.
+It's also proved that the function that erases her work, for Start over and the made-up pair, is only called if she has no work of her own, or has just agreed. What counts as her own work is only tested, and the proof relies on Stet's experimental model of a page. The compiler checks that the two functions that save the exports are only used by the Exports screen, Start over and the made-up pair, and that the page's code doesn't use the network.
 
-Reading the paste format, searching, saving, Undo and everything that's drawn are only tested. The findings, the callouts and the copied text are also compared with a plain model that tries every path, on generated hosts with up to three catch-alls. No test covers the message for a browser that refuses to copy, or ignoring the picture that comes with pasted spreadsheet cells.
+What the paste format's lines mean, searching, saving, Undo and everything that's drawn are only tested. The findings, the callouts and the copied text are also compared with a plain model that tries every path, on generated hosts with up to three catch-alls. No test covers the message for a browser that refuses to copy, or ignoring the picture that comes with pasted spreadsheet cells.
 
 ## The code
 

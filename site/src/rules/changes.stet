@@ -15,9 +15,16 @@ pub fn between(pasted: Rows, fixed: Rows) -> List<Change> {
     pasted.get(address) == fixed.get(address) or any change in result { change.address == address }
   }
 
+  claim every later in 0..result.size {
+    every earlier in 0..later { result[earlier].address != result[later].address }
+  }
+
   // Removals come last, since a row may be needed until the one that replaces it is there.
   var changes = List<Change>()
-  for address in Set.of(fixed.keys() + pasted.keys()) {
+  listed = Set.of(fixed.keys() + pasted.keys())
+  for address in listed {
+    invariant every change in changes { not _rest.has(change.address) }
+
     if pasted.get(address) != fixed.get(address) {
       changes.push(Change { address, was: pasted.get(address), now: fixed.get(address) })
     }

@@ -15,6 +15,9 @@ data Unreadable { message: Text }
 data Listing { kind: Kind, targets: List<Text> = [] }
 
 pub fn read(text: Str) -> Export {
+  claim terminates
+  claim never panics
+
   var listings = Map<Text, Listing>(), problems = List<Problem>()
   for index, line in text.lines() {
     words = words_of(line)

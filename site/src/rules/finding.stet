@@ -36,6 +36,12 @@ pub fn examine(hosts: Hosts, address: Str) -> Finding {
     result.lost.has(reader) == hosts.stops_delivering(address, reader)
   }
 
+  // Each side of a figure is drawn from that host's own readers.
+  claim every reader: Text {
+    result.before.readers.has(reader) == hosts.before.delivers(address, reader)
+      and result.after.readers.has(reader) == hosts.after.delivers(address, reader)
+  }
+
   claim every end: Text {
     result.after.dead_ends.has(end) == hosts.after.bounces_at(address, end)
   }

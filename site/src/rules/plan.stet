@@ -111,6 +111,13 @@ pub fn Plan.leaves_open(self, found: Finding) -> Bool {
   found.verdict != :unchanged and not @accepts(found)
 }
 
+// Mail that gains or loses a reader needs a decision, until she has accepted just that.
+pub proof fn changed_readers_need_a_decision(plan: Plan, hosts: Hosts, address: Str) {
+  claim if finding.examine(hosts, address) returns found {
+    hosts.keeps_readers(address) or plan.leaves_open(found) != plan.accepts(found)
+  }
+}
+
 fn difference_in(found: Finding) -> Difference {
   Difference {
     verdict: found.verdict,

@@ -21,6 +21,8 @@ pub action start_over() {
 }
 
 fn may_discard(question: Str) -> Bool {
+  claim not result or not old @has_own_work or dialog.confirm returned true
+
   if not @has_own_work { return true }
   detail = "This erases both exports, your fixes and what you've accepted from this browser."
   await dialog.confirm(question, detail: detail, accept: "Erase", is_destructive: true)
