@@ -73,3 +73,15 @@ test "a change drops off the list once a fresh export has it" {
   tab.click("Changes 1")
   expect tab.texts(css("td.instruction")) == ["Create this alias. Send to nadia@marlowe.example."]
 }
+
+test "a change that had dropped off is listed again if a later export differs" {
+  rows = "p@x.test mailbox\ns@x.test group p@x.test"
+  tab = open_with(rows, "p@ mailbox")
+  try_suggestion(tab, "s@", "Put s@ back as it was")
+  tab.click("Exports")
+  tab.type("New host's export", rows)
+  expect tab.is_visible("Changes")
+  tab.type("New host's export", "{rows} spy@else.test")
+  tab.click("Changes 1")
+  expect tab.texts(css("td.instruction")) == ["Stop sending to spy@else.test."]
+}
