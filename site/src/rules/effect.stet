@@ -20,7 +20,11 @@ pub fn of(hosts: Hosts, report: Report, fix: Fix) -> Effect {
   var fixed = copy hosts, effect = Effect {}
   fixed.set_row(fix.address, fix.row)
   for address in affected_by(report, fix) {
-    effect.add(finding.examine(hosts, address), finding.examine(fixed, address))
+    now = finding.examine(fixed, address)
+    match report.findings.get(address) {
+      some(was) => effect.add(was, now)
+      none => effect.add(finding.examine(hosts, address), now)
+    }
   }
 
   effect
