@@ -15,6 +15,16 @@ The page is written in Stet, whose pages are experimental. It has only been trie
     stet prove          # proves the claims
     stet release        # writes the site to site/dist
 
+## Open questions for the owner
+
+The brief doesn't settle these. The first two can keep a real new reader out of the callouts.
+
+1. **Should she say which domains are the customer's?** Today one row is enough to make a domain theirs. If an export lists a guest at gmail.com, or a domain is staying behind, a new forward to that domain shows as a bounce and not as a new reader, and a dropped one can count as unchanged. Until that's decided, leave such rows out of both exports.
+2. **Should a fix lapse when a fresh export changes its row?** Today it replaces the whole row, even after it has dropped off the list. If a later export adds a member, the fix is listed again as "Stop sending to…", and that member isn't called out. Dropping the fix instead could lose her work to one wrong paste.
+3. **Should opening a file ask first?** Today it replaces that export, with any lines that she mended by hand, and can't be undone.
+4. **Should pressing a new reader show only their mail?** Today it searches for their address as text, so `ann@` finds `joann@` too, and "Accept all" covers both.
+5. **Should the changes be in an order that works one at a time?** Today only removals are put last, so a group can be told to add a mailbox that's created further down.
+
 ## The paste format
 
     ann@example.com    mailbox
