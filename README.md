@@ -70,7 +70,7 @@ The brief leaves these open, and real hosts differ.
 
 ## What's proved, and what's only tested
 
-The proofs hold for any rows, whenever the code runs to its end. That it does end, and doesn't panic, is proved for reading an export, and otherwise only tested. The rest begin once the exports have been read into rows, and stop before anything is drawn.
+The proofs hold for any rows, whenever the code runs to its end. That it does end, and doesn't panic, is proved for reading an export, and otherwise only tested. The other proofs begin once the exports have been read into rows, and stop before anything is drawn.
 
 | About | Proved | Where the proof stops, and tests take over |
 |-|-|-|
