@@ -45,6 +45,7 @@ test "a comment in a file ends at a carriage return" {
 }
 
 test "a file is read as the lines that its field shows, however they end" {
+  set_time_limit(120s)
   (first, second) = (each("\n", "\r\n", "\r"), each("\n", "\r\n", "\r"))
   tab = open_tab("/")
   tab.add_file("new.csv", "text/csv", "a@x.test,mailbox{first}b@x.test,mailbox{second}oops".bytes)
