@@ -36,3 +36,10 @@ pub fn try_suggestion(tab: BrowserTab, name: Str, title: Str) {
   tab.click("Fix {name}")
   tab.click("Try: {title}")
 }
+
+// Replaces the new export with one that's written in shorthand, and goes back to the findings.
+pub fn paste_new(tab: BrowserTab, after: Str) {
+  tab.click("Exports")
+  tab.type("New host's export", spell_out(after))
+  tab.click("Follow the mail")
+}
