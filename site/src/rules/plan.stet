@@ -2,7 +2,7 @@
 import json { Json }
 import ./finding { Finding, Verdict }
 import ./hosts { Hosts }
-import ./rows { Row }
+import ./rows { Row, Rows }
 
 // Gives an address another row on the new host, or none.
 pub data Fix { address: Text, row: Row? }
@@ -67,6 +67,21 @@ pub fn Plan.laid_over(self, pasted: Hosts) -> Hosts {
   }
 
   hosts
+}
+
+// Whatever is pasted later, a fix never replaces a row other than the one that she tried it on.
+pub proof fn a_fix_keeps_to_its_row(plan: Plan, fix: Fix, seen: Rows, later: Hosts) {
+  spec row = later.after.rows.get(fix.address)
+  claim if having_tried(plan, fix).laid_over(later) returns fixed {
+    is_its_row = row == seen.get(fix.address) and later.after.owns(fix.address)
+    fixed.after.rows.get(fix.address) == if is_its_row { fix.row } else { row }
+  }
+}
+
+fn having_tried(plan: Plan, fix: Fix) -> Plan {
+  var tried = plan
+  tried.try_fix(fix)
+  tried
 }
 
 pub fn Plan.accept(edit self, found: Finding) {
