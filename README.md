@@ -17,13 +17,12 @@ The page is written in Stet, whose pages are experimental. It has only been trie
 
 ## Open questions for the owner
 
-The brief doesn't settle these. The first two can keep a real new reader out of the callouts.
+The brief doesn't settle these. The first can keep a real new reader out of the callouts.
 
 1. **Should she say which domains are the customer's?** Today one row is enough to make a domain theirs. If an export lists a guest at gmail.com, or a domain is staying behind, a new forward to that domain shows as a bounce and not as a new reader, and a dropped one can count as unchanged. Until that's decided, leave such rows out of both exports.
-2. **Should a fix lapse when a fresh export changes its row?** Today it replaces the whole row, even after it has dropped off the list. If a later export adds a member, the fix is listed again as "Stop sending to…", and that member isn't called out. Dropping the fix instead could lose her work to one wrong paste.
-3. **Should opening a file ask first?** Today it replaces that export, with any lines that she mended by hand, and can't be undone.
-4. **Should pressing a new reader show only their mail?** Today it searches for their address as text, so `ann@` finds `joann@` too, and "Accept all" covers both.
-5. **Should the changes be in an order that works one at a time?** Today only removals are put last, so a group can be told to add a mailbox that's created further down.
+2. **Should opening a file ask first?** Today it replaces that export, with any lines that she mended by hand, and can't be undone.
+3. **Should pressing a new reader show only their mail?** Today it searches for their address as text, so `ann@` finds `joann@` too, and "Accept all" covers both.
+4. **Should the changes be in an order that works one at a time?** Today only removals are put last, so a group can be told to add a mailbox that's created further down.
 
 ## The paste format
 
@@ -55,7 +54,11 @@ Every address that either host lists, once the fixes are made, gets the first of
 - The headline is made from those counts. Accepting a difference changes neither.
 - Anyone who would start receiving mail is called out, whatever the verdict, and even once it's accepted. A catch-all counts as one address, which stands for all the unlisted ones.
 - If mail has several ways to a reader, the shortest is drawn, and decides whether it's said to come through a catch-all. If it meets several loops, one is drawn, and the addresses in the others are counted.
-- Fixes are kept apart from the exports, and laid over a copy of the new one.
+- Fixes are kept apart from the exports, and laid over a copy of the new one. A fix belongs to the row that the new export had for its address when she tried it, or to its having none. Rows match if their kind and targets do, in any order.
+  - While the export still matches, the fix applies.
+  - If the export has what the fix asks for, it's done.
+  - Otherwise it's *set aside*. It changes no finding, and isn't among the changes to make. So is a fix that was saved without its row, by an earlier version of the page, unless it's done.
+  - Pasting never erases a fix, so pasting the earlier export makes it apply again.
 - An acceptance is for one exact difference: its verdict, the readers gained and lost, the dead ends, and the addresses in all of its loops. If a fix or a fresh export makes it another, it's open again.
 - A chain with more than two hops on the way is drawn as its first hop and a count. More than five ends of one sort are drawn as four and a count. Point at a count, or tab to it, to see its hops or its first 30 addresses.
 

@@ -74,7 +74,7 @@ test "a change drops off the list once a fresh export has it" {
   expect tab.texts(css("td.instruction")) == ["Create this alias. Send to nadia@marlowe.example."]
 }
 
-test "a change that had dropped off is listed again if a later export differs" {
+test "a change that had dropped off is only listed again for the row that it was tried on" {
   rows = "p@x.test mailbox\ns@x.test group p@x.test"
   tab = open_with(rows, "p@ mailbox")
   try_suggestion(tab, "s@", "Put s@ back as it was")
@@ -82,6 +82,10 @@ test "a change that had dropped off is listed again if a later export differs" {
   tab.type("New host's export", rows)
   expect tab.is_visible("Changes")
   tab.type("New host's export", "{rows} spy@else.test")
+  tab.click("Changes")
+  expect headline_of(tab) == "No changes to make on the new host yet"
+  tab.click("Exports")
+  tab.type("New host's export", "p@x.test mailbox")
   tab.click("Changes 1")
-  expect tab.texts(css("td.instruction")) == ["Stop sending to spy@else.test."]
+  expect tab.texts(css("td.instruction")) == ["Create this group. Send to p@x.test."]
 }

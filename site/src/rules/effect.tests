@@ -32,7 +32,7 @@ test "any fix names each difference that it would alter, and each new reader" (s
   foretold = of(hosts, Report(hosts), fix)
 
   var plan = Plan(), new_readers = Set<Text>()
-  plan.try_fix(fix)
+  plan.try_fix(fix, hosts.after.rows)
   fixed = plan.laid_over(hosts)
   for examined in Report(hosts).findings.keys() + [address] {
     (was, now) = (finding.examine(hosts, examined), finding.examine(fixed, examined))

@@ -21,40 +21,54 @@ data Difference {
 
 Difference is Json
 
-pub type Plan { fixes: Map<Text, Fix>, accepted: Map<Text, Difference> }
+pub type Plan {
+  fixes: Map<Text, Fix>,
+  // What the new export had for each fixed address when she tried its fix. Older plans were saved
+  // without this, so their fixes match no export.
+  tried_on: Map<Text, Row?> = Map(),
+  accepted: Map<Text, Difference>,
+}
+
 pub Plan is Json
 
 pub fn Plan.new() -> Plan { Plan { fixes: Map(), accepted: Map() } }
 
-pub fn Plan.try_fix(edit self, fix: Fix) {
+// `pasted` is the new export, without any of her fixes.
+pub fn Plan.try_fix(edit self, fix: Fix, pasted: Rows) {
   claim @fixes.get(fix.address) == fix
-  claim every other: Text {
-    other == fix.address or @fixes.get(other) == (old @fixes).get(other)
-  }
-
+  claim every other: Text { other == fix.address or @has_same_fix(old self, other) }
   claim identical(@accepted, old @accepted)
 
   @fixes[fix.address] = fix
+  @tried_on[fix.address] = pasted.get(fix.address)
 }
 
 pub fn Plan.drop_fix(edit self, address: Str) {
   claim not @fixes.has(address)
 
   // Taking back one fix loses none of her other decisions.
-  claim every other: Text {
-    other == address or @fixes.get(other) == (old @fixes).get(other)
-  }
-
+  claim every other: Text { other == address or @has_same_fix(old self, other) }
   claim identical(@accepted, old @accepted)
 
   @fixes.retain((fixed, _) => fixed != address)
+  @tried_on.swap_remove(address)
+}
+
+spec fn Plan.has_same_fix(self, other: Plan, address: Str) -> Bool {
+  @fixes.get(address) == other.fixes.get(address)
+    and @tried_on.get(address) == other.tried_on.get(address)
+}
+
+fn Plan.was_tried_on(self, pasted: Rows, address: Str) -> Bool {
+  @tried_on.get(address) is some(row) and row == pasted.get(address)
 }
 
 // A fix for another domain is left over from another customer's exports, and does nothing.
 pub fn Plan.laid_over(self, pasted: Hosts) -> Hosts {
   claim identical(result.before, pasted.before)
   claim every address: Text {
-    if @fixes.get(address) is some(fix) and pasted.after.owns(address) {
+    applies = pasted.after.owns(address) and @was_tried_on(pasted.after.rows, address)
+    if @fixes.get(address) is some(fix) and applies {
       result.after.rows.get(address) == fix.row
     } else {
       result.after.rows.get(address) == pasted.after.rows.get(address)
@@ -63,7 +77,9 @@ pub fn Plan.laid_over(self, pasted: Hosts) -> Hosts {
 
   var hosts = pasted
   for address, fix in @fixes {
-    if pasted.after.owns(address) { hosts.set_row(address, fix.row) }
+    if pasted.after.owns(address) and @was_tried_on(pasted.after.rows, address) {
+      hosts.set_row(address, fix.row)
+    }
   }
 
   hosts
@@ -72,15 +88,15 @@ pub fn Plan.laid_over(self, pasted: Hosts) -> Hosts {
 // Whatever is pasted later, a fix never replaces a row other than the one that she tried it on.
 pub proof fn a_fix_keeps_to_its_row(plan: Plan, fix: Fix, seen: Rows, later: Hosts) {
   spec row = later.after.rows.get(fix.address)
-  claim if having_tried(plan, fix).laid_over(later) returns fixed {
+  claim if having_tried(plan, fix, seen).laid_over(later) returns fixed {
     is_its_row = row == seen.get(fix.address) and later.after.owns(fix.address)
     fixed.after.rows.get(fix.address) == if is_its_row { fix.row } else { row }
   }
 }
 
-fn having_tried(plan: Plan, fix: Fix) -> Plan {
+fn having_tried(plan: Plan, fix: Fix, pasted: Rows) -> Plan {
   var tried = plan
-  tried.try_fix(fix)
+  tried.try_fix(fix, pasted)
   tried
 }
 

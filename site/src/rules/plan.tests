@@ -8,7 +8,10 @@ test "an acceptance lapses while the difference is another one" {
   pasted = hosts_of("a@ mailbox", "a@ alias p@else.test")
   var plan = Plan()
   plan.accept(finding.examine(pasted, "a@x.test"))
-  plan.try_fix(alias_a(["p@else.test", each("spy@else.test", "gone@x.test", "a@x.test")]))
+  plan.try_fix(
+    alias_a(["p@else.test", each("spy@else.test", "gone@x.test", "a@x.test")]),
+    pasted.after.rows,
+  )
   expect plan.leaves_open(finding.examine(plan.laid_over(pasted), "a@x.test"))
   plan.drop_fix("a@x.test")
   expect plan.accepts(finding.examine(plan.laid_over(pasted), "a@x.test"))
@@ -57,7 +60,8 @@ test "an acceptance lasts just while every path of its mail ends as it did" (see
   listed = hosts.after.rows.keys()
   (from, to) = (listed[seed % listed.size], listed[seed / 100 % listed.size])
   row = hosts.after.rows[from]
-  plan.try_fix(Fix { address: from, row: Row(row.kind, row.targets + [to.replace("*", "zed")]) })
+  longer = Row(row.kind, row.targets + [to.replace("*", "zed")])
+  plan.try_fix(Fix { address: from, row: longer }, hosts.after.rows)
   fixed = plan.laid_over(hosts)
   for address, now in model.outcomes(fixed) {
     seen = was[address].after
@@ -78,14 +82,17 @@ test "taking back a fix leaves the one for a similar address" {
   similar = each("joann@x.test", "nn@x.test", "ann@x.test.example", "ann@shop.x.test")
   pasted = hosts_of("ann@ mailbox / {similar} mailbox", "p@ mailbox")
   var plan = Plan()
-  for address in ["ann@x.test", similar] { plan.try_fix(Fix { address, row: Row(:mailbox) }) }
+  for address in ["ann@x.test", similar] {
+    plan.try_fix(Fix { address, row: Row(:mailbox) }, pasted.after.rows)
+  }
+
   plan.drop_fix("ann@x.test")
   expect plan.laid_over(pasted).after.rows.keys() == ["p@x.test", similar]
 }
 
 test "a fix doesn't carry over to another customer's exports" {
   var plan = Plan()
-  plan.try_fix(alias_a(["p@x.test"]))
+  plan.try_fix(alias_a(["p@x.test"]), Map())
   other = hosts_of("a@y.test mailbox", "a@y.test mailbox")
   expect plan.laid_over(other) == other
 }

@@ -48,7 +48,7 @@ test "a fix does what its effect foretold" (old_list: Listing, new_list: Listing
   for suggestion in report.findings.values().flat_map(found => for_finding(hosts, found)) {
     foretold = effect.of(hosts, report, suggestion.fix)
     var tried = plan.Plan()
-    tried.try_fix(suggestion.fix)
+    tried.try_fix(suggestion.fix, hosts.after.rows)
     for address, now in Report(tried.laid_over(hosts)).findings {
       was = report.findings[address]
       expect foretold.mended.has(address)

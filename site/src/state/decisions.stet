@@ -3,6 +3,7 @@ import storage
 import extra/undo
 import ../rules/finding { Finding }
 import ../rules/plan { Fix, Plan }
+import ./pasted
 
 var history = undo.History<Plan>.new(max_steps: 200)
 
@@ -13,7 +14,7 @@ pub live current = @store.value
 pub live can_undo = @history.can_undo()
 pub live can_redo = @history.can_redo()
 
-pub fn try_fix(fix: Fix) { change(it => it.try_fix(fix)) }
+pub fn try_fix(fix: Fix) { change(it => it.try_fix(fix, pasted.new_export.rows)) }
 pub fn drop_fix(address: Str) { change(it => it.drop_fix(address)) }
 pub fn accept(found: Finding) { change(it => it.accept(found)) }
 pub fn reopen(address: Str) { change(it => it.reopen(address)) }
