@@ -58,6 +58,8 @@ Every address that either host lists, once the fixes are made, gets the first of
   - While the export still matches, the fix applies.
   - If the export has what the fix asks for, it's done.
   - Otherwise it's *set aside*. It changes no finding, and isn't among the changes to make. So is a fix that was saved without its row, by an earlier version of the page, unless it's done.
+  - Findings counts the fixes that are set aside. Changes and the copied text list them, with what each asked for and what the export now has. **Try again** tries one on the present row, and **Take back** drops it. Both can be undone.
+  - A fix for a domain that neither export has is taken to be another customer's. It's kept, but does nothing and isn't listed.
   - Pasting never erases a fix, so pasting the earlier export makes it apply again.
 - An acceptance is for one exact difference: its verdict, the readers gained and lost, the dead ends, and the addresses in all of its loops. If a fix or a fresh export makes it another, it's open again.
 - A chain with more than two hops on the way is drawn as its first hop and a count. More than five ends of one sort are drawn as four and a count. Point at a count, or tab to it, to see its hops or its first 30 addresses.

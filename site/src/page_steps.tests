@@ -43,3 +43,5 @@ pub fn paste_new(tab: BrowserTab, after: Str) {
   tab.type("New host's export", spell_out(after))
   tab.click("Follow the mail")
 }
+
+pub fn instructions_in(tab: BrowserTab) -> List<Text> { tab.texts(css("td.instruction")) }

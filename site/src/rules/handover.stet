@@ -4,10 +4,17 @@ import ./changes { Change }
 import ./finding { Finding }
 import ./headline
 import ./hosts { Hosts }
-import ./plan { Plan }
+import ./plan { Plan, SetAside }
 import ./report { Report }
+import ./words
 
-pub fn write(hosts: Hosts, report: Report, plan: Plan, changes: [Change]) -> Text {
+pub fn write(
+  hosts: Hosts,
+  report: Report,
+  plan: Plan,
+  changes: [Change],
+  set_aside: [SetAside],
+) -> Text {
   var open = List<Text>(), accepted = List<Text>()
   for address in report.findings.keys()
       .sorted_by(address => Int(report.findings[address].verdict)) {
@@ -17,12 +24,18 @@ pub fn write(hosts: Hosts, report: Report, plan: Plan, changes: [Change]) -> Tex
   }
 
   lead = if changes.is_empty() { "If the mail moved now" } else { "With the changes below" }
-  sections = [
+  var sections: List<Text> = [
     "{lead}, {headline.plain(report)}.\n{headline.standfirst(report)}\n",
     section(
       "Changes to make on the new host",
       changes.map(change => "[ ] {change.address}: {change.instruction()}"),
     ),
+  ]
+  if not set_aside.is_empty() {
+    sections.push(section("Fixes set aside, not to be made", set_aside.map(describe_set_aside)))
+  }
+
+  sections += [
     section("Still to decide", open),
     section("Accepted as intended", accepted),
     section("Would start receiving mail", callouts.all(hosts, report).map(call_out)),
@@ -34,6 +47,12 @@ fn section(title: Str, items: [Text]) -> Text {
   claim every item in items { result.contains("- {item}\n") }
 
   "{title.upper_ascii()} ({items.size})\n{items.map(item => "- {item}\n").join("")}"
+}
+
+fn describe_set_aside(aside: SetAside) -> Text {
+  asked = words.row_or_none(aside.address, aside.asked)
+  present = words.row_or_none(aside.address, aside.present)
+  "{aside.address}: asked for {asked}; the export now has {present}"
 }
 
 fn describe(found: Finding) -> Text {

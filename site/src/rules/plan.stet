@@ -8,6 +8,9 @@ import ./rows { Row, Rows }
 pub data Fix { address: Text, row: Row? }
 pub Fix is Json
 
+// A fix that the new export has moved on from: the row that it asked for, and the one that's there.
+pub data SetAside { address: Text, asked: Row?, present: Row? }
+
 // What she saw when she accepted an address's difference.
 data Difference {
   verdict: Verdict,
@@ -83,6 +86,44 @@ pub fn Plan.laid_over(self, pasted: Hosts) -> Hosts {
   }
 
   hosts
+}
+
+pub fn Plan.set_aside(self, pasted: Hosts) -> List<SetAside> {
+  claim every aside in result {
+    @fixes.get(aside.address) is some(fix)
+      and aside.asked == fix.row
+      and aside.present == pasted.after.rows.get(aside.address)
+  }
+
+  claim every address: Text {
+    @is_set_aside(pasted, address) == any aside in result { aside.address == address }
+  }
+
+  @fixes.keys().filter(address => @is_set_aside(pasted, address)).map(address => SetAside {
+    address,
+    asked: @fixes[address].row,
+    present: pasted.after.rows.get(address),
+  })
+}
+
+fn Plan.is_set_aside(self, pasted: Hosts, address: Str) -> Bool {
+  fix = @fixes.get(address) else return false
+  is_done = fix.row == pasted.after.rows.get(address)
+  pasted.after.owns(address) and not is_done and not @was_tried_on(pasted.after.rows, address)
+}
+
+// No fix for the customer's addresses is dropped in silence. It's set aside exactly if the findings
+// lack its row, and then they have the export's own.
+pub proof fn a_fix_is_made_or_set_aside(plan: Plan, pasted: Hosts, address: Str) {
+  require plan.fixes.has(address) and pasted.after.owns(address)
+  claim if plan.laid_over(pasted) returns fixed {
+    row = fixed.after.rows.get(address)
+    if plan.is_set_aside(pasted, address) {
+      row != plan.fixes[address].row and row == pasted.after.rows.get(address)
+    } else {
+      row == plan.fixes[address].row
+    }
+  }
 }
 
 // Whatever is pasted later, a fix never replaces a row other than the one that she tried it on.

@@ -94,5 +94,27 @@ test "a fix doesn't carry over to another customer's exports" {
   var plan = Plan()
   plan.try_fix(alias_a(["p@x.test"]), Map())
   other = hosts_of("a@y.test mailbox", "a@y.test mailbox")
-  expect plan.laid_over(other) == other
+  expect plan.laid_over(other) == other and plan.set_aside(other) == []
+}
+
+test "a fix that was saved without its row is set aside, unless it's done" {
+  fix = `{"address": "a@x.test", "row": {"kind": "mailbox", "targets": []}}`
+  plan = json.decode<Plan>(`{"fixes": {"a@x.test": ` + fix + `}, "accepted": {}}`)
+  (after, set_aside) = each(("p@ mailbox", 1), ("a@ deleted", 1), ("a@ mailbox", 0))
+  pasted = hosts_of("a@ mailbox", after)
+  expect plan.laid_over(pasted) == pasted and plan.set_aside(pasted).size == set_aside
+}
+
+test "once it's been saved, a fix still applies to its own row, and to no other" {
+  exports = ["p@ mailbox", "a@ deleted", "a@ alias p@", "a@ group p@", "a@ group p@ q@"].map(
+    after => hosts_of("a@ mailbox", after)
+  )
+  rows = exports.map(hosts => copy hosts.after.rows.get("a@x.test"))
+  (seen, asked, later) = (each(0..5), each(0..5), each(0..5))
+  var tried = Plan()
+  tried.try_fix(Fix { address: "a@x.test", row: rows[asked] }, exports[seen].after.rows)
+  plan = json.decode<Plan>(json.encode(tried))
+  expect plan.laid_over(exports[later]).after.rows.get("a@x.test")
+    == rows[if later == seen { asked } else { later }]
+  expect plan.set_aside(exports[later]).is_empty() == (later == seen or later == asked)
 }

@@ -1,5 +1,6 @@
 // Small pieces of English that several sentences share.
 import ./addresses
+import ./rows { Row }
 
 // What goes before the item at `index` in a list such as "a, b and c".
 pub fn joint(index: Int, size: Int) -> Str {
@@ -27,6 +28,10 @@ pub fn name(address: Str, home: Str) -> Text {
 pub fn row_name(address: Str, home: Str) -> Text {
   if address == "*@{home}" { "the catch-all" } else { addresses.short(address, home) }
 }
+
+pub fn row_or_none(address: Str, row: Row?) -> Text { row?.spelled(address) else "no row" }
+
+pub fn fixes_set_aside(count: Int) -> Text { "{counted(count, "fix is", "fixes are")} set aside" }
 
 // Names up to `most` addresses, and counts the rest.
 pub fn name_some(all: [Text], home: Str, most: Size) -> Text {

@@ -11,6 +11,7 @@ import ../rules/headline
 import ../rules/words
 import ../state/comparison
 import ../state/decisions
+import ./set_aside { SetAsideFixes }
 
 data Chore { address: Text, instruction: Text }
 pub Chore is fields.Fields
@@ -18,7 +19,7 @@ pub Chore is fields.Fields
 pub view ChangesScreen() {
   live count = comparison.remaining_changes.size
   live note = handover.write(
-    comparison.hosts, comparison.report, decisions.current, comparison.remaining_changes,
+    comparison.hosts, comparison.report, decisions.current, comparison.remaining_changes, comparison.set_aside,
   )
 
   <div class="changes">
@@ -40,6 +41,7 @@ pub view ChangesScreen() {
       </button>
     </div>
     if @count > 0 { <ChangeTable/> }
+    if not comparison.set_aside.is_empty() { <SetAsideFixes/> }
     <code_view.Code text={@note} title="What gets copied" line_numbers={false} wrap={true}/>
   </div>
 }

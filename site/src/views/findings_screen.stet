@@ -1,6 +1,7 @@
 // The results, laid out as a newspaper graphic.
 import ../rules/headline
 import ../rules/words
+import ../state/browsing
 import ../state/comparison
 import ../state/pasted
 import ./address_list { AddressList }
@@ -43,5 +44,12 @@ view Headline() {
         {headline.progress(comparison.open_count, comparison.accepted_count)}
       </b>
     </p>
+    if not comparison.set_aside.is_empty() {
+      <p class="set-aside">
+        <b>{words.fixes_set_aside(comparison.set_aside.size)}</b>
+        ", and not in these findings. "
+        <button class="link" on.click={browsing.go_to(:changes)}>"See why"</button>
+      </p>
+    }
   </header>
 }
