@@ -11,7 +11,7 @@ pub fn open_with(before: Str, after: Str) -> BrowserTab {
 
 pub fn open_sample() -> BrowserTab { open_saved(sample.old_text, sample.new_text) }
 
-fn open_saved(old_text: Str, new_text: Str) -> BrowserTab {
+pub fn open_saved(old_text: Str, new_text: Str) -> BrowserTab {
   tab = open_blank_tab()
   tab.store(:local, "exports", json.fill(`{"old_text": ?, "new_text": ?}`, old_text, new_text))
   tab.visit("/")
