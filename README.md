@@ -2,7 +2,7 @@
 
 A web page for the evening before a customer's email moves. It takes the address lists of the old and the new mail host, follows every alias, group, forward and catch-all to the inboxes at the end, and compares who would really get each message. That catches what matching rows misses: `invoices@` has the same row on both hosts, yet now ends at a deleted account.
 
-1. **Exports.** Paste both lists or open them as files, or open the made-up pair.
+1. **Exports.** Paste both lists or open them as files, or open the made-up pair. Untick any domain that isn't moving.
 2. **Findings.** Read the headline, and see who would start receiving mail. Each address that differs has lines running left to its old readers and right to its new ones. **Fix…** suggests fixes and says what each would mend or break, or lets you write a row. **Accept** marks a difference as intended. Press a count to see just those addresses, or search for any address or reader.
 3. **Changes.** Copy out what remains to be done. When you paste a fresh export, the changes that it already has drop off the list.
 
@@ -17,12 +17,11 @@ The page is written in Stet, whose pages are experimental. It has only been trie
 
 ## Open questions for the owner
 
-The brief doesn't settle these. The first can keep a real new reader out of the callouts.
+The brief doesn't settle these.
 
-1. **Should she say which domains are the customer's?** Today one row is enough to make a domain theirs. If an export lists a guest at gmail.com, or a domain is staying behind, a new forward to that domain shows as a bounce and not as a new reader, and a dropped one can count as unchanged. Until that's decided, leave such rows out of both exports.
-2. **Should opening a file ask first?** Today it replaces that export, with any lines that she mended by hand, and can't be undone.
-3. **Should pressing a new reader show only their mail?** Today it searches for their address as text, so `ann@` finds `joann@` too, and "Accept all" covers both.
-4. **Should the changes be in an order that works one at a time?** Today only removals are put last, so a group can be told to add a mailbox that's created further down.
+1. **Should opening a file ask first?** Today it replaces that export, with any lines that she mended by hand, and can't be undone.
+2. **Should pressing a new reader show only their mail?** Today it searches for their address as text, so `ann@` finds `joann@` too, and "Accept all" covers both.
+3. **Should the changes be in an order that works one at a time?** Today only removals are put last, so a group can be told to add a mailbox that's created further down.
 
 ## The paste format
 
@@ -61,6 +60,10 @@ Every address that either host lists, once the fixes are made, gets the first of
   - Findings counts the fixes that are set aside. Changes and the copied text list them, with what each asked for and what the export now has. **Try again** tries one on the present row, and **Take back** drops it. Both can be undone.
   - A fix for a domain that neither export has is taken to be another customer's. It's kept, but does nothing and isn't listed.
   - Pasting never erases a fix, so pasting the earlier export makes it apply again.
+- Each domain with a row in either export begins ticked as moving. An unticked domain's rows and fixes are left out on both hosts, so its addresses are outside inboxes, and none is counted. The findings are those that deleting its rows from both exports would give.
+  - **A guest's domain misleads until she unticks it.** A new forward there shows as a bounce and not as a new reader, and a dropped one can count as unchanged. So does a domain that's staying behind.
+  - With none ticked, or if the ticks leave either export with no rows, nothing is compared, and the page says why.
+  - Ticks outlast fresh exports, and are saved and erased with her other work. They don't alter what she pasted, and Undo doesn't change them. The download keeps an unticked domain's rows as they were pasted.
 - An acceptance is for one exact difference: its verdict, the readers gained and lost, the dead ends, and the addresses in all of its loops. If a fix or a fresh export makes it another, it's open again.
 - A chain with more than two hops on the way is drawn as its first hop and a count. More than five ends of one sort are drawn as four and a count. Point at a count, or tab to it, to see its hops or its first 30 addresses.
 
@@ -69,7 +72,7 @@ Every address that either host lists, once the fixes are made, gets the first of
 The brief leaves these open, and real hosts differ.
 
 - A `deleted` row refuses mail even if there's a catch-all. If your host lets that mail fall to the catch-all, leave the row out.
-- A domain that has a row in either export is the customer's. Any other address is an outside inbox, which is taken to work. If only the new export has a domain, the addresses in it that the old host sent mail to were outside inboxes until the move.
+- A ticked domain that has a row in either export is the customer's. Any other address is an outside inbox, which is taken to work. If only the new export has a domain, the addresses in it that the old host sent mail to were outside inboxes until the move.
 - A reader is known by their address, so a renamed mailbox is one reader lost and one gained.
 - `ann+tag@` isn't `ann@`, and there are no aliases for whole domains.
 

@@ -8,12 +8,13 @@ import ./state/browsing { Screen }
 import ./state/comparison
 import ./state/decisions
 import ./state/desk
+import ./state/moving
 import ./state/pasted
 import ./views/changes_screen { ChangesScreen }
 import ./views/exports_screen { ExportsScreen }
 import ./views/findings_screen { FindingsScreen }
 
-// No fix, acceptance or undo can alter the pasted exports. Only their own screen and starting over
+// No fix, tick, acceptance or undo can alter the pasted exports. Only their own screen and starting over
 // do.
 claim never uses pasted.set_old except [ExportsScreen, desk.start_over, desk.open_sample]
 claim never uses pasted.set_new except [ExportsScreen, desk.start_over, desk.open_sample]
@@ -21,12 +22,13 @@ claim never uses pasted.set_new except [ExportsScreen, desk.start_over, desk.ope
 // No handler can erase her work without going through the check that asks her first.
 claim before desk.begin(_, _) { desk.may_discard returned true }
 claim never uses decisions.clear except [desk.begin]
+claim never uses moving.clear except [desk.begin]
 
 // A customer's addresses never leave the browser.
 claim never uses network
 
 view Page() {
-  live locked: List<Int> = if pasted.is_ready {
+  live locked: List<Int> = if moving.is_ready {
     []
   } else {
     [Int(Screen.findings), Int(Screen.changes)]

@@ -1,6 +1,9 @@
 // Saying which domains are moving.
-import test_tabs { BrowserTab, css }
-import ./page_steps { counts_of, new_readers_of, open_saved, open_with }
+import test_tabs { BrowserTab, css, open_tab }
+import ./page_steps {
+  counts_of, instructions_in, lines_of, new_readers_of, open_sample, open_saved, open_with,
+  paste_new, try_suggestion,
+}
 import ./rules/busy_hosts
 import ./rules/export
 
@@ -49,4 +52,95 @@ test "unticking a domain gives the findings that deleting its lines would, and d
   expect tab.value("Old host's export") == old_text and tab.value("New host's export") == new_text
   tab.click("Follow the mail")
   expect findings_in(tab) == expected
+}
+
+test "each domain in either export is listed with its addresses, and begins ticked" {
+  tab = open_with(
+    "{shared} / a@old.test deleted",
+    "{shared} spy@out.test / *@new.test catch-all bo@",
+  )
+  tab.click("Exports")
+  expect tab.texts(css(".domains tbody tr"))
+    == ["x.test 3", "gmail.test 1", "old.test 1", "new.test 1"]
+  expect tab.count(css(".domains input:checked")) == 4
+}
+
+test "a dropped forward to an unticked domain loses its reader" {
+  tab = open_with("{shared} / inv@ forward books@gmail.test", shared)
+  toggle(tab, "gmail.test")
+  tab.click("Follow the mail")
+  expect counts_of(tab) == "1 0 0 0 3"
+  expect lines_of(tab, "inv@", "before") == ["books@gmail.test outside, stops getting it"]
+}
+
+test "with no domain ticked, nothing is compared, and the page says why" {
+  tab = open_with_spy()
+  for domain in ["gmail.test", "x.test"] { toggle(tab, domain) }
+  tab.reload()
+  expect tab.is_visible("Nothing is compared, because no domain is ticked as moving.")
+  for button in ["Follow the mail", "Findings", "Changes"] { expect tab.is_disabled(button) }
+  toggle(tab, "x.test")
+  expect tab.is_enabled("Follow the mail") and tab.count(css(".go .danger")) == 0
+}
+
+test "an export that the ticks leave with no rows isn't compared" {
+  (before, after, side) =
+    each(("a@y.test mailbox", shared, "old"), (shared, "a@y.test mailbox", "new"))
+  tab = open_with(before, after)
+  toggle(tab, "y.test")
+  expect tab.is_disabled("Follow the mail")
+  expect tab.has_text(css(".go"), "the {side} export has no address at a ticked domain")
+}
+
+test "an unticked domain's fixes are left out until it's ticked again" {
+  (now, changes, set_aside) = each(("guest@gmail.test deleted", "Changes 1", 0), ("", "Changes", 1))
+  tab = open_with(
+    "ann@ mailbox / guest@gmail.test mailbox",
+    "ann@ mailbox / guest@gmail.test deleted",
+  )
+  try_suggestion(tab, "guest@gmail.test", "Put guest@gmail.test back as it was")
+  toggle(tab, "gmail.test")
+  paste_new(tab, "ann@ mailbox / {now}")
+  tab.click("Changes")
+  expect instructions_in(tab) == [] and tab.count(css(".set-aside")) == 0
+  toggle(tab, "gmail.test")
+  tab.click(changes)
+  expect tab.count(css(".set-aside")) == set_aside
+}
+
+test "the download keeps an unticked domain's rows as they were pasted" {
+  tab = open_with(shared, "{shared} spy@gmail.test / cy@ alias bo@")
+  toggle(tab, "gmail.test")
+  tab.click("Follow the mail")
+  try_suggestion(tab, "pay@", "Put pay@ back as it was")
+  try_suggestion(tab, "cy@", "Remove cy@")
+  tab.click("Changes 2")
+  tab.click("Download the fixed list")
+  expect tab.downloads()[0].text() == """
+    guest@gmail.test mailbox
+    ann@x.test mailbox
+    bo@x.test mailbox
+    pay@x.test group ann@x.test, bo@x.test
+
+    """
+}
+
+test "two tabs share their ticks" {
+  (first, second) = (open_with_spy(), open_tab("/"))
+  toggle(first, "gmail.test")
+  expect counts_of(second) == "0 0 1 0 2"
+  toggle(second, "x.test")
+  expect not first.is_checked("x.test is moving") and not first.is_checked("gmail.test is moving")
+}
+
+test "a tick is her own work, which is only erased once she agrees" {
+  tab = open_sample()
+  toggle(tab, "marlowe.example")
+  tab.click("Start over")
+  tab.click("Cancel")
+  expect not tab.is_checked("marlowe.example is moving")
+  tab.click("Start over")
+  tab.click("Erase")
+  tab.type("Old host's export", "a@marlowe.example mailbox")
+  expect tab.is_checked("marlowe.example is moving")
 }

@@ -1,7 +1,7 @@
 // Which part of the work is on the screen.
 import ../rules/finding { Verdict }
 import ../rules/shortlist { Query }
-import ./pasted
+import ./moving
 
 pub table Screen | label: Str {
   exports        | "Exports"
@@ -9,14 +9,14 @@ pub table Screen | label: Str {
   changes        | "Changes"
 }
 
-var chosen: Screen = if pasted.is_ready { :findings } else { :exports }
+var chosen: Screen = if moving.is_ready { :findings } else { :exports }
 pub var query = Query {}
 
-pub live screen: Screen = if pasted.is_ready { @chosen } else { :exports }
+pub live screen: Screen = if moving.is_ready { @chosen } else { :exports }
 
 // Another tab can spoil an export. The screen mustn't then jump away as she finishes mending it.
 task stay_at_exports {
-  run while not pasted.is_ready
+  run while not moving.is_ready
 
   @chosen = :exports
 }

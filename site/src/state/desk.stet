@@ -4,9 +4,10 @@ import ../rules/plan { Plan }
 import ../rules/sample
 import ./browsing
 import ./decisions
+import ./moving
 import ./pasted
 
-live has_own_work = not (pasted.is_empty or pasted.is_sample) or decisions.current != Plan()
+live has_own_work = not (pasted.is_empty or pasted.is_sample) or decisions.current != Plan() or not moving.unticked.is_empty()
 
 pub action open_sample() {
   skip if running
@@ -24,14 +25,15 @@ fn may_discard(question: Str) -> Bool {
   claim not result or not old @has_own_work or dialog.confirm returned true
 
   if not @has_own_work { return true }
-  detail = "This erases both exports, your fixes and what you've accepted from this browser."
+  detail = "This erases both exports, your ticks, your fixes and what you've accepted from this browser."
   await dialog.confirm(question, detail: detail, accept: "Erase", is_destructive: true)
 }
 
 fn begin(old_text: Str, new_text: Str) {
   decisions.clear()
+  moving.clear()
   pasted.set_old(old_text)
   pasted.set_new(new_text)
   browsing.show_differences()
-  browsing.go_to(if pasted.is_ready { :findings } else { :exports })
+  browsing.go_to(if moving.is_ready { :findings } else { :exports })
 }

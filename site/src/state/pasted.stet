@@ -16,7 +16,7 @@ pub live new_export = export.read(@new_text)
 
 pub live is_empty = @old_text.is_blank() and @new_text.is_blank()
 pub live is_sample = @old_text == sample.old_text and @new_text == sample.new_text
-pub live is_ready = @old_export.is_usable() and @new_export.is_usable()
+pub live are_usable = @old_export.is_usable() and @new_export.is_usable()
 
 pub fn set_old(text: Str) { @store.change(pasted => pasted.old_text = text) }
 pub fn set_new(text: Str) { @store.change(pasted => pasted.new_text = text) }

@@ -87,5 +87,5 @@ action copy_out(note: Text) {
 }
 
 fn download_fixed_list() {
-  Files.download(File([export.write(comparison.hosts.after.rows)], "new-host-fixed.txt"))
+  Files.download(File([export.write(comparison.fixed_list)], "new-host-fixed.txt"))
 }

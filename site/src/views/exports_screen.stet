@@ -5,7 +5,9 @@ import ../rules/words
 import ../state/browsing
 import ../state/comparison
 import ../state/desk
+import ../state/moving
 import ../state/pasted
+import ./domain_ticks { DomainTicks }
 import ./export_field { ExportField }
 import ./route_figure { ColumnHeads, RouteFigure }
 
@@ -41,16 +43,19 @@ pub view ExportsScreen() {
       on.change={pasted.set_new(value)}
     />
   </div>
+  if not moving.all_domains.is_empty() { <DomainTicks/> }
   <p class="go">
     <button
-      class.primary={pasted.is_ready}
-      disabled={not pasted.is_ready}
+      class.primary={moving.is_ready}
+      disabled={not moving.is_ready}
       on.click={browsing.go_to(:findings)}
     >
       "Follow the mail"
     </button>
     fixes = comparison.remaining_changes.size
-    if fixes > 0 {
+    if pasted.are_usable and moving.obstacle is some(why) {
+      <span class="danger" role="status">{why}</span>
+    } else if fixes > 0 {
       <small>"The findings will include your {words.counted(fixes, "fix", "fixes")}."</small>
     }
   </p>

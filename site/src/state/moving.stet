@@ -1,0 +1,26 @@
+// Which domains are moving, and what that leaves of the exports. The ticks are kept in this browser.
+import json { Json }
+import storage
+import ../rules/domains
+import ./pasted
+
+data Ticks { unticked: Set<Text> = Set() }
+Ticks is Json
+
+live store = storage.slot("ticks", Ticks {})
+
+pub live unticked = @store.value.unticked
+pub live all_domains = domains.all(pasted.old_export.rows, pasted.new_export.rows, @unticked)
+
+// These have none of her fixes.
+pub live hosts = domains.moving_hosts(pasted.old_export.rows, pasted.new_export.rows, @unticked)
+pub live obstacle = domains.why_not_compared(@hosts)
+pub live is_ready = pasted.are_usable and @obstacle is none
+
+pub fn tick(domain: Str, is_moving: Bool) {
+  @store.change(ticks => {
+    if is_moving { _ = ticks.unticked.swap_remove(domain) } else { _ = ticks.unticked.add(domain) }
+  })
+}
+
+pub fn clear() { @store.set(Ticks {}) }
