@@ -62,6 +62,7 @@ Every address that either host lists, once the fixes are made, gets the first of
   - Pasting never erases a fix, so pasting the earlier export makes it apply again.
 - Each domain with a row in either export begins ticked as moving. An unticked domain's rows and fixes are left out on both hosts, so its addresses are outside inboxes, and none is counted. The findings are those that deleting its rows from both exports would give.
   - **A guest's domain misleads until she unticks it.** A new forward there shows as a bounce and not as a new reader, and a dropped one can count as unchanged. So does a domain that's staying behind.
+  - Where there are several domains, Findings and the copied text name those taken to be moving and those left out, with how many addresses the exports have at each.
   - With none ticked, or if the ticks leave either export with no rows, nothing is compared, and the page says why.
   - Ticks outlast fresh exports, and are saved and erased with her other work. They don't alter what she pasted, and Undo doesn't change them. The download keeps an unticked domain's rows as they were pasted.
 - An acceptance is for one exact difference: its verdict, the readers gained and lost, the dead ends, and the addresses in all of its loops. If a fix or a fresh export makes it another, it's open again.

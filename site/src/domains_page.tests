@@ -144,3 +144,24 @@ test "a tick is her own work, which is only erased once she agrees" {
   tab.type("Old host's export", "a@marlowe.example mailbox")
   expect tab.is_checked("marlowe.example is moving")
 }
+
+fn expect_scope(tab: BrowserTab, note: Str) {
+  tab.click("Findings")
+  expect tab.texts(css(".scope")) == [note]
+  tab.click("Changes")
+  tab.click("Copy the changes")
+  expect tab.copied() is some(text) and text.lines()[2] == note
+}
+
+test "the findings and the copied text name the domains that are moving, and those left out" {
+  tab = open_with_spy()
+  expect_scope(
+    tab,
+    "In the exports, 3 addresses at x.test and 1 address at gmail.test are taken to be moving.",
+  )
+  toggle(tab, "gmail.test")
+  expect_scope(
+    tab,
+    "In the exports, 3 addresses at x.test are taken to be moving. 1 address at gmail.test is left out.",
+  )
+}

@@ -4,6 +4,7 @@ import ./addresses
 import ./hosts { Hosts }
 import ./plan { Plan }
 import ./rows { Rows }
+import ./words
 
 pub data Domain { name: Text, address_count: Int, is_moving: Bool }
 pub Domain is fields.Fields
@@ -30,6 +31,21 @@ pub fn all(before: Rows, after: Rows, unticked: Set<Text>) -> List<Domain> {
     .sorted_by(domain => -domain.address_count)
 }
 
+// Names every domain, if there are several. The numbers are the exports', without her fixes.
+pub fn note(domains: [Domain]) -> Text? {
+  if domains.size < 2 { return none }
+  moving = domains.filter(domain => domain.is_moving)
+  left_out = domains.filter(domain => not domain.is_moving)
+  taken = "In the exports, {subject(moving)} taken to be moving."
+  if left_out.is_empty() { taken } else { "{taken} {subject(left_out)} left out." }
+}
+
+// As in "3 addresses at a.example and 1 address at b.example are".
+fn subject(domains: [Domain]) -> Text {
+  named = domains.map(domain => "{words.address_count(domain.address_count)} at {domain.name}")
+  "{words.series(named)} {words.is_or_are(domains.sum(domain => domain.address_count))}"
+}
+
 pub fn moving_hosts(before: Rows, after: Rows, unticked: Set<Text>) -> Hosts {
   claim every address: Text {
     if unticked.has(addresses.domain(address)) {
@@ -49,7 +65,13 @@ fn moving_rows(rows: Rows, unticked: Set<Text>) -> Rows {
 
 // Whatever fixes she has tried, an address at an unticked domain is an outside inbox on both hosts.
 // Neither lists it, so it isn't counted.
-pub proof fn unticked_is_outside(before: Rows, after: Rows, unticked: Set<Text>, plan: Plan, address: Str) {
+pub proof fn unticked_is_outside(
+  before: Rows,
+  after: Rows,
+  unticked: Set<Text>,
+  plan: Plan,
+  address: Str,
+) {
   require unticked.has(addresses.domain(address))
   claim if plan.laid_over(moving_hosts(before, after, unticked)) returns hosts {
     not hosts.lists(address) and not hosts.before.owns(address) and not hosts.after.owns(address)
@@ -71,7 +93,8 @@ pub fn why_not_compared(moving: Hosts) -> Text? {
 // The whole new host with her fixes. No change removes the rows that were left out of the
 // comparison, so they stay as they were pasted.
 pub fn with_left_out(fixed: Rows, pasted: Rows, unticked: Set<Text>) -> Rows {
-  var rows = pasted.filter((address, _) => fixed.has(address) or unticked.has(addresses.domain(address)))
+  var rows =
+    pasted.filter((address, _) => fixed.has(address) or unticked.has(addresses.domain(address)))
   for address, row in fixed { rows[address] = row }
   rows
 }

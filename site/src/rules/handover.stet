@@ -1,6 +1,7 @@
 // The plain text that she copies into a ticket. Addresses are in full, and no list is cut short.
 import ./callouts { Callout }
 import ./changes { Change }
+import ./domains { Domain }
 import ./finding { Finding }
 import ./headline
 import ./hosts { Hosts }
@@ -14,6 +15,7 @@ pub fn write(
   plan: Plan,
   changes: [Change],
   set_aside: [SetAside],
+  all_domains: [Domain],
 ) -> Text {
   var open = List<Text>(), accepted = List<Text>()
   for address in report.findings.keys()
@@ -24,8 +26,9 @@ pub fn write(
   }
 
   lead = if changes.is_empty() { "If the mail moved now" } else { "With the changes below" }
+  scope = domains.note(all_domains).map(note => "{note}\n") else ""
   var sections: List<Text> = [
-    "{lead}, {headline.plain(report)}.\n{headline.standfirst(report)}\n",
+    "{lead}, {headline.plain(report)}.\n{headline.standfirst(report)}\n{scope}",
     section(
       "Changes to make on the new host",
       changes.map(change => "[ ] {change.address}: {change.instruction()}"),

@@ -32,7 +32,7 @@ test "no list in a difference is cut short, whether it's open or accepted" {
   (is_accepted, title) = each((false, "STILL TO DECIDE"), (true, "ACCEPTED AS INTENDED"))
   var plan = Plan()
   if is_accepted { plan.accept(report.findings["a@x.test"]) }
-  expect items_under(write(hosts, report, plan, [], []), title)[0]
+  expect items_under(write(hosts, report, plan, [], [], []), title)[0]
     == [
       "a@x.test: looping",
       "loops through {ring.join(", ")}",
@@ -49,14 +49,14 @@ test "all the mail that a new reader would get is named" {
     (direct + ["*@"]).map(address => "{address} alias spy@else.test").join(" / "),
   )
   sources = direct + (caught + ["*@x.test"]).map(address => "{address} (by catch-all)")
-  expect items_under(write(hosts, Report(hosts), Plan(), [], []), "WOULD START RECEIVING MAIL")
+  expect items_under(write(hosts, Report(hosts), Plan(), [], [], []), "WOULD START RECEIVING MAIL")
     == ["spy@else.test (outside): mail for {sources.join(", ")}"]
 }
 
 test "no section is cut short" {
   people = hundred("p", "x.test")
   hosts = hosts_of("", people.map(address => "{address} mailbox").join(" / "))
-  text = write(hosts, Report(hosts), Plan(), changes.between(Map(), hosts.after.rows), [])
+  text = write(hosts, Report(hosts), Plan(), changes.between(Map(), hosts.after.rows), [], [])
   expect items_under(text, "CHANGES TO MAKE ON THE NEW HOST")
     == people.map(address => "[ ] {address}: Create this mailbox.")
   expect items_under(text, "STILL TO DECIDE")
@@ -72,7 +72,7 @@ test "the text reads back as the model's differences and new readers" (seed: u32
   (accepted, open) = (differences[..differences.size / 2], differences[differences.size / 2..])
   var plan = Plan()
   for address in accepted { plan.accept(report.findings[address]) }
-  text = write(hosts, report, plan, [], [])
+  text = write(hosts, report, plan, [], [], [])
 
   for (title, expected) in [("STILL TO DECIDE", open), ("ACCEPTED AS INTENDED", accepted)] {
     lines = items_under(text, title)

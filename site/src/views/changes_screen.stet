@@ -11,6 +11,7 @@ import ../rules/headline
 import ../rules/words
 import ../state/comparison
 import ../state/decisions
+import ../state/moving
 import ./set_aside { SetAsideFixes }
 
 data Chore { address: Text, instruction: Text }
@@ -19,7 +20,7 @@ pub Chore is fields.Fields
 pub view ChangesScreen() {
   live count = comparison.remaining_changes.size
   live note = handover.write(
-    comparison.hosts, comparison.report, decisions.current, comparison.remaining_changes, comparison.set_aside,
+    comparison.hosts, comparison.report, decisions.current, comparison.remaining_changes, comparison.set_aside, moving.all_domains,
   )
 
   <div class="changes">

@@ -1,8 +1,10 @@
 // The results, laid out as a newspaper graphic.
+import ../rules/domains
 import ../rules/headline
 import ../rules/words
 import ../state/browsing
 import ../state/comparison
+import ../state/moving
 import ../state/pasted
 import ./address_list { AddressList }
 import ./new_readers { NewReaders }
@@ -51,5 +53,6 @@ view Headline() {
         <button class="link" on.click={browsing.go_to(:changes)}>"See why"</button>
       </p>
     }
+    if domains.note(moving.all_domains) is some(note) { <p class="scope">{note}</p> }
   </header>
 }
