@@ -1,6 +1,10 @@
 // Pressing a new reader.
 import test_tabs { BrowserTab, css }
-import ./page_steps { drawn_in, open_with }
+import ./page_steps { drawn_in, open_saved, open_with }
+import ./rules/busy_hosts
+import ./rules/export
+import ./rules/model
+import ./rules/words
 
 with test_tabs
 
@@ -20,4 +24,17 @@ test "accepting all of a new reader's mail accepts nobody else's" {
   tab.click("Show all differences")
   tab.click("Only undecided")
   expect drawn_in(tab) == "hr@"
+}
+
+test "pressing any new reader shows just the mail that the model says they'd gain" {
+  set_time_limit(120s)
+  hosts = busy_hosts.from_seed(u32(each(0..8)))
+  outcomes = model.outcomes(hosts)
+  tab = open_saved(export.write(hosts.before.rows), export.write(hosts.after.rows))
+  for reader in Set.of(outcomes.values().flat_map(outcome => outcome.gained().keys())) {
+    tab.click(hosts.short(reader))
+    gained = outcomes.keys().filter(address => outcomes[address].gained().has(reader))
+    expect tab.texts(css("#addresses h3")).sorted()
+      == gained.map(address => words.name(address, hosts.home)).sorted()
+  }
 }
