@@ -20,8 +20,7 @@ The page is written in Stet, whose pages are experimental. It has only been trie
 The brief doesn't settle these.
 
 1. **Should opening a file ask first?** Today it replaces that export, with any lines that she mended by hand, and can't be undone.
-2. **Should pressing a new reader show only their mail?** Today it searches for their address as text, so `ann@` finds `joann@` too, and "Accept all" covers both.
-3. **Should the changes be in an order that works one at a time?** Today only removals are put last, so a group can be told to add a mailbox that's created further down.
+2. **Should the changes be in an order that works one at a time?** Today only removals are put last, so a group can be told to add a mailbox that's created further down.
 
 ## The paste format
 
@@ -52,6 +51,7 @@ Every address that either host lists, once the fixes are made, gets the first of
 
 - The headline is made from those counts. Accepting a difference changes neither.
 - Anyone who would start receiving mail is called out, whatever the verdict, and even once it's accepted. A catch-all counts as one address, which stands for all the unlisted ones.
+- Pressing a new reader shows exactly the addresses whose mail they'd start getting, so it turns off "Only undecided". A typed search finds its text in any address, hop or reader.
 - If mail has several ways to a reader, the shortest is drawn, and decides whether it's said to come through a catch-all. If it meets several loops, one is drawn, and the addresses in the others are counted.
 - Fixes are kept apart from the exports, and laid over a copy of the new one. A fix belongs to the row that the new export had for its address when she tried it, or to its having none. Rows match if their kind and targets do, in any order.
   - While the export still matches, the fix applies.

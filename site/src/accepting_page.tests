@@ -48,7 +48,7 @@ test "starting over asks first, and then forgets the decisions" {
   expect tab.is_visible("12 differences need a decision.") and tab.is_disabled("Undo")
 }
 
-test "all that a search finds can be accepted at once, and undone at once" {
+test "all of a new reader's mail can be accepted at once, and undone at once" {
   tab = open_sample()
   tab.click(css(".new-readers button", text: "june@"))
   tab.click("Accept all 3")

@@ -20,10 +20,24 @@ test "accepting all of a new reader's mail accepts nobody else's" {
   tab = open_with_ann_and_joann()
   tab.click("ann@")
   expect drawn_in(tab) == "bills@ pay@"
+  expect tab.is_visible("2 addresses whose mail ann@ would start getting")
   tab.click("Accept all 2")
   tab.click("Show all differences")
   tab.click("Only undecided")
   expect drawn_in(tab) == "hr@"
+}
+
+test "pressing a new reader shows their accepted mail too, whatever was chosen before" {
+  tab = open_with_ann_and_joann()
+  for control in ["Accept pay@", "Only undecided", "3 Unchanged", "ann@"] { tab.click(control) }
+  expect drawn_in(tab) == "bills@ pay@"
+}
+
+test "a search that's typed after pressing a reader still finds any text" {
+  tab = open_with_ann_and_joann()
+  tab.click("ann@")
+  tab.type("Find an address or a reader", "ann@")
+  expect drawn_in(tab) == "ann@ bills@ pay@ hr@ joann@" and tab.is_visible("5 addresses found")
 }
 
 test "pressing any new reader shows just the mail that the model says they'd gain" {

@@ -5,13 +5,19 @@ import ./finding { Finding, Verdict }
 import ./hosts { Hosts }
 import ./report { Report }
 
-// With no verdict and no search, it's the differences that are shown.
-pub data Query { verdict: Verdict? = none, search: Text = "" }
+// With no verdict, search or new reader, it's the differences that are shown.
+pub data Query { verdict: Verdict? = none, search: Text = "", new_reader: Text? = none }
 
 pub fn matching(hosts: Hosts, report: Report, query: Query) -> List<Text> {
+  claim if query.new_reader is some(reader) {
+    every address: Text {
+      result.has(address) == (report.findings.get(address) is some(found) and found.gained.has(reader))
+    }
+  }
+
   search = query.search.trim().lower_ascii()
   chosen = report.findings.keys()
-    .filter(address => is_match(report.findings[address], query.verdict, search))
+    .filter(address => is_match(report.findings[address], query, search))
 
   // Within a verdict, the first are those that comparing rows would miss.
   chosen.sorted_by(address => {
@@ -21,9 +27,10 @@ pub fn matching(hosts: Hosts, report: Report, query: Query) -> List<Text> {
 }
 
 // A search finds an address by its own name, or by any hop or reader on either host.
-fn is_match(found: Finding, verdict: Verdict?, search: Str) -> Bool {
-  if verdict is some(wanted) and found.verdict != wanted { return false }
-  if search.is_empty() { return verdict is not none or found.verdict != :unchanged }
+fn is_match(found: Finding, query: Query, search: Str) -> Bool {
+  if query.new_reader is some(reader) { return found.gained.has(reader) }
+  if query.verdict is some(wanted) and found.verdict != wanted { return false }
+  if search.is_empty() { return query.verdict is not none or found.verdict != :unchanged }
   found.before.visited.any((stop, _) => stop.contains(search))
     or found.after.visited.any((stop, _) => stop.contains(search))
 }

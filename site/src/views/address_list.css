@@ -1,6 +1,6 @@
 section { margin-block-start: 2rem; outline: none; scroll-margin-block-start: calc(var(--masthead-height) + 1rem) }
 header { display: flex; flex-wrap: wrap; align-items: center; gap: 0.5rem 1rem; margin-block-end: 0.5rem }
-h2 { font: 700 1.5rem var(--font-heading) }
+h2 { font: 700 1.5rem var(--font-heading); overflow-wrap: anywhere }
 header label { width: auto; margin: 0; color: var(--muted-foreground); font-weight: 400 }
 input[type="search"] { width: 100% }
 

@@ -13,9 +13,8 @@ import ./route_figure { ColumnHeads, RouteFigure }
 
 const page_size = 25
 
-pub view AddressList() {
+pub view AddressList(edit is_undecided_only: Bool) {
   var fixing: Text? = none
-  var is_undecided_only = false
 
   live matches = shortlist.matching(comparison.hosts, comparison.report, browsing.query)
   live undecided =
@@ -44,7 +43,7 @@ pub view AddressList() {
       </p>
     }
     <Pages
-      key={(browsing.query.verdict, browsing.query.search)}
+      key={(browsing.query.verdict, browsing.query.search, browsing.query.new_reader)}
       addresses={@shown}
       on.fix={@fixing = value}
     />
@@ -81,6 +80,11 @@ view Toolbar(count: Int, undecided: [Text], edit is_undecided_only: Bool) {
 }
 
 fn title(query: Query, count: Int) -> Text {
+  if query.new_reader is some(reader) {
+    name = comparison.hosts.short(reader)
+    return "{words.address_count(count)} whose mail {name} would start getting"
+  }
+
   if not query.search.is_blank() { return "{words.address_count(count)} found" }
   verdict = query.verdict else return words.counted(count, "difference", "differences")
   "{count.with_commas()} {verdict.name}"

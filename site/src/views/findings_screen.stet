@@ -11,14 +11,23 @@ import ./new_readers { NewReaders }
 import ./tally { Tally }
 
 pub view FindingsScreen() {
+  var is_undecided_only = false
+
+  // That's all of their new mail, even what she has accepted.
+  fn show_new_mail_of(reader: Str) {
+    @is_undecided_only = false
+    browsing.show_new_mail_of(reader)
+    Window.scroll_to("addresses")
+  }
+
   <div class="front">
     <div>
       <Headline/>
       <Tally/>
     </div>
-    <NewReaders/>
+    <NewReaders on.choose={show_new_mail_of(value)}/>
   </div>
-  <AddressList/>
+  <AddressList is_undecided_only={edit @is_undecided_only}/>
 }
 
 view Headline() {

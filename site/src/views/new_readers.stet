@@ -1,11 +1,10 @@
 // The box that calls out everyone who would start receiving mail.
 import ../rules/callouts
-import ../state/browsing
 import ../state/comparison
 
 const addresses_named = 6
 
-pub view NewReaders() {
+pub view NewReaders(on.choose: Text) {
   live people = callouts.all(comparison.hosts, comparison.report)
 
   <aside class="new-readers" class.quiet={@people.is_empty()} aria-label="New readers">
@@ -18,7 +17,7 @@ pub view NewReaders() {
       <ul tabindex="0" aria-label="Who they are">
         for callout in @people {
           <li>
-            <button class="link" on.click={show_mail_of(callout.reader)}>
+            <button class="link" on.click={on.choose(callout.reader)}>
               <b>{comparison.hosts.short(callout.reader)}</b>
             </button>
             if callout.is_outside { " " <span class="kicker">"Outside"</span> }
@@ -28,9 +27,4 @@ pub view NewReaders() {
       </ul>
     }
   </aside>
-}
-
-fn show_mail_of(reader: Str) {
-  browsing.search(reader)
-  Window.scroll_to("addresses")
 }
