@@ -1,5 +1,5 @@
 import test_tabs { css }
-import ./page_steps { counts_of, headline_of, open_sample, open_with, try_suggestion }
+import ./page_steps { counts_of, headline_of, open_sample, open_with, paste_new, try_suggestion }
 
 with test_tabs
 
@@ -88,4 +88,21 @@ test "a change that had dropped off is only listed again for the row that it was
   tab.type("New host's export", "p@x.test mailbox")
   tab.click("Changes 1")
   expect tab.texts(css("td.instruction")) == ["Create this group. Send to p@x.test."]
+}
+
+test "a mailbox is created before a group sends to it, on the page and in what leaves it" {
+  rows = "ann@ mailbox / bo@ mailbox / pay@ group ann@"
+  tab = open_with("{rows} zoe@ / zoe@ mailbox", rows)
+  for name in ["pay@", "zoe@"] { try_suggestion(tab, name, "Put {name} back as it was") }
+  tab.click("Changes 2")
+  expect tab.texts(css("td.instruction")) == ["Create this mailbox.", "Send to zoe@x.test."]
+  tab.click("Copy the changes")
+  expect tab.copied() is some(text)
+    and text.contains("zoe@x.test: Create this mailbox.\n- [ ] pay@")
+  tab.click("Download the fixed list")
+  expect tab.downloads()[0].text().lines().map(line => line.cut('@').0)
+    == ["ann", "bo", "zoe", "pay"]
+
+  paste_new(tab, "{rows} / zoe@ deleted")
+  expect tab.is_visible("1 fix is set aside") and counts_of(tab) == "2 0 0 0 2"
 }
