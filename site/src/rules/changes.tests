@@ -1,4 +1,6 @@
+import ./busy_hosts
 import ./shorthand { rows_of }
+import ./small_hosts { Listing, rows_from }
 
 test "an instruction says only what has to change" {
   (pasted, fixed, expected) = each(
@@ -17,4 +19,45 @@ test "an instruction names every member who joins or leaves" {
   changes = between(rows_of("a@ group p@ {leaving}"), rows_of("a@ group p@ {joining}"))
   expect changes.map(change => change.instruction())
     == ["Send to {joining}. Stop sending to {leaving}."]
+}
+
+fn takes_mail(row: Row?) -> Bool { row is some(given) and given.kind != :deleted }
+
+fn sends_to(row: Row?, address: Str) -> Bool { row is some(given) and given.targets.has(address) }
+
+fn needs(change: Change, other: Change) -> Bool {
+  takes_mail(other.now)
+    and not takes_mail(other.was)
+    and sends_to(change.now, other.address)
+    and not sends_to(change.was, other.address)
+}
+
+fn needs_in_the_end(changes: [Change], start: Change, goal: Change) -> Bool {
+  var needed: List<Change> = [start]
+  for _ in changes {
+    needed = changes.filter(other => needed.any(change => change == other or needs(change, other)))
+  }
+
+  needed.has(goal)
+}
+
+fn expect_working_order(pasted: Rows, fixed: Rows) {
+  changes = between(pasted, fixed)
+  for at, change in changes {
+    for later in changes[at + 1..] {
+      if needs(change, later) { expect needs_in_the_end(changes, later, change) }
+      if change.now is none { expect later.now is none }
+    }
+  }
+}
+
+test "no change needs a later one, outside a circle" (pasted: Listing, fixed: Listing) {
+  expect_working_order(rows_from(pasted), rows_from(fixed))
+}
+
+test "no change needs a later one on busy hosts" (seed: u32, other_seed: u32) {
+  expect_working_order(
+    busy_hosts.from_seed(seed).after.rows,
+    busy_hosts.from_seed(other_seed).after.rows,
+  )
 }
