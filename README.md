@@ -20,7 +20,6 @@ The page is written in Stet, whose pages are experimental. It has only been trie
 The brief doesn't settle these.
 
 1. **Should opening a file ask first?** Today it replaces that export, with any lines that she mended by hand, and can't be undone.
-2. **Should the changes be in an order that works one at a time?** Today only removals are put last, so a group can be told to add a mailbox that's created further down.
 
 ## The paste format
 
@@ -60,6 +59,7 @@ Every address that either host lists, once the fixes are made, gets the first of
   - Findings counts the fixes that are set aside. Changes and the copied text list them, with what each asked for and what the export now has. **Try again** tries one on the present row, and **Take back** drops it. Both can be undone.
   - A fix for a domain that neither export has is taken to be another customer's. It's kept, but does nothing and isn't listed.
   - Pasting never erases a fix, so pasting the earlier export makes it apply again.
+- The changes can be made from the top down. One that creates an address, or brings back a deleted one, comes before any that starts sending straight to it. Those that need each other in a circle are in any order. Removals of rows come last. The copied text has the same order, and so do the changed rows in the download.
 - Each domain with a row in either export begins ticked as moving. An unticked domain's rows and fixes are left out on both hosts, so its addresses are outside inboxes, and none is counted. The findings are those that deleting its rows from both exports would give.
   - **A guest's domain misleads until she unticks it.** A new forward there shows as a bounce and not as a new reader, and a dropped one can count as unchanged. So does a domain that's staying behind.
   - Where there are several domains, Findings and the copied text name those taken to be moving and those left out, with how many addresses the exports have at each.

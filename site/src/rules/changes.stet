@@ -1,4 +1,5 @@
 // The changes that would turn the new host, as it was pasted, into the one with her fixes.
+import graph
 import ./rows { Row, Rows }
 
 pub data Change { address: Text, was: Row?, now: Row? }
@@ -20,6 +21,8 @@ pub fn between(pasted: Rows, fixed: Rows) -> List<Change> {
   }
 
   // Removals come last, since a row may be needed until the one that replaces it is there.
+  claim every i in 1..result.size { result[i - 1].now is not none or result[i].now is none }
+
   var changes = List<Change>()
   listed = Set.of(fixed.keys() + pasted.keys())
   for address in listed {
@@ -30,7 +33,26 @@ pub fn between(pasted: Rows, fixed: Rows) -> List<Change> {
     }
   }
 
-  changes
+  order = in_working_order(pasted, fixed)
+  changes.sorted_by(change => (change.now is none, order.position(change.address) else order.size))
+}
+
+// The fixed rows, each after those that have to be created or brought back before it can be made.
+// Rows that need each other in a circle are kept together.
+pub fn in_working_order(pasted: Rows, fixed: Rows) -> Rows {
+  var needs = List<(Text, Text)>()
+  for address, now in fixed {
+    for target in now.targets_beyond(pasted.get(address) else Row(now.kind)) {
+      if is_open(fixed, target) and not is_open(pasted, target) { needs.push((address, target)) }
+    }
+  }
+
+  order = graph.strongly_connected_components(fixed.keys(), needs).flatten()
+  Map.of(order, address => (address, fixed[address]))
+}
+
+fn is_open(rows: Rows, address: Str) -> Bool {
+  rows.get(address) is some(row) and row.kind != :deleted
 }
 
 // What to do at the new host. It names only the targets that change, since a group can be large.

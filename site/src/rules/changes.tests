@@ -49,6 +49,11 @@ fn expect_working_order(pasted: Rows, fixed: Rows) {
       if change.now is none { expect later.now is none }
     }
   }
+
+  download = in_working_order(pasted, fixed)
+  expect download == fixed
+  expect download.keys().filter(address => pasted.get(address) != fixed.get(address))
+    == changes.filter(change => change.now is not none).map(change => change.address)
 }
 
 test "no change needs a later one, outside a circle" (pasted: Listing, fixed: Listing) {
@@ -60,4 +65,11 @@ test "no change needs a later one on busy hosts" (seed: u32, other_seed: u32) {
     busy_hosts.from_seed(seed).after.rows,
     busy_hosts.from_seed(other_seed).after.rows,
   )
+}
+
+test "a circle of new rows comes after what it needs, and before what needs it" {
+  pasted = rows_of("gone@ mailbox / all@ group p@ / z@ deleted / p@ mailbox")
+  fixed = rows_of("all@ group p@ b@ / p@ mailbox / a@ alias b@ / b@ group a@ z@ / z@ mailbox")
+  order = between(pasted, fixed).map(change => change.address.cut('@').0).join(" ")
+  expect order is "z a b all gone" | "z b a all gone"
 }
