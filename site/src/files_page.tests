@@ -20,3 +20,20 @@ test "a file only replaces an export once she agrees" {
   tab.click("Replace")
   expect tab.value("New host's export") == "b@x.test mailbox"
 }
+
+fn drop_file(tab: BrowserTab, host: Str, name: Str) {
+  tab.drop_files(css("[aria-label='{host}'] .drop-zone"), [name])
+}
+
+test "however a file arrives, it replaces nothing but a blank export unless she agrees" {
+  set_time_limit(120s)
+  (host, is_dropped) = (each("Old host", "New host"), each(false, true))
+  typed = each("a@x.test mailbox", "# only a note", " \n")
+  tab = open_tab("/")
+  tab.type("{host}'s export", typed)
+  tab.add_file("fresh.txt", "text/plain", "b@x.test mailbox".bytes)
+  if is_dropped { drop_file(tab, host, "fresh.txt") } else { choose_file(tab, host, "fresh.txt") }
+  tab.press("escape")
+  tab.reload()
+  expect tab.value("{host}'s export") == if typed.is_blank() { "b@x.test mailbox" } else { typed }
+}
