@@ -14,8 +14,8 @@ import ./views/changes_screen { ChangesScreen }
 import ./views/exports_screen { ExportsScreen }
 import ./views/findings_screen { FindingsScreen }
 
-// No fix, tick, acceptance or undo can alter the pasted exports. Only their own screen and starting over
-// do.
+// No fix, tick, acceptance or undo can alter the pasted exports. Only their own screen and starting
+// over do.
 claim never uses pasted.set_old except [ExportsScreen, desk.start_over, desk.open_sample]
 claim never uses pasted.set_new except [ExportsScreen, desk.start_over, desk.open_sample]
 

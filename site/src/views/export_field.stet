@@ -1,6 +1,7 @@
 // One host's export, with the lines that can't be read marked and explained.
 import uploads
 import extra/code_view
+import widgets/dialog
 import widgets/toasts
 import ../rules/export { Export }
 import ../rules/words
@@ -33,10 +34,14 @@ pub view ExportField(title: Str, text: Str, found: Export, on.change: Text) {
     restart if running
 
     file = files.first() else return
-    match await Files.read_text(file) {
+    contents = await Files.read_text(file) else {
+      toasts.show("That file isn't UTF-8 text.", kind: :error)
+      return
+    }
+
+    if @draft.is_blank() or await may_replace(title) {
       // A browser does the same to the line endings of text that's pasted.
-      some(contents) => @draft = contents.replace("\r\n", "\n").replace("\r", "\n")
-      none => toasts.show("That file isn't UTF-8 text.", kind: :error)
+      @draft = contents.replace("\r\n", "\n").replace("\r", "\n")
     }
   }
 
@@ -67,6 +72,12 @@ pub view ExportField(title: Str, text: Str, found: Export, on.change: Text) {
     </uploads.DropZone>
     if not found.problems.is_empty() { <Problems found={found}/> }
   </section>
+}
+
+fn may_replace(title: Str) -> Bool {
+  question = "Replace the {title.lower_ascii()}'s export?"
+  detail = "The file takes the place of all that's there, including any lines that you've mended."
+  await dialog.confirm(question, detail: detail, accept: "Replace", is_destructive: true)
 }
 
 view Problems(found: Export) {
