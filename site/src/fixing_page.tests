@@ -51,6 +51,15 @@ test "a suggestion shows every warning, down to the new readers" {
   ]
 }
 
+test "removing a row that only the new host has leaves its address to the catch-all" {
+  tab = open_sample()
+  tab.click("Fix careers@")
+  expect tab.texts(css(".suggestions li:first-child .danger"))
+    == ["Leaves careers@ to the catch-all.", "Gives new mail to june@."]
+  tab.click("Try: Remove careers@")
+  expect counts_of(tab) == "3 2 5 1 11"
+}
+
 fn add_target(tab: BrowserTab, typed: Str) {
   tab.type("Sends mail on to", typed)
   tab.focus("Kind")
