@@ -46,3 +46,23 @@ test "any fix names each difference that it would alter, and each new reader" (s
 
   expect foretold.new_readers == new_readers
 }
+
+test "an address that would leave the counts for a catch-all is said to, and gets no verdict" (
+  seed: u32,
+) {
+  hosts = busy_hosts.from_seed(seed)
+  report = Report(hosts)
+  for address, _ in hosts.after.rows {
+    foretold = of(hosts, report, Fix { address, row: none })
+    left = hosts.after.rows.filter((other, _) => other != address)
+    is_caught = not hosts.before.rows.has(address) and left.has("*@{addresses.domain(address)}")
+    said = foretold.warnings("").filter(warning => warning.contains("catch-all"))
+    if is_caught {
+      expect said == ["Leaves {address} to the catch-all."]
+      expect not foretold.mended.has(address)
+      expect not foretold.disturbed.any((_, named) => named.has(address))
+    } else {
+      expect said == []
+    }
+  }
+}
