@@ -60,6 +60,15 @@ test "removing a row that only the new host has leaves its address to the catch-
   expect counts_of(tab) == "3 2 5 1 11"
 }
 
+test "the drawing of a row that's removed by hand says if it would leave the counts" {
+  (name, leaves) = each(("careers@", true), ("press@", false))
+  tab = open_sample()
+  tab.click("Fix {name}")
+  tab.type("Kind", "no row")
+  expect tab.is_visible("Not listed, so not counted") == leaves
+  expect tab.has_text(css(".draft-check"), "Leaves {name} to the catch-all.") == leaves
+}
+
 fn add_target(tab: BrowserTab, typed: Str) {
   tab.type("Sends mail on to", typed)
   tab.focus("Kind")

@@ -12,6 +12,8 @@ pub data Effect {
   mended: List<Text> = [],
   // Addresses whose mail would go somewhere else, but still not where it went on the old host.
   disturbed: Map<Verdict, List<Text>> = Map(),
+  // An address that neither host would list. It has no verdict, as the catch-all stands for it.
+  left_to_catch_all: Text? = none,
   // People whom this fix would give mail that they didn't get on the old host.
   new_readers: Set<Text> = Set(),
 }
@@ -21,9 +23,10 @@ pub fn of(hosts: Hosts, report: Report, fix: Fix) -> Effect {
   fixed.set_row(fix.address, fix.row)
   for address in affected_by(report, fix) {
     now = finding.examine(fixed, address)
+    is_caught = not fixed.lists(address) and fixed.after.fate(address) == :passed_on
     match report.findings.get(address) {
-      some(was) => effect.add(was, now)
-      none => effect.add(finding.examine(hosts, address), now)
+      some(was) => effect.add(was, now, is_caught)
+      none => effect.add(finding.examine(hosts, address), now, is_caught)
     }
   }
 
@@ -42,8 +45,13 @@ fn affected_by(report: Report, fix: Fix) -> Set<Text> {
   affected
 }
 
-fn Effect.add(edit self, was: Finding, now: Finding) {
+fn Effect.add(edit self, was: Finding, now: Finding, is_caught: Bool) {
   @new_readers.add_all(now.gained.difference(was.gained))
+  if is_caught {
+    @left_to_catch_all = now.address
+    return
+  }
+
   has_same_ends = now.after.readers == was.after.readers
     and now.after.dead_ends == was.after.dead_ends
     and now.after.looped == was.after.looped
@@ -68,6 +76,10 @@ pub fn Effect.warnings(self, home: Str) -> List<Text> {
     names = words.name_some(all, home, most_named)
     if verdict == :new { "Counts {names} as new." } else { "Leaves {names} {verdict.name}." }
   })
+
+  if @left_to_catch_all is some(address) {
+    warnings.push("Leaves {words.name(address, home)} to the catch-all.")
+  }
 
   if not @new_readers.is_empty() {
     warnings.push("Gives new mail to {words.name_some(@new_readers.keys(), home, most_named)}.")

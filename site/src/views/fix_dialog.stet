@@ -6,6 +6,7 @@ import ../rules/draft { Check, Draft, editable_on }
 import ../rules/effect
 import ../rules/figure { Figure }
 import ../rules/finding
+import ../rules/hosts { Hosts }
 import ../rules/plan { Fix }
 import ../rules/suggestions
 import ../state/comparison
@@ -19,7 +20,8 @@ pub view FixDialog(address: Str, on.close) {
 
   live check = @written.check(comparison.hosts)
   live found = finding.examine(comparison.hosts, address)
-  live drawn = preview(address, @check)
+  live previewed = preview(@check)
+  live drawn = Figure(@previewed, finding.examine(@previewed, address))
   live ideas = suggestions.for_finding(comparison.hosts, @found)
 
   fn try_fix(fix: Fix) {
@@ -41,7 +43,9 @@ pub view FixDialog(address: Str, on.close) {
     </p>
     <div>
       <ColumnHeads/>
-      <RouteFigure figure={@drawn}/>
+      <RouteFigure figure={@drawn}>
+        if not @previewed.lists(address) { <small>"Not listed, so not counted"</small> }
+      </RouteFigure>
     </div>
     <div class="ways">
       <section>
@@ -69,9 +73,9 @@ pub view FixDialog(address: Str, on.close) {
   </dialog.Dialog>
 }
 
-// The address's figure, as it would be with the row that's being written.
-fn preview(address: Str, check: Check) -> Figure {
+// The hosts, as they would be with the row that's being written.
+fn preview(check: Check) -> Hosts {
   var hosts = copy comparison.hosts
   if check is :ready(fix) { hosts.set_row(fix.address, fix.row) }
-  Figure(hosts, finding.examine(hosts, address))
+  hosts
 }
