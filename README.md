@@ -4,7 +4,7 @@ A web page for the evening before a customer's email moves. It takes the address
 
 1. **Exports.** Paste both lists or open them as files, or open the made-up pair. Untick any domain that isn't moving.
 2. **Findings.** Read the headline, and see who would start receiving mail. Each address that differs has lines running left to its old readers and right to its new ones. **Fix…** suggests fixes and says what each would mend or break, or lets you write a row. **Accept** marks a difference as intended. Press a count to see just those addresses, or search for any address or reader.
-3. **Changes.** Copy out what remains to be done. When you paste a fresh export, the changes that it already has drop off the list.
+3. **Changes.** Copy out what remains to be done. When you paste a fresh export, the changes that it already has drop off the list, and a fix whose row has changed in another way is set aside.
 
 There's no server. Your work is kept in the browser until you press **Start over**.
 
@@ -31,7 +31,7 @@ A line that can't be read could hide a reader, so nothing is compared until it's
 
 ## The rules
 
-Every address that either host lists, once the fixes are made, gets the first of these that fits.
+Every address that either host lists at a ticked domain, once the fixes are made, gets the first of these that fits.
 
 | Verdict | When |
 |-|-|
@@ -56,7 +56,7 @@ Every address that either host lists, once the fixes are made, gets the first of
 - If a fix would leave an address that neither host lists, and a catch-all would take its mail, it says "Leaves careers@ to the catch-all" in place of any verdict, including that it mends it.
 - The changes can be made from the top down. One that creates an address, or brings back a deleted one, comes before any that starts sending straight to it. Those that need each other in a circle are in any order. Removals of rows come last. The copied text has the same order, and so do the changed rows in the download.
 - Each domain with a row in either export begins ticked as moving. An unticked domain's rows and fixes are left out on both hosts, so its addresses are outside inboxes, and none is counted. The findings are those that deleting its rows from both exports would give.
-  - **A guest's domain misleads until she unticks it.** A new forward there shows as a bounce and not as a new reader, and a dropped one can count as unchanged. So does a domain that's staying behind.
+  - **A guest's domain misleads until she unticks it.** A new forward there shows as a bounce and not as a new reader, and a dropped one can count as unchanged. The same goes for a domain that's staying behind.
   - Where there are several domains, Findings and the copied text name those taken to be moving and those left out, with how many addresses the exports have at each.
   - With none ticked, or if the ticks leave either export with no rows, nothing is compared, and the page says why.
   - Ticks outlast fresh exports, and are saved and erased with her other work. They don't alter what she pasted, and Undo doesn't change them. The download keeps an unticked domain's rows as they were pasted.
@@ -79,18 +79,18 @@ The proofs hold for any rows, whenever the code runs to its end. That it does en
 
 | About | Proved | Where the proof stops, and tests take over |
 |-|-|-|
-| Domains | An address's domain is what follows its @. It's the customer's exactly if either export has a row in it. Whether the old host sent mail outside depends on the old export alone. | Which domain is left out of short addresses. |
+| Domains | An address's domain is what follows its @. Every domain with a row is offered a tick. Unticking one drops its rows and no others, and its addresses are then outside and unlisted on both hosts, whatever the fixes. A domain is the customer's exactly if either export has a row left in it. Whether the old host sent mail outside depends on what's left of the old export alone. | Each domain's number of addresses, the sentence that names the domains, when nothing is compared, and which domain is left out of short addresses. |
 | Following mail | The readers and dead ends that are found are exactly those that the mail can reach, in any number of hops. A loop is found exactly when there is one, and the mail really goes round it. | That the way to a reader is the shortest, and which addresses are in any further loops. |
 | Verdicts | Each address gets the verdict in the table above, and exactly its readers gained and lost. Mail that loops is always "looping". Mail that had a reader and now bounces is always "bouncing" or "looping". "Unchanged" never hides a reader who's gained or lost, nor "new" one who's lost. | The sentence that explains the cause. |
 | Counts | Every listed address has one finding, and the five counts add up to the number of addresses. The headline's numbers are those counts, with none twice. They cover all the trouble, and are good news exactly when there's none. | The headline's words, the line under it, and the counts of open and accepted differences. |
-| New readers | Anyone who would start receiving mail for any address, even one that neither host lists, has a callout. It has exactly the listed addresses whose mail they'd gain, and says rightly whether they're outside. Mail that's said to come through a catch-all has a way through one, and the rest has a way through none. | The callouts' order and words. |
-| Fixes | Fixes change only their own rows of the new host's copy. Trying one or taking one back leaves the other fixes, and what she accepted, alone. The list of changes has exactly the rows that differ, once each. | Suggested and hand-written fixes, what they're said to mend or break, each change's instruction, and the downloaded list. |
+| New readers | Anyone who would start receiving mail for any address, even one that neither host lists, has a callout. It has exactly the listed addresses whose mail they'd gain, and says rightly whether they're outside. Mail that's said to come through a catch-all has a way through one, and the rest has a way through none. The list for one new reader has exactly the addresses whose mail they'd gain. | The callouts' order and words, and that pressing a reader shows that list. |
+| Fixes | Fixes change only their own rows of the new host's copy. A fix for one of the customer's addresses applies exactly while the export has the row that it was tried on. It's listed as set aside exactly if it neither applies nor is done, with what it asked for and what's there. Trying one or taking one back leaves the other fixes, and what she accepted, alone. The list of changes has exactly the rows that differ, once each, with removals last. | That the page tries a fix on the row that's pasted. The rest of the changes' order. Suggested and hand-written fixes, what they're said to mend or break, each change's instruction, and the downloaded list. |
 | Accepting | An acceptance holds exactly while the difference is the same. Accepting or reopening one touches no other address's, and no fix. Mail that gains or loses a reader is open until it's accepted. | Which other differences count as open, and "Accept all". |
 | The copied text | A difference's line has every reader gained or lost, every dead end and each loop that was found. A new reader's line has all the mail that they'd gain. A section has every line that it's given. | Which lines each section is given, that each address stands by itself after the right words, and that there's nothing extra. |
 
 It's also proved that the function that erases her work, for Start over and the made-up pair, is only called if she has no work of her own, or has just agreed. What counts as her own work is only tested, and the proof relies on Stet's experimental model of a page. The compiler checks that the two functions that save the exports are only used by the Exports screen, Start over and the made-up pair, and that the page's code doesn't use the network.
 
-What the paste format's lines mean, searching, saving, Undo and everything that's drawn are only tested. The findings, the callouts and the copied text are also compared with a plain model that tries every path, on generated hosts with up to three catch-alls. No test covers the message for a browser that refuses to copy, or ignoring the picture that comes with pasted spreadsheet cells.
+What the paste format's lines mean, asking before a file replaces an export, searching, saving, Undo and everything that's drawn are only tested. The findings, the callouts and the copied text are also compared with a plain model that tries every path, on generated hosts with up to three catch-alls. No test covers the message for a browser that refuses to copy, or ignoring the picture that comes with pasted spreadsheet cells.
 
 ## The code
 
