@@ -33,6 +33,10 @@ pub fn between(pasted: Rows, fixed: Rows) -> List<Change> {
     }
   }
 
+  prove every address: Text {
+    pasted.get(address) == fixed.get(address) or any change in changes { change.address == address }
+  }
+
   order = in_working_order(pasted, fixed)
   changes.sorted_by(change => (change.now is none, order.position(change.address) else order.size))
 }
