@@ -11,13 +11,14 @@ pub data Query { verdict: Verdict? = none, search: Text = "", new_reader: Text? 
 pub fn matching(hosts: Hosts, report: Report, query: Query) -> List<Text> {
   claim if query.new_reader is some(reader) {
     every address: Text {
-      result.has(address) == (report.findings.get(address) is some(found) and found.gained.has(reader))
+      result.has(address)
+        == (report.findings.get(address) is some(found) and found.gained.has(reader))
     }
   }
 
   search = query.search.trim().lower_ascii()
-  chosen = report.findings.keys()
-    .filter(address => is_match(report.findings[address], query, search))
+  chosen =
+    report.findings.keys().filter(address => is_match(report.findings[address], query, search))
 
   // Within a verdict, the first are those that comparing rows would miss.
   chosen.sorted_by(address => {
@@ -30,7 +31,10 @@ pub fn matching(hosts: Hosts, report: Report, query: Query) -> List<Text> {
 fn is_match(found: Finding, query: Query, search: Str) -> Bool {
   if query.new_reader is some(reader) { return found.gained.has(reader) }
   if query.verdict is some(wanted) and found.verdict != wanted { return false }
-  if search.is_empty() { return query.verdict is not none or found.verdict != :unchanged }
+  if search.is_empty() {
+    return query.verdict is not none or found.verdict != :unchanged
+  }
+
   found.before.visited.any((stop, _) => stop.contains(search))
     or found.after.visited.any((stop, _) => stop.contains(search))
 }

@@ -10,7 +10,11 @@ pub live hosts = decisions.current.laid_over(moving.hosts)
 pub live report = Report(@hosts)
 pub live remaining_changes = changes.between(moving.hosts.after.rows, @hosts.after.rows)
 pub live set_aside = decisions.current.set_aside(moving.hosts)
-pub live fixed_list = changes.in_working_order(pasted.new_export.rows, domains.with_left_out(@hosts.after.rows, pasted.new_export.rows, moving.unticked))
+
+pub live fixed_list = changes.in_working_order(
+  pasted.new_export.rows,
+  domains.with_left_out(@hosts.after.rows, pasted.new_export.rows, moving.unticked),
+)
 
 pub live accepted_count = @report.findings.count((_, found) => decisions.current.accepts(found))
 pub live open_count = @report.findings.count((_, found) => decisions.current.leaves_open(found))

@@ -7,7 +7,9 @@ import ./decisions
 import ./moving
 import ./pasted
 
-live has_own_work = not (pasted.is_empty or pasted.is_sample) or decisions.current != Plan() or not moving.unticked.is_empty()
+live has_own_work = not (pasted.is_empty or pasted.is_sample)
+  or decisions.current != Plan()
+  or not moving.unticked.is_empty()
 
 pub action open_sample() {
   skip if running
@@ -25,7 +27,8 @@ fn may_discard(question: Str) -> Bool {
   claim not result or not old @has_own_work or dialog.confirm returned true
 
   if not @has_own_work { return true }
-  detail = "This erases both exports, your ticks, your fixes and what you've accepted from this browser."
+  detail =
+    "This erases both exports, your ticks, your fixes and what you've accepted from this browser."
   await dialog.confirm(question, detail: detail, accept: "Erase", is_destructive: true)
 }
 

@@ -1,4 +1,5 @@
-// Which domains are moving, and what that leaves of the exports. The ticks are kept in this browser.
+// Which domains are moving, and what that leaves of the exports. The ticks are kept in this
+// browser.
 import json { Json }
 import storage
 import ../rules/domains

@@ -20,7 +20,8 @@ pub Chore is fields.Fields
 pub view ChangesScreen() {
   live count = comparison.remaining_changes.size
   live note = handover.write(
-    comparison.hosts, comparison.report, decisions.current, comparison.remaining_changes, comparison.set_aside, moving.all_domains,
+    comparison.hosts, comparison.report, decisions.current, comparison.remaining_changes,
+    comparison.set_aside, moving.all_domains,
   )
 
   <div class="changes">

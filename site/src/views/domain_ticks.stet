@@ -8,7 +8,8 @@ pub view DomainTicks() {
     data_table.column("address_count", "Addresses", width: 120, numeric: true),
     data_table.column("is_moving", "Moving", sortable: false, width: 90),
   ]
-  live table = data_table.table(moving.all_domains, domain => domain.name, @columns, is_paged: false)
+  live table =
+    data_table.table(moving.all_domains, domain => domain.name, @columns, is_paged: false)
 
   <section class="domains ruled">
     <div>

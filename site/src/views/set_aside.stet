@@ -33,11 +33,19 @@ pub view SetAsideFixes() {
     <data_table.Table table={@table} label="Set aside" style.max-height="60vh">
       view cell(entry, field) {
         if field == "actions" {
-          <button class="small" aria-label="Try again {entry.address}" on.click={try_again(entry.address)}>
+          <button
+            class="small"
+            aria-label="Try again {entry.address}"
+            on.click={try_again(entry.address)}
+          >
             "Try again"
           </button>
           " "
-          <button class="small" aria-label="Take back {entry.address}" on.click={decisions.drop_fix(entry.address)}>
+          <button
+            class="small"
+            aria-label="Take back {entry.address}"
+            on.click={decisions.drop_fix(entry.address)}
+          >
             "Take back"
           </button>
         } else {
