@@ -2,7 +2,7 @@
 
 A web page for the evening before a customer's email moves. It takes the address lists of the old and the new mail host, follows every alias, group, forward and catch-all to the inboxes at the end, and compares who would really get each message. That catches what matching rows misses: `invoices@` has the same row on both hosts, yet now ends at a deleted account.
 
-1. **Exports.** Paste both lists or open them as files, or open the made-up pair. Untick any domain that isn't moving.
+1. **Exports.** Paste both lists or open them as files, or open the made-up pair. Untick any domain that isn't moving, and list any mailboxes that are renamed.
 2. **Findings.** Read the headline, and see who would start receiving mail. Each address that differs has lines running left to its old readers and right to its new ones. **Fix…** suggests fixes and says what each would mend or break, or lets you write a row. **Accept** marks a difference as intended. Press a count to see just those addresses, or search for any address or reader.
 3. **Changes.** Copy out what remains to be done. When you paste a fresh export, the changes that it already has drop off the list, and a fix whose row has changed in another way is set aside.
 
@@ -64,13 +64,32 @@ Every address that either host lists at a ticked domain, once the fixes are made
 - An acceptance is for one exact difference: its verdict, the readers gained and lost, the dead ends, and the addresses in all of its loops. If a fix or a fresh export makes it another, it's open again.
 - A chain with more than two hops on the way is drawn as its first hop and a count. More than five ends of one sort are drawn as four and a count. Point at a count, or tab to it, to see its hops or its first 30 addresses.
 
+### Renames
+
+The optional **Renames** box says which mailboxes have a new address. The page never guesses a rename. **A wrong one can hide a new reader,** since whoever has the new mailbox is taken to have had the old one's mail all along.
+
+    ann@example.com  ann.lee@example.com    # married
+    *@old.example    *@new.example
+
+- Each line has an old address, then its new one. Separators, case and comments are as in the exports, but no header is skipped. The list outlasts fresh exports, and is saved and erased with her other work, even while both exports are blank. Undo doesn't change it.
+- A line with `*@` on both sides renames each mailbox to the same name at the other domain, unless another line has that old address on its left, or that new one on its right. That other line needn't apply. A line with one address twice renames nobody, so it can make an exception.
+- A malformed line stops the comparison. So do two different lines with the same left side, or the same right side. A line that's repeated counts once.
+- A rename *applies* only if its old address is a mailbox on the old host, and its new one is a mailbox on the new, after ticks and fixes. Findings says how many apply, and how many lines rename nobody. Changes and the copied text list both, with why each such line does nothing.
+- The two mailboxes are then one reader, in verdicts, callouts, acceptances and what a fix is said to do. Renames don't chain, create no alias, and never change where mail goes. Unless another rename pairs it, a new mailbox with her old address is somebody else, and so is an old one with her new address.
+- Gained readers go by their new addresses, and lost ones by their old. Figures mark a renamed reader "was ann@" on the right, and "now ann.lee@" on the left.
+- A figure's sentence doesn't blame a rename, or the alias that keeps its old address. It compares a renamed mailbox's forwards with those that it had, and says when an address now belongs to somebody else.
+- A rename's new address is *expected* if the old export has no row for it, it neither bounces nor loops, and it reaches only people who got her old address's mail.
+  - It keeps its verdict and count, but needs no decision, and isn't among the differences drawn at first. It's neither open nor accepted, and an earlier acceptance counts again once it's no longer expected.
+  - The box of new readers calls out that mail together, in one line that doesn't scroll away, and its other entries leave it out. Pressing the line shows those addresses. The copied text has them in their own section, with every reader gained or lost.
+- Suggestions that send mail straight to its old readers use their new addresses, and leave out a reader whose only address is now somebody else's. None puts back a renamed mailbox, or removes or closes its new one.
+
 ### What the page assumes about mail hosts
 
 The brief leaves these open, and real hosts differ.
 
 - A `deleted` row refuses mail even if there's a catch-all. If your host lets that mail fall to the catch-all, leave the row out.
 - A ticked domain that has a row in either export is the customer's. Any other address is an outside inbox, which is taken to work. If only the new export has a domain, the addresses in it that the old host sent mail to were outside inboxes until the move.
-- A reader is known by their address, so a renamed mailbox is one reader lost and one gained.
+- A reader is known by their address, so a renamed mailbox is one reader lost and one gained, unless Renames lists it.
 - `ann+tag@` isn't `ann@`, and there are no aliases for whole domains.
 
 ## What's proved, and what's only tested
