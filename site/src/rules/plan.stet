@@ -143,7 +143,9 @@ fn having_tried(plan: Plan, fix: Fix, pasted: Rows) -> Plan {
 
 pub fn Plan.accept(edit self, found: Finding) {
   claim @accepts(found)
-  claim identical(@fixes, old @fixes)
+
+  // Nothing else changes, so no fix is lost, altered or set aside.
+  claim identical(self, Plan { ..old self, accepted: @accepted })
 
   // An acceptance is for one exact difference, and lasts for as long as that's the difference.
   claim every other: Finding {
@@ -170,7 +172,7 @@ pub fn Plan.reopen(edit self, address: Str) {
     @accepts(found) == (found.address != address and (old self).accepts(found))
   }
 
-  claim identical(@fixes, old @fixes)
+  claim identical(self, Plan { ..old self, accepted: @accepted })
 
   @accepted.swap_remove(address)
 }
