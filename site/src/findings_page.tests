@@ -54,6 +54,18 @@ test "with many addresses, an envelope stands for several" {
   people = List.filled_by(130, i => "p{i}@ mailbox").join(" / ")
   tab = open_with("{people} / a@ mailbox", people)
   expect counts_of(tab) == "1 0 0 0 130"
-  expect tab.has_text(css(".scale"), "Each envelope is up to 3 addresses.")
-  expect tab.count(css(".count svg")) == 1 + 44
+  expect tab.has_text(css(".scale"), "Each envelope is up to 7 addresses.")
+  expect tab.count(css(".count svg")) == 1 + 19
+}
+
+test "the envelopes keep to three rows, at any width" {
+  set_time_limit(120s)
+  people = List.filled_by(each(21, 22, 120), i => "p{i}@ mailbox").join(" / ")
+  tab = open_with(people, people)
+  for width in [360, 600, 970, 1280] {
+    tab.resize(width, 800)
+    block = tab.bounding_box(css("[data-verdict=unchanged] .envelopes"))
+    envelope = tab.bounding_box(css("[data-verdict=unchanged] .envelopes svg:first-child"))
+    expect block.height < 4.0 * envelope.height
+  }
 }

@@ -17,8 +17,16 @@
 .count.zero { color: var(--muted-foreground); border-color: var(--border) }
 .count b { font: 700 2.1rem/1 var(--font-heading); font-variant-numeric: lining-nums }
 
-.envelopes { display: flex; flex-wrap: wrap; gap: 3px; margin-block-start: 0.4rem }
-.envelopes svg { width: 18px; height: 13px; fill: currentColor; overflow: visible }
+/* In a narrow count, the envelopes shrink rather than take more rows. */
+.envelopes {
+  display: grid;
+  grid-template-columns: repeat(var(--columns), minmax(0, 18px));
+  gap: 3px;
+  width: 100%;
+  margin-block-start: 0.4rem;
+}
+
+.envelopes svg { width: 100%; height: auto; fill: currentColor; overflow: visible }
 .envelopes path { fill: none; stroke: var(--background) }
 .envelopes .hollow * { fill: none; stroke: currentColor }
 

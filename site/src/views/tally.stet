@@ -1,10 +1,11 @@
-// The five counts, each with a row of envelopes. Pressing one draws just its addresses.
+// The five counts, each with up to three rows of envelopes. Pressing one draws just its addresses.
 import ../rules/finding { Verdict }
 import ../state/browsing
 import ../state/comparison
 import ../state/decisions
 
-const most_envelopes = 60
+const envelopes_in_a_row = 7
+const most_envelopes = 3 * envelopes_in_a_row
 
 pub view Tally() {
   live largest = Verdict.all.map(verdict => comparison.report.count(verdict)).max() else 0
@@ -23,7 +24,7 @@ pub view Tally() {
         <b>{count.with_commas()}</b>
         " "
         <span class="kicker">{verdict.label}</span>
-        <span class="envelopes">
+        <span class="envelopes" style.--columns={envelopes_in_a_row}>
           solid = (count - accepted_among(verdict)).ceil_div(@scale)
           for i in 0..count.ceil_div(@scale) { <Envelope is_hollow={i >= solid}/> }
         </span>
