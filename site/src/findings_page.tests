@@ -69,3 +69,19 @@ test "the envelopes keep to three rows, at any width" {
     expect block.height < 4.0 * envelope.height
   }
 }
+
+test "the box of new readers says that it has more exactly when some are out of sight" {
+  set_time_limit(120s)
+  size = each(4, 5)
+  tab = open_with("a@ mailbox", List.filled_by(size, i => "p{i}@ mailbox").join(" / "))
+  list = tab.bounding_box(css(".new-readers ul"))
+  last = tab.bounding_box(css(".new-readers li:last-child"))
+  expect (last.y + last.height > list.y + list.height + 1.0) == (size == 5)
+  if size == 4 {
+    expect tab.count(css(".more")) == 0
+  } else {
+    expect tab.is_visible("More readers below. Scroll for all 5.")
+    tab.scroll_by(css(".new-readers ul"), 0, 500)
+    expect tab.is_visible("More readers above. Scroll for all 5.")
+  }
+}

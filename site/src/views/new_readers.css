@@ -13,6 +13,21 @@ li { margin: 0; padding-block: 0.6rem; border-block-start: 1px solid color-mix(i
 button { color: inherit; text-align: start; white-space: normal }
 .kicker { margin-inline-start: 0.25rem; color: var(--bouncing) }
 
+.more { display: none }
+
 @media screen {
-  ul { max-height: 19rem; overflow-y: auto }
+  /* Five readers never fit, so a list that says that it has more always does. */
+  .scrolls { max-height: 18rem; overflow-y: scroll; scrollbar-color: var(--rerouted) transparent }
+  .scrolls li { min-height: 4rem }
+
+  .more {
+    display: flex;
+    align-items: center;
+    gap: 0.4rem;
+    padding: 0.35rem 0.6rem;
+    background: var(--rerouted);
+    color: var(--background);
+    font-size: 0.8rem;
+    font-weight: 700;
+  }
 }
