@@ -26,6 +26,9 @@ pub fn catch_all_for(address: Str) -> Text { "*@{domain(address)}" }
 
 pub fn is_catch_all(address: Str) -> Bool { address.starts_with("*@") }
 
+// The same name at another domain.
+pub fn moved_to(address: Str, other: Str) -> Text { "{address.cut_last('@').0}@{other}" }
+
 // Leaves out the customer's main domain, as people do when they say "invoices@".
 pub fn short(address: Str, home: Str) -> Str {
   if domain(address) == home { address.trim_suffix(home) } else { address }

@@ -9,7 +9,7 @@ import ./rows { Kind, Row, Rows }
 pub data Problem { key line: Size, message: Text }
 pub data Export { rows: Rows = Map(), problems: List<Problem> = [] }
 
-data Unreadable { message: Text }
+pub data Unreadable { message: Text }
 
 // What the lines so far say about an address. Many hosts export a group as a line for each member.
 data Listing { kind: Kind, targets: List<Text> = [] }
@@ -41,7 +41,7 @@ pub fn write(rows: Rows) -> Text {
 
 // The words before any comment. No address has a space, a comma or a quote in it, so splitting at
 // all of those reads CSV and spreadsheet cells too.
-fn words_of(line: Str) -> List<Str> {
+pub fn words_of(line: Str) -> List<Str> {
   unicode.split_where(without_comment(line), is_separator).filter(word => not word.is_empty())
 }
 
@@ -83,7 +83,7 @@ fn add_line(edit listings: Map<Text, Listing>, words: [Str]) {
   listing.targets.extend(targets)
 }
 
-fn read_address(word: Str) -> Text {
+pub fn read_address(word: Str) -> Text {
   addresses.read(word) else fail Unreadable { message: "“{word}” isn't a whole address." }
 }
 
