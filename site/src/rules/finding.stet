@@ -22,6 +22,7 @@ pub data Finding {
   verdict: Verdict,
   before: Route,
   after: Route,
+  // Gained readers go by their new addresses, and lost ones by their old.
   gained: Set<Text>,
   lost: Set<Text>,
 }
@@ -60,11 +61,7 @@ pub fn examine(hosts: Hosts, address: Str) -> Finding {
   }
 
   // "Unchanged" never hides someone who starts or stops getting the mail.
-  claim if result.verdict == :unchanged {
-    every reader: Text {
-      hosts.before.delivers(address, reader) == hosts.after.delivers(address, reader)
-    }
-  }
+  claim if result.verdict == :unchanged { hosts.keeps_readers(address) }
 
   // "New" never hides someone who used to get it.
   claim if result.verdict == :new {
@@ -74,14 +71,18 @@ pub fn examine(hosts: Hosts, address: Str) -> Finding {
   before = route.follow(hosts.before, address)
   after = route.follow(hosts.after, address)
   proof refused_mail_goes_nowhere(hosts.after, address)
-  Finding {
-    address,
-    verdict: judge(hosts, address, before, after),
-    gained: after.readers.difference(before.readers),
-    lost: before.readers.difference(after.readers),
-    before,
-    after,
-  }
+  gained = gained_between(hosts, before.readers, after.readers)
+  lost = lost_between(hosts, before.readers, after.readers)
+  verdict = judge(hosts, address, before, after, gained.is_empty() and lost.is_empty())
+  Finding { address, verdict, gained, lost, before, after }
+}
+
+fn gained_between(hosts: Hosts, before: Set<Text>, after: Set<Text>) -> Set<Text> {
+  after.filter(reader => not (hosts.reader_before(reader) is some(was) and before.has(was)))
+}
+
+fn lost_between(hosts: Hosts, before: Set<Text>, after: Set<Text>) -> Set<Text> {
+  before.filter(reader => not (hosts.reader_after(reader) is some(now) and after.has(now)))
 }
 
 // README.md's table of verdicts, in terms of what the hosts do and not of what the search found.
@@ -101,10 +102,10 @@ pub fn Finding.stops(self) -> List<Text> {
 
 // An address can be several things at once, such as a group with one new member and one deleted
 // one. It gets the first verdict here that fits.
-fn judge(hosts: Hosts, address: Str, before: Route, after: Route) -> Verdict {
+fn judge(hosts: Hosts, address: Str, before: Route, after: Route, keeps_readers: Bool) -> Verdict {
   proved require before.readers.is_empty() == not hosts.before.has_reader(address)
   proved require after.readers.is_empty() == not hosts.after.has_reader(address)
-  proved require (before.readers == after.readers) == hosts.keeps_readers(address)
+  proved require keeps_readers == hosts.keeps_readers(address)
   proved require after.dead_ends.is_empty() == not hosts.after.bounces(address)
   proved require after.circle.is_empty() == not hosts.after.loops(address)
   claim result == verdict_for(hosts, address) by { refused_mail_goes_nowhere(hosts.after, address) }
@@ -115,6 +116,6 @@ fn judge(hosts: Hosts, address: Str, before: Route, after: Route) -> Verdict {
 
   if not after.circle.is_empty() { return :looping }
   if not after.dead_ends.is_empty() { return :bouncing }
-  if before.readers == after.readers { return :unchanged }
+  if keeps_readers { return :unchanged }
   if before.readers.is_empty() and not hosts.before.rows.has(address) { :new } else { :rerouted }
 }

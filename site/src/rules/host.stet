@@ -19,6 +19,10 @@ pub fn Host.owns(self, address: Str) -> Bool {
   @domains.has(addresses.domain(address)) and not @elsewhere.has(address)
 }
 
+pub fn Host.has_mailbox(self, address: Str) -> Bool {
+  @rows.get(address) is some(row) and row.kind == :mailbox and not addresses.is_catch_all(address)
+}
+
 pub fn Host.role(self, address: Str) -> Text { @rows.get(address)?.role(address) else "no row" }
 
 pub fn Host.fate(self, address: Str) -> Fate {

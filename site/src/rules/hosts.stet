@@ -1,10 +1,17 @@
 // The two hosts that are compared: the one before the move, and the one after it.
 import ./addresses
 import ./host { Host }
+import ./pairs { Pairs }
+import ./renames { Renames }
 import ./rows { Row, Rows }
 
 // `home` is the domain that has the most rows, which the page leaves out of short addresses.
-pub type Hosts { pub readonly before: Host, pub readonly after: Host, pub readonly home: Text }
+pub type Hosts {
+  pub readonly before: Host,
+  pub readonly after: Host,
+  pub readonly pairs: Pairs,
+  pub readonly home: Text,
+}
   claim identical(@before.domains, @after.domains) and @after.elsewhere.is_empty()
   claim every address in @before.elsewhere {
     not addresses.is_catch_all(address) and not @before.rows.has("*@{addresses.domain(address)}")
@@ -12,7 +19,7 @@ pub type Hosts { pub readonly before: Host, pub readonly after: Host, pub readon
 
 // A domain in either export counts as the customer's. So if the new host has forgotten a whole
 // domain, its mail bounces, and isn't taken for mail to an outsider.
-pub fn Hosts.new(before: Rows, after: Rows) -> Hosts {
+pub fn Hosts.new(before: Rows, after: Rows, renames: Renames = Renames()) -> Hosts {
   claim identical(result.before.rows, before) and identical(result.after.rows, after)
   claim every address: Text {
     result.after.owns(address) == any listed: Text {
@@ -36,6 +43,7 @@ pub fn Hosts.new(before: Rows, after: Rows) -> Hosts {
   Hosts {
     before: Host { rows: before, domains, elsewhere: sent_outside(before) },
     after: Host { rows: after, domains },
+    pairs: Pairs(renames, before),
     home: row_counts.keys().max_by(domain => row_counts[domain]) else "",
   }
 }
@@ -91,17 +99,68 @@ pub fn Hosts.rows_match(self, address: Str) -> Bool {
 
 pub fn Hosts.short(self, address: Str) -> Text { addresses.short(address, @home) }
 
+// The new address of an old mailbox, if a rename applies to it. A fix can change that.
+pub fn Hosts.renamed_to(self, from: Str) -> Text? {
+  claim every to: Text { (result == to) == @renames(from, to) }
+
+  to = try @pairs.new_of.get(from)
+  if @before.has_mailbox(from) and @after.has_mailbox(to) { to } else { none }
+}
+
+pub fn Hosts.renamed_from(self, to: Str) -> Text? {
+  claim every from: Text { (result == from) == @renames(from, to) }
+
+  from = try @pairs.old_of.get(to)
+  if @before.has_mailbox(from) and @after.has_mailbox(to) { from } else { none }
+}
+
+// The address that an old reader goes by on the new host. It's none if theirs is somebody else's.
+pub fn Hosts.reader_after(self, reader: Str) -> Text? {
+  claim every now: Text { (result == now) == @is_same_reader(reader, now) }
+
+  if @renamed_to(reader) is some(to) { return to }
+  if @renamed_from(reader) is none { reader } else { none }
+}
+
+pub fn Hosts.reader_before(self, reader: Str) -> Text? {
+  claim every was: Text { (result == was) == @is_same_reader(was, reader) }
+
+  if @renamed_from(reader) is some(from) { return from }
+  if @renamed_to(reader) is none { reader } else { none }
+}
+
+// A rename from one of these addresses to the other applies.
+pub spec fn Hosts.renames(self, from: Str, to: Str) -> Bool {
+  @pairs.new_of.get(from) == to and @before.has_mailbox(from) and @after.has_mailbox(to)
+}
+
+// A rename pairs the old inbox with the new one, or they have one address that no rename touches.
+pub spec fn Hosts.is_same_reader(self, was: Str, now: Str) -> Bool {
+  @renames(was, now)
+    or (was == now and not any other: Text { @renames(was, other) or @renames(other, now) })
+}
+
+// Whoever has this inbox on the new host got the address's mail on the old.
+pub spec fn Hosts.delivered_before(self, address: Str, reader: Str) -> Bool {
+  any was: Text { @is_same_reader(was, reader) and @before.delivers(address, was) }
+}
+
+// Whoever has this inbox on the old host gets the address's mail on the new.
+pub spec fn Hosts.delivers_after(self, address: Str, reader: Str) -> Bool {
+  any now: Text { @is_same_reader(reader, now) and @after.delivers(address, now) }
+}
+
 // After the move, `reader` gets mail for `address` that they didn't get before it.
 pub spec fn Hosts.starts_delivering(self, address: Str, reader: Str) -> Bool {
-  @after.delivers(address, reader) and not @before.delivers(address, reader)
+  @after.delivers(address, reader) and not @delivered_before(address, reader)
 }
 
 pub spec fn Hosts.stops_delivering(self, address: Str, reader: Str) -> Bool {
-  @before.delivers(address, reader) and not @after.delivers(address, reader)
+  @before.delivers(address, reader) and not @delivers_after(address, reader)
 }
 
 pub spec fn Hosts.keeps_readers(self, address: Str) -> Bool {
   every reader: Text {
-    @before.delivers(address, reader) == @after.delivers(address, reader)
+    not @starts_delivering(address, reader) and not @stops_delivering(address, reader)
   }
 }

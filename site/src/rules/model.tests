@@ -20,18 +20,48 @@ pub fn Delivery.shortest_ways_to(self, reader: Str) -> List<List<Text>> {
 
 pub fn Delivery.looped(self) -> Set<Text> { Set.of(@circles.flat_map(circle => circle)) }
 
-pub data Outcome { verdict: Verdict, before: Delivery, after: Delivery }
+// An old address, and its new one.
+pub type Rename = (Text, Text)
+
+pub data Outcome { verdict: Verdict, before: Delivery, after: Delivery, renamed: List<Rename> }
 
 pub fn Outcome.gained(self) -> Set<Text> {
-  @after.readers.filter(reader => not @before.readers.has(reader))
+  @after.readers.filter(reader => not @before.readers.has(person_at(reader, @renamed)))
 }
 
 pub fn Outcome.lost(self) -> Set<Text> {
-  @before.readers.filter(reader => not @after.readers.has(reader))
+  @before.readers.filter(reader => not @after.people(@renamed).has(reader))
 }
 
-// What the move does to each address that either host lists. It reads only the hosts' rows.
-pub fn outcomes(hosts: Hosts) -> Map<Text, Outcome> {
+fn Delivery.people(self, renamed: [Rename]) -> Set<Text> {
+  Set.of(@readers.map(reader => person_at(reader, renamed)))
+}
+
+// Who has an inbox on the new host. People are named by their old addresses.
+fn person_at(inbox: Text, renamed: [Rename]) -> Text {
+  if renamed.first_where(rename => rename.1 == inbox) is some(rename) { return rename.0 }
+  if renamed.any(rename => rename.0 == inbox) { "a stranger at {inbox}" } else { inbox }
+}
+
+// The renames that apply, found by trying each old mailbox with each new one.
+pub fn applied(hosts: Hosts, lines: [Rename]) -> List<Rename> {
+  var found = List<Rename>()
+  for from, was in hosts.before.rows {
+    for to, now in hosts.after.rows {
+      if from == to or was.kind != :mailbox or now.kind != :mailbox { continue }
+      is_swept = lines.has(("*{ending_of(from)}", "*{ending_of(to)}"))
+        and from.cut('@').0 == to.cut('@').0
+        and not lines.any(line => line.0 == from or line.1 == to)
+      if is_swept or lines.has((from, to)) { found.push((from, to)) }
+    }
+  }
+
+  found
+}
+
+// What the move does to each address that either host lists. Of the hosts, it reads only the rows.
+pub fn outcomes(hosts: Hosts, lines: [Rename] = []) -> Map<Text, Outcome> {
+  renamed = applied(hosts, lines)
   (old_rows, new_rows) = (hosts.before.rows, hosts.after.rows)
   listed = old_rows.keys() + new_rows.keys()
   var found = Map<Text, Outcome>()
@@ -58,13 +88,13 @@ pub fn outcomes(hosts: Hosts) -> Map<Text, Outcome> {
       :bouncing
     } else if not old_rows.has(address) and before.readers.is_empty() {
       :new
-    } else if before.readers == after.readers {
+    } else if before.readers == after.people(renamed) {
       :unchanged
     } else {
       :rerouted
     }
 
-    found[address] = Outcome { verdict, before, after }
+    found[address] = Outcome { verdict, before, after, renamed }
   }
 
   found

@@ -1,6 +1,7 @@
 import ./busy_hosts
 import ./export
 import ./model { Delivery }
+import ./renamed_hosts
 import ./route { Route }
 import ./shorthand { hosts_of, shorten }
 import ./small_hosts { Listing, rows_from }
@@ -54,8 +55,26 @@ test "what the old host did with its mail doesn't depend on the new export" (see
   }
 }
 
-fn compare_with_model(hosts: Hosts) {
-  (report, outcomes) = (Report(hosts), model.outcomes(hosts))
+test "the report agrees with the model when mailboxes are renamed" (seed: u32) {
+  (hosts, lines) = renamed_hosts.from_seed(seed)
+  compare_with_model(hosts, lines)
+}
+
+test "renames never change which addresses are counted, or where their mail goes" (seed: u32) {
+  hosts = renamed_hosts.from_seed(seed).0
+  (renamed, plain) = (Report(hosts), Report(Hosts(hosts.before.rows, hosts.after.rows)))
+  expect renamed.findings.keys() == plain.findings.keys()
+  for address, found in renamed.findings {
+    other = plain.findings[address]
+    expect found.before == other.before and found.after == other.after
+    for verdict in [Verdict.bouncing, :looping] {
+      expect (found.verdict == verdict) == (other.verdict == verdict)
+    }
+  }
+}
+
+fn compare_with_model(hosts: Hosts, lines: [model.Rename] = []) {
+  (report, outcomes) = (Report(hosts), model.outcomes(hosts, lines))
   for verdict in Verdict.all {
     expect report.count(verdict) == outcomes.count((_, expected) => expected.verdict == verdict)
   }

@@ -2,6 +2,7 @@
 // at its @ is at x.test.
 import ./export
 import ./hosts { Hosts }
+import ./renames
 import ./rows { Rows }
 
 pub fn spell_out(short: Str) -> Text {
@@ -16,4 +17,8 @@ pub fn rows_of(short: Str) -> Rows {
 
 pub fn shorten(addresses: [Text]) -> Text { addresses.join(" ").replace("@x.test", "@") }
 
-pub fn hosts_of(before: Str, after: Str) -> Hosts { Hosts(rows_of(before), rows_of(after)) }
+pub fn hosts_of(before: Str, after: Str, renamed: Str = "") -> Hosts {
+  found = renames.read(spell_out(renamed))
+  expect found.problems == []
+  Hosts(rows_of(before), rows_of(after), found)
+}
