@@ -10,7 +10,9 @@ import ./state/decisions
 import ./state/desk
 import ./state/moving
 import ./state/pasted
+import ./state/renaming
 import ./views/changes_screen { ChangesScreen }
+import ./views/export_field { RenamesField }
 import ./views/exports_screen { ExportsScreen }
 import ./views/findings_screen { FindingsScreen }
 
@@ -23,6 +25,7 @@ claim never uses pasted.set_new except [ExportsScreen, desk.start_over, desk.ope
 claim before desk.begin(_, _) { desk.may_discard returned true }
 claim never uses decisions.clear except [desk.begin]
 claim never uses moving.clear except [desk.begin]
+claim never uses renaming.set except [RenamesField, desk.begin]
 
 // A customer's addresses never leave the browser.
 claim never uses network
@@ -54,7 +57,7 @@ view Page() {
       </tabs.Tabs>
       <div class="tools">
         if browsing.screen != :exports { <UndoButtons/> }
-        <button class="ghost small" disabled={pasted.is_empty} on.click={desk.start_over()}>
+        <button class="ghost small" disabled={pasted.is_empty and renaming.text.is_blank()} on.click={desk.start_over()}>
           "Start over"
         </button>
       </div>

@@ -44,4 +44,22 @@ pub fn paste_new(tab: BrowserTab, after: Str) {
   tab.click("Follow the mail")
 }
 
+// Replaces the renames, and goes back to the findings.
+pub fn type_renames(tab: BrowserTab, lines: Str) {
+  tab.click("Exports")
+  tab.type("Renames", spell_out(lines))
+  tab.click("Follow the mail")
+}
+
+// Saves the renames as another tab would. That's quicker, as the Exports screen needs Chromium.
+pub fn save_renames(tab: BrowserTab, lines: Str) {
+  tab.store(:local, "renames", json.fill(`{"text": ?}`, spell_out(lines)))
+}
+
+pub fn open_renamed(before: Str, after: Str, lines: Str = "ann@ ann.lee@") -> BrowserTab {
+  tab = open_with(before, after)
+  save_renames(tab, lines)
+  tab
+}
+
 pub fn instructions_in(tab: BrowserTab) -> List<Text> { tab.texts(css("td.instruction")) }

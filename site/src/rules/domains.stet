@@ -3,6 +3,7 @@ import fields
 import ./addresses
 import ./hosts { Hosts }
 import ./plan { Plan }
+import ./renames { Renames }
 import ./rows { Rows }
 import ./words
 
@@ -46,7 +47,7 @@ fn subject(domains: [Domain]) -> Text {
   "{words.series(named)} {words.is_or_are(domains.sum(domain => domain.address_count))}"
 }
 
-pub fn moving_hosts(before: Rows, after: Rows, unticked: Set<Text>) -> Hosts {
+pub fn moving_hosts(before: Rows, after: Rows, unticked: Set<Text>, renames: Renames) -> Hosts {
   claim every address: Text {
     if unticked.has(addresses.domain(address)) {
       not result.lists(address)
@@ -56,7 +57,7 @@ pub fn moving_hosts(before: Rows, after: Rows, unticked: Set<Text>) -> Hosts {
     }
   }
 
-  Hosts(moving_rows(before, unticked), moving_rows(after, unticked))
+  Hosts(moving_rows(before, unticked), moving_rows(after, unticked), renames)
 }
 
 fn moving_rows(rows: Rows, unticked: Set<Text>) -> Rows {
@@ -69,11 +70,12 @@ pub proof fn unticked_is_outside(
   before: Rows,
   after: Rows,
   unticked: Set<Text>,
+  renames: Renames,
   plan: Plan,
   address: Str,
 ) {
   require unticked.has(addresses.domain(address))
-  claim if plan.laid_over(moving_hosts(before, after, unticked)) returns hosts {
+  claim if plan.laid_over(moving_hosts(before, after, unticked, renames)) returns hosts {
     not hosts.lists(address) and not hosts.before.owns(address) and not hosts.after.owns(address)
   }
 }

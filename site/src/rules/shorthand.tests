@@ -22,3 +22,8 @@ pub fn hosts_of(before: Str, after: Str, renamed: Str = "") -> Hosts {
   expect found.problems == []
   Hosts(rows_of(before), rows_of(after), found)
 }
+
+// Ann's mailbox, before and after it's renamed.
+pub const anns_office = "bo@ mailbox / pay@ group ann@ / hr@ group bo@"
+pub const old_ann = "ann@ mailbox / {anns_office}"
+pub const new_ann = "ann.lee@ mailbox / ann@ alias ann.lee@ / {anns_office}"

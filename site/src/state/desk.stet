@@ -6,10 +6,12 @@ import ./browsing
 import ./decisions
 import ./moving
 import ./pasted
+import ./renaming
 
 live has_own_work = not (pasted.is_empty or pasted.is_sample)
   or decisions.current != Plan()
   or not moving.unticked.is_empty()
+  or not renaming.text.is_blank()
 
 pub action open_sample() {
   skip if running
@@ -28,13 +30,14 @@ fn may_discard(question: Str) -> Bool {
 
   if not @has_own_work { return true }
   detail =
-    "This erases both exports, your ticks, your fixes and what you've accepted from this browser."
+    "This erases both exports, your renames, ticks and fixes, and what you've accepted from this browser."
   await dialog.confirm(question, detail: detail, accept: "Erase", is_destructive: true)
 }
 
 fn begin(old_text: Str, new_text: Str) {
   decisions.clear()
   moving.clear()
+  renaming.set("")
   pasted.set_old(old_text)
   pasted.set_new(new_text)
   browsing.show_differences()

@@ -1,4 +1,4 @@
-.field { min-width: 0; --code-min-height: 13rem; --code-max-height: 24rem }
+.field { min-width: 0; --code-min-height: var(--field-height, 13rem); --code-max-height: 24rem }
 .field header { display: flex; align-items: center; gap: 0.75rem; margin-block-end: 0.4rem }
 .row-count { flex: 1 }
 

@@ -1,20 +1,50 @@
-// One host's export, with the lines that can't be read marked and explained.
+// One host's export, or the renames, with the lines that can't be read marked and explained.
 import uploads
 import extra/code_view
 import widgets/dialog
 import widgets/toasts
-import ../rules/export { Export }
+import ../rules/export { Export, Problem }
 import ../rules/words
+import ../state/renaming
 
 const problems_shown = 5
 
-const example = """
+const export_example = """
   ann@example.com    mailbox
   sales@example.com  group      ann@example.com
   *@example.com      catch-all  sales@example.com
   """
 
+const renames_example = """
+  ann@example.com  ann.lee@example.com
+  *@old.example    *@new.example
+  """
+
 pub view ExportField(title: Str, text: Str, found: Export, on.change: Text) {
+  <PasteField
+    title={title}
+    name="{title}'s export"
+    remark={if text.is_blank() { "" } else { words.address_count(found.rows.size) }}
+    example={export_example}
+    text={text}
+    problems={found.problems}
+    on.change={on.change(value)}
+  />
+}
+
+pub view RenamesField() {
+  <PasteField
+    title="Renames"
+    name="Renames"
+    remark="Optional"
+    example={renames_example}
+    text={renaming.text}
+    problems={renaming.list.problems}
+    on.change={renaming.set(value)}
+  />
+}
+
+view PasteField(title: Str, name: Str, remark: Str, example: Str, text: Str, problems: [Problem], on.change: Text) {
   // A CodeField edits a var, so two tasks keep this one in step with the saved text.
   var draft: Text = text
 
@@ -39,7 +69,7 @@ pub view ExportField(title: Str, text: Str, found: Export, on.change: Text) {
       return
     }
 
-    if @draft.is_blank() or await may_replace(title) {
+    if @draft.is_blank() or await may_replace(name) {
       // A browser does the same to the line endings of text that's pasted.
       @draft = contents.replace("\r\n", "\n").replace("\r", "\n")
     }
@@ -49,9 +79,7 @@ pub view ExportField(title: Str, text: Str, found: Export, on.change: Text) {
     <uploads.DropZone class="export-drop" on.files={open(value)}>
       <header>
         <h2 class="kicker">{title}</h2>
-        <span class="row-count muted">
-          if not text.is_blank() { {words.address_count(found.rows.size)} }
-        </span>
+        <span class="row-count muted">{remark}</span>
         <uploads.FileButton
           class="ghost small"
           aria-label="Open a file: {title}"
@@ -63,31 +91,31 @@ pub view ExportField(title: Str, text: Str, found: Export, on.change: Text) {
       </header>
       // Copied spreadsheet cells come with a picture, which the drop zone mustn't take as a file.
       <code_view.CodeField
-        aria-label="{title}'s export"
+        aria-label={name}
         placeholder={example}
         value={edit @draft}
-        marks={marks(text, found)}
+        marks={marks(text, problems)}
         on.paste={event.stop_propagation()}
       />
     </uploads.DropZone>
-    if not found.problems.is_empty() { <Problems found={found}/> }
+    if not problems.is_empty() { <Problems problems={problems}/> }
   </section>
 }
 
-fn may_replace(title: Str) -> Bool {
-  question = "Replace the {title.lower_ascii()}'s export?"
+fn may_replace(name: Str) -> Bool {
+  question = "Replace the {name.lower_ascii()}?"
   detail = "The file takes the place of all that's there, including any lines that you've mended."
   await dialog.confirm(question, detail: detail, accept: "Replace", is_destructive: true)
 }
 
-view Problems(found: Export) {
+view Problems(problems: [Problem]) {
   <div class="problems" role="status">
     <ul>
-      for problem in found.problems.first_items(problems_shown) {
+      for problem in problems.first_items(problems_shown) {
         <li><b>"Line {problem.line}: "</b>{problem.message}</li>
       }
-      if found.problems.size > problems_shown {
-        <li>"And {(found.problems.size - problems_shown).with_commas()} more."</li>
+      if problems.size > problems_shown {
+        <li>"And {(problems.size - problems_shown).with_commas()} more."</li>
       }
     </ul>
     <p class="muted">
@@ -96,9 +124,9 @@ view Problems(found: Export) {
   </div>
 }
 
-fn marks(text: Str, found: Export) -> List<code_view.Mark> {
+fn marks(text: Str, problems: [Problem]) -> List<code_view.Mark> {
   lines = text.lines()
-  found.problems.filter_map(problem => {
+  problems.filter_map(problem => {
     code_view.Mark { line: problem.line, start: 0, end: (try lines.get(problem.line - 1)).size }
   })
 }

@@ -1,4 +1,4 @@
-.opening, .pair, .guide {
+.opening, .pair, .renames, .guide {
   display: grid;
   grid-template-columns: repeat(auto-fit, minmax(min(22rem, 100%), 1fr));
   gap: 1.25rem 2.5rem;
@@ -11,6 +11,9 @@
 .example { margin-block-end: 2rem; padding: 0.9rem 1.25rem 0; background: color-mix(in oklab, var(--unchanged) 8%, var(--background)) }
 .example > p { font: italic 0.95rem var(--font-heading) }
 .example :global(.figure) { border: 0 }
+
+.renames { --field-height: 5.5rem; margin-block-start: 1.5rem }
+.about { display: grid; align-content: center; gap: 0.5rem }
 
 .go { display: grid; justify-items: center; gap: 0.4rem; margin-block-start: 1.25rem }
 .go button { padding: 0.6rem 2rem; font-size: 1rem }

@@ -8,7 +8,7 @@ import ../state/desk
 import ../state/moving
 import ../state/pasted
 import ./domain_ticks { DomainTicks }
-import ./export_field { ExportField }
+import ./export_field { ExportField, RenamesField }
 import ./route_figure { ColumnHeads, RouteFigure }
 
 pub view ExportsScreen() {
@@ -42,6 +42,16 @@ pub view ExportsScreen() {
       found={pasted.new_export}
       on.change={pasted.set_new(value)}
     />
+  </div>
+  <div class="renames">
+    <RenamesField/>
+    <div class="about muted">
+      <p>
+        "If a mailbox has a new address, write the old one and then the new, and they count as one "
+        "reader. A line with *@ on both sides renames a whole domain's mailboxes."
+      </p>
+      <p>"The page never guesses a rename, and a wrong one can hide a new reader."</p>
+    </div>
   </div>
   if not moving.all_domains.is_empty() { <DomainTicks/> }
   <p class="go">

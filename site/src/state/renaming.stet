@@ -1,0 +1,14 @@
+// The list of renames, exactly as it was typed. It's kept in this browser, apart from the exports.
+import json { Json }
+import storage
+import ../rules/renames
+
+data Typed { text: Text = "" }
+Typed is Json
+
+live store = storage.slot("renames", Typed {})
+
+pub live text = @store.value.text
+pub live list = renames.read(@text)
+
+pub fn set(typed: Str) { @store.set(Typed { text: typed }) }
