@@ -57,7 +57,11 @@ view Page() {
       </tabs.Tabs>
       <div class="tools">
         if browsing.screen != :exports { <UndoButtons/> }
-        <button class="ghost small" disabled={pasted.is_empty and renaming.text.is_blank()} on.click={desk.start_over()}>
+        <button
+          class="ghost small"
+          disabled={pasted.is_empty and renaming.text.is_blank()}
+          on.click={desk.start_over()}
+        >
           "Start over"
         </button>
       </div>

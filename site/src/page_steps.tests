@@ -62,4 +62,6 @@ pub fn open_renamed(before: Str, after: Str, lines: Str = "ann@ ann.lee@") -> Br
   tab
 }
 
+pub fn progress_of(tab: BrowserTab) -> Text { tab.texts(css(".progress")).join("") }
+
 pub fn instructions_in(tab: BrowserTab) -> List<Text> { tab.texts(css("td.instruction")) }

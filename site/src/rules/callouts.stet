@@ -69,6 +69,11 @@ pub fn heading(count: Int) -> Text {
   "{who} would start receiving mail"
 }
 
+pub fn renamed_line(count: Int) -> Text {
+  if count == 1 { return "1 renamed mailbox gets mail at its new address." }
+  "{count.with_commas()} renamed mailboxes get mail at their new addresses."
+}
+
 // Names up to `most` addresses of each sort, and counts the rest.
 pub fn Callout.sentence(self, home: Str, most: Size) -> Text {
   var parts = List<Text>()

@@ -25,6 +25,7 @@ pub data Finding {
   // Gained readers go by their new addresses, and lost ones by their old.
   gained: Set<Text>,
   lost: Set<Text>,
+  is_expected: Bool,
 }
 
 pub fn examine(hosts: Hosts, address: Str) -> Finding {
@@ -53,6 +54,7 @@ pub fn examine(hosts: Hosts, address: Str) -> Finding {
   claim every stop in result.after.circle { result.after.looped.has(stop) }
   claim route.has_real_hops(hosts.after, address, result.after.visited)
   claim result.verdict == verdict_for(hosts, address)
+  claim result.is_expected == hosts.expects(address)
 
   // No loop is hidden, and nor is a bounce of mail that someone used to get, whoever reads it now.
   claim if hosts.after.loops(address) { result.verdict == :looping }
@@ -74,7 +76,24 @@ pub fn examine(hosts: Hosts, address: Str) -> Finding {
   gained = gained_between(hosts, before.readers, after.readers)
   lost = lost_between(hosts, before.readers, after.readers)
   verdict = judge(hosts, address, before, after, gained.is_empty() and lost.is_empty())
-  Finding { address, verdict, gained, lost, before, after }
+  Finding {
+    address,
+    verdict,
+    gained,
+    lost,
+    is_expected: is_expected(hosts, address, after),
+    before,
+    after,
+  }
+}
+
+fn is_expected(hosts: Hosts, address: Str, after: Route) -> Bool {
+  from = hosts.renamed_from(address) else return false
+  if hosts.before.rows.has(address) { return false }
+  old_readers = route.follow(hosts.before, from).readers
+  after.dead_ends.is_empty()
+    and after.circle.is_empty()
+    and gained_between(hosts, old_readers, after.readers).is_empty()
 }
 
 fn gained_between(hosts: Hosts, before: Set<Text>, after: Set<Text>) -> Set<Text> {
@@ -94,6 +113,9 @@ spec fn verdict_for(hosts: Hosts, address: Str) -> Verdict {
   if hosts.keeps_readers(address) { return :unchanged }
   if not was_read and not hosts.before.rows.has(address) { :new } else { :rerouted }
 }
+
+// Whether it's for her to fix or accept.
+pub fn Finding.is_difference(self) -> Bool { @verdict != :unchanged and not @is_expected }
 
 // Every address that the mail visits on either host.
 pub fn Finding.stops(self) -> List<Text> {

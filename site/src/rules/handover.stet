@@ -43,6 +43,11 @@ pub fn write(
     section("Accepted as intended", accepted),
     section("Would start receiving mail", callouts.all(hosts, report).map(call_out)),
   ]
+  if not report.expected.is_empty() {
+    expected = report.expected.map(address => describe(report.findings[address]))
+    sections.push(section("Renamed mailboxes' new addresses, as expected", expected))
+  }
+
   sections.join("\n")
 }
 

@@ -142,12 +142,16 @@ pub spec fn Hosts.is_same_reader(self, was: Str, now: Str) -> Bool {
 
 // Whoever has this inbox on the new host got the address's mail on the old.
 pub spec fn Hosts.delivered_before(self, address: Str, reader: Str) -> Bool {
-  any was: Text { @is_same_reader(was, reader) and @before.delivers(address, was) }
+  any was: Text {
+    @is_same_reader(was, reader) and @before.delivers(address, was)
+  }
 }
 
 // Whoever has this inbox on the old host gets the address's mail on the new.
 pub spec fn Hosts.delivers_after(self, address: Str, reader: Str) -> Bool {
-  any now: Text { @is_same_reader(reader, now) and @after.delivers(address, now) }
+  any now: Text {
+    @is_same_reader(reader, now) and @after.delivers(address, now)
+  }
 }
 
 // After the move, `reader` gets mail for `address` that they didn't get before it.
@@ -163,4 +167,16 @@ pub spec fn Hosts.keeps_readers(self, address: Str) -> Bool {
   every reader: Text {
     not @starts_delivering(address, reader) and not @stops_delivering(address, reader)
   }
+}
+
+// A rename's new address, which gives mail to nobody who didn't get the old address's.
+pub spec fn Hosts.expects(self, address: Str) -> Bool {
+  not @before.rows.has(address)
+    and not @after.bounces(address)
+    and not @after.loops(address)
+    and any from: Text {
+      @renames(from, address) and every reader: Text {
+        if @after.delivers(address, reader) { @delivered_before(from, reader) }
+      }
+    }
 }

@@ -23,7 +23,13 @@ pub fn Delivery.looped(self) -> Set<Text> { Set.of(@circles.flat_map(circle => c
 // An old address, and its new one.
 pub type Rename = (Text, Text)
 
-pub data Outcome { verdict: Verdict, before: Delivery, after: Delivery, renamed: List<Rename> }
+pub data Outcome {
+  verdict: Verdict,
+  before: Delivery,
+  after: Delivery,
+  renamed: List<Rename>,
+  is_expected: Bool = false,
+}
 
 pub fn Outcome.gained(self) -> Set<Text> {
   @after.readers.filter(reader => not @before.readers.has(person_at(reader, @renamed)))
@@ -95,6 +101,14 @@ pub fn outcomes(hosts: Hosts, lines: [Rename] = []) -> Map<Text, Outcome> {
     }
 
     found[address] = Outcome { verdict, before, after, renamed }
+  }
+
+  for (from, to) in renamed {
+    now = copy found[to].after
+    found[to].is_expected = not old_rows.has(to)
+      and now.dead_ends.is_empty()
+      and now.circles.is_empty()
+      and found[from].before.readers.has_all(now.people(renamed))
   }
 
   found

@@ -142,7 +142,7 @@ fn having_tried(plan: Plan, fix: Fix, pasted: Rows) -> Plan {
 }
 
 pub fn Plan.accept(edit self, found: Finding) {
-  claim @accepts(found)
+  claim @accepts(found) == not found.is_expected
 
   // Nothing else changes, so no fix is lost, altered or set aside.
   claim identical(self, Plan { ..old self, accepted: @accepted })
@@ -152,7 +152,7 @@ pub fn Plan.accept(edit self, found: Finding) {
     if other.address != found.address {
       @accepts(other) == (old self).accepts(other)
     } else {
-      @accepts(other) == is_same_difference(found, other)
+      @accepts(other) == (is_same_difference(found, other) and not other.is_expected)
     }
   }
 
@@ -177,18 +177,25 @@ pub fn Plan.reopen(edit self, address: Str) {
   @accepted.swap_remove(address)
 }
 
+// An expected address is neither open nor accepted.
 pub fn Plan.accepts(self, found: Finding) -> Bool {
+  if found.is_expected { return false }
   @accepted.get(found.address) is some(seen) and seen == difference_in(found)
 }
 
 pub fn Plan.leaves_open(self, found: Finding) -> Bool {
-  found.verdict != :unchanged and not @accepts(found)
+  found.is_difference() and not @accepts(found)
 }
 
-// Mail that gains or loses a reader needs a decision, until she has accepted just that.
+// Mail that gains or loses a reader needs a decision, until she has accepted just that. The only
+// exception is an expected address, which never does.
 pub proof fn changed_readers_need_a_decision(plan: Plan, hosts: Hosts, address: Str) {
   claim if finding.examine(hosts, address) returns found {
-    hosts.keeps_readers(address) or plan.leaves_open(found) != plan.accepts(found)
+    if hosts.expects(address) {
+      not plan.leaves_open(found)
+    } else {
+      hosts.keeps_readers(address) or plan.leaves_open(found) != plan.accepts(found)
+    }
   }
 }
 

@@ -10,11 +10,17 @@ const domains: List<Text> = ["x.test", "shop.x.test", "y.test"]
 
 pub fn from_seed(seed: u32) -> (Hosts, List<Rename>) {
   busy = busy_hosts.from_seed(seed)
-  var rng = random.new(seed +% 1), after = copy busy.after.rows, lines = List<Rename>()
+  var rng = random.new(seed +% 1), lines = List<Rename>()
+  var before = copy busy.before.rows, after = copy busy.after.rows
   listed = busy.before.rows.keys().filter(address => not address.starts_with("*"))
   for from in listed {
     if busy.before.rows[from].kind != :mailbox or rng.chance(0.5) { continue }
     to = if rng.chance(0.6) { "new.{from}" } else { "{from.cut('@').0}@{domains[rng.below(3)]}" }
+    if rng.chance(0.2) {
+      before[from] = Row(:mailbox, ["home@out.test"])
+      after[from] = Row(:mailbox, ["home@out.test"])
+    }
+
     move_mailbox(edit rng, edit after, from, to)
     add_line(edit lines, (from, to))
   }
@@ -27,7 +33,7 @@ pub fn from_seed(seed: u32) -> (Hosts, List<Rename>) {
     add_line(edit lines, ("*@{domains[rng.below(3)]}", "*@{domains[rng.below(3)]}"))
   }
 
-  (Hosts(busy.before.rows, after, renames.read(written(lines))), lines)
+  (Hosts(before, after, renames.read(written(lines))), lines)
 }
 
 pub fn written(lines: [Rename]) -> Text { lines.map(((from, to)) => "{from} {to}").join("\n") }
@@ -55,3 +61,23 @@ fn move_mailbox(edit rng: random.Rng, edit rows: Rows, from: Text, to: Text) {
 
   rows[to] = Row(:mailbox, targets)
 }
+
+test "the hard cases of renaming each turn up in at least one pair in ten" {
+  pairs = List.filled_by(100, seed => {
+    (hosts, lines) = from_seed(u32(seed))
+    model.outcomes(hosts, lines).values()
+  })
+
+  is_common = each(is_expected_and_forwards, keeps_a_renamed_reader, changes_hands)
+  expect pairs.count(outcomes => outcomes.any(is_common)) >= 10
+}
+
+fn is_expected_and_forwards(outcome: model.Outcome) -> Bool {
+  outcome.is_expected and outcome.after.readers.size > 1
+}
+
+fn keeps_a_renamed_reader(outcome: model.Outcome) -> Bool {
+  outcome.verdict == :unchanged and outcome.before.readers != outcome.after.readers
+}
+
+fn changes_hands(outcome: model.Outcome) -> Bool { outcome.gained().has_any(outcome.lost()) }

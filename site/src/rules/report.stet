@@ -11,6 +11,9 @@ pub type Report {
   pub readonly findings: Map<Text, Finding>,
   // Each person who would start receiving mail, and the addresses that it's sent to.
   pub readonly new_readers: Map<Text, List<Text>>,
+  // Renamed mailboxes' new addresses. Their mail is called out together, and isn't in
+  // `new_readers`.
+  pub readonly expected: Set<Text>,
 }
 
 pub fn Report.new(hosts: Hosts) -> Report {
@@ -25,23 +28,28 @@ pub fn Report.new(hosts: Hosts) -> Report {
   }
 
   claim result.follows(hosts.after)
+  claim every address: Text { result.expected.has(address) == hosts.expects(address) }
 
   // For the addresses that are listed, the new readers are exactly right.
   claim every address: Text {
     every reader: Text {
       calls_out(result.new_readers, reader, address)
-        == (hosts.lists(address) and hosts.starts_delivering(address, reader))
+        == (hosts.lists(address)
+          and not result.expected.has(address)
+          and hosts.starts_delivering(address, reader))
     }
   }
 
   // Nobody gets new mail in secret, whatever address it's sent to, even a misspelled one.
   claim every address: Text {
     every reader: Text {
-      if hosts.starts_delivering(address, reader) { result.new_readers.has(reader) }
+      if hosts.starts_delivering(address, reader) {
+        result.new_readers.has(reader) or result.expected.has(address)
+      }
     }
   }
 
-  var findings = Map<Text, Finding>(), new_readers = Map<Text, List<Text>>()
+  var findings = Map<Text, Finding>(), new_readers = Map<Text, List<Text>>(), expected = Set<Text>()
   listed = Set.of(hosts.before.rows.keys() + hosts.after.rows.keys())
   for address in listed {
     invariant every done: Text {
@@ -51,8 +59,14 @@ pub fn Report.new(hosts: Hosts) -> Report {
     invariant every done: Text {
       every reader: Text {
         calls_out(new_readers, reader, done)
-          == (findings.has(done) and hosts.starts_delivering(done, reader))
+          == (findings.has(done)
+            and not expected.has(done)
+            and hosts.starts_delivering(done, reader))
       }
+    }
+
+    invariant every done: Text {
+      expected.has(done) == (findings.has(done) and hosts.expects(done))
     }
 
     invariant every done, earlier in findings {
@@ -60,21 +74,29 @@ pub fn Report.new(hosts: Hosts) -> Report {
     }
 
     found = finding.examine(hosts, address)
-    call_out(edit new_readers, found.gained, address)
+    if found.is_expected {
+      expected.add(address)
+    } else {
+      call_out(edit new_readers, found.gained, address)
+    }
+
     findings[address] = found
   }
 
   prove every address: Text {
     every reader: Text {
-      if hosts.starts_delivering(address, reader) { new_readers.has(reader) }
+      if hosts.starts_delivering(address, reader) {
+        new_readers.has(reader) or expected.has(address)
+      }
     }
   } by {
     catch_all_stands_for(hosts, address, reader)
-    prove calls_out(new_readers, reader, address)
+    prove expected.has(address)
+      or calls_out(new_readers, reader, address)
       or calls_out(new_readers, reader, "*@{addresses.domain(address)}")
   }
 
-  Report { findings, new_readers }
+  Report { findings, new_readers, expected }
 }
 
 // The hops that the findings record for the new host are this host's.

@@ -84,6 +84,9 @@ fn compare_with_model(hosts: Hosts, lines: [model.Rename] = []) {
     expect found.verdict == expected.verdict
     expect found.gained == expected.gained()
     expect found.lost == expected.lost()
+    expect report.expected.has(address) == expected.is_expected
+    called_out = report.new_readers.keys().filter(reader => report.new_readers[reader].has(address))
+    expect Set.of(called_out) == if expected.is_expected { Set() } else { expected.gained() }
     compare_route(found.before, expected.before)
     compare_route(found.after, expected.after)
   }

@@ -5,14 +5,25 @@ import ./finding { Finding, Verdict }
 import ./hosts { Hosts }
 import ./report { Report }
 
-// With no verdict, search or new reader, it's the differences that are shown.
-pub data Query { verdict: Verdict? = none, search: Text = "", new_reader: Text? = none }
+// With nothing chosen, it's the differences that are shown.
+pub data Query {
+  verdict: Verdict? = none,
+  search: Text = "",
+  new_reader: Text? = none,
+  is_for_expected: Bool = false,
+}
 
 pub fn matching(hosts: Hosts, report: Report, query: Query) -> List<Text> {
   claim if query.new_reader is some(reader) {
     every address: Text {
       result.has(address)
         == (report.findings.get(address) is some(found) and found.gained.has(reader))
+    }
+  }
+
+  claim if query.is_for_expected and query.new_reader is none {
+    every address: Text {
+      result.has(address) == (report.findings.get(address) is some(found) and found.is_expected)
     }
   }
 
@@ -30,10 +41,9 @@ pub fn matching(hosts: Hosts, report: Report, query: Query) -> List<Text> {
 // A search finds an address by its own name, or by any hop or reader on either host.
 fn is_match(found: Finding, query: Query, search: Str) -> Bool {
   if query.new_reader is some(reader) { return found.gained.has(reader) }
+  if query.is_for_expected { return found.is_expected }
   if query.verdict is some(wanted) and found.verdict != wanted { return false }
-  if search.is_empty() {
-    return query.verdict is not none or found.verdict != :unchanged
-  }
+  if search.is_empty() { return query.verdict is not none or found.is_difference() }
 
   found.before.visited.any((stop, _) => stop.contains(search))
     or found.after.visited.any((stop, _) => stop.contains(search))

@@ -36,4 +36,4 @@ pub fn toggle_verdict(verdict: Verdict) {
 // A search looks through every verdict, so that a filter can't hide what's being looked for.
 pub fn search(text: Str) { @query = Query { search: text } }
 
-pub fn show_new_mail_of(reader: Str) { @query = Query { new_reader: reader } }
+pub fn show(wanted: Query) { @query = wanted }

@@ -29,8 +29,7 @@ fn may_discard(question: Str) -> Bool {
   claim not result or not old @has_own_work or dialog.confirm returned true
 
   if not @has_own_work { return true }
-  detail =
-    "This erases both exports, your renames, ticks and fixes, and what you've accepted from this browser."
+  detail = "This erases both exports, your renames, ticks and fixes, and what you've accepted from this browser."
   await dialog.confirm(question, detail: detail, accept: "Erase", is_destructive: true)
 }
 

@@ -15,7 +15,9 @@ pub live unticked = @store.value.unticked
 pub live all_domains = domains.all(pasted.old_export.rows, pasted.new_export.rows, @unticked)
 
 // These have none of her fixes.
-pub live hosts = domains.moving_hosts(pasted.old_export.rows, pasted.new_export.rows, @unticked, renaming.list)
+pub live hosts =
+  domains.moving_hosts(pasted.old_export.rows, pasted.new_export.rows, @unticked, renaming.list)
+
 pub live obstacle = domains.why_not_compared(@hosts)
 pub live is_ready = pasted.are_usable and renaming.list.problems.is_empty() and @obstacle is none
 

@@ -43,7 +43,14 @@ pub view AddressList(edit is_undecided_only: Bool) {
       </p>
     }
     <Pages
-      key={(browsing.query.verdict, browsing.query.search, browsing.query.new_reader)}
+      key={
+        (
+          browsing.query.verdict,
+          browsing.query.search,
+          browsing.query.new_reader,
+          browsing.query.is_for_expected,
+        )
+      }
       addresses={@shown}
       on.fix={@fixing = value}
     />
@@ -85,6 +92,10 @@ fn title(query: Query, count: Int) -> Text {
     return "{words.address_count(count)} whose mail {name} would start getting"
   }
 
+  if query.is_for_expected {
+    return words.counted(count, "expected address", "expected addresses")
+  }
+
   if not query.search.is_blank() { return "{words.address_count(count)} found" }
   verdict = query.verdict else return words.counted(count, "difference", "differences")
   "{count.with_commas()} {verdict.name}"
@@ -121,7 +132,9 @@ view Entry(found: Finding, on.fix) {
 
   <RouteFigure figure={@drawn} is_faded={@is_accepted}>
     <button class="small" aria-label="Fix {@drawn.name}" on.click={on.fix()}>"Fix…"</button>
-    if found.verdict != :unchanged {
+    if found.is_expected {
+      <small>"Needs no decision"</small>
+    } else if found.verdict != :unchanged {
       <button
         class="small"
         aria-label="Accept {@drawn.name}"

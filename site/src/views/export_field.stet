@@ -44,7 +44,15 @@ pub view RenamesField() {
   />
 }
 
-view PasteField(title: Str, name: Str, remark: Str, example: Str, text: Str, problems: [Problem], on.change: Text) {
+view PasteField(
+  title: Str,
+  name: Str,
+  remark: Str,
+  example: Str,
+  text: Str,
+  problems: [Problem],
+  on.change: Text,
+) {
   // A CodeField edits a var, so two tasks keep this one in step with the saved text.
   var draft: Text = text
 

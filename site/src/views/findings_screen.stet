@@ -1,6 +1,7 @@
 // The results, laid out as a newspaper graphic.
 import ../rules/domains
 import ../rules/headline
+import ../rules/shortlist { Query }
 import ../rules/words
 import ../state/browsing
 import ../state/comparison
@@ -14,9 +15,9 @@ pub view FindingsScreen() {
   var is_undecided_only = false
 
   // That's all of their new mail, even what she has accepted.
-  fn show_new_mail_of(reader: Str) {
+  fn show_new_mail(query: Query) {
     @is_undecided_only = false
-    browsing.show_new_mail_of(reader)
+    browsing.show(query)
     Window.scroll_to("addresses")
   }
 
@@ -25,7 +26,7 @@ pub view FindingsScreen() {
       <Headline/>
       <Tally/>
     </div>
-    <NewReaders on.choose={show_new_mail_of(value)}/>
+    <NewReaders on.choose={show_new_mail(value)}/>
   </div>
   <AddressList is_undecided_only={edit @is_undecided_only}/>
 }

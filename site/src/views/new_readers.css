@@ -13,6 +13,7 @@ li { margin: 0; padding-block: 0.6rem; border-block-start: 1px solid color-mix(i
 button { color: inherit; text-align: start; white-space: normal }
 .kicker { margin-inline-start: 0.25rem; color: var(--bouncing) }
 
+.renamed:not(:first-child) { padding-block-start: 0.6rem; border-block-start: 1px solid var(--rerouted) }
 .more { display: none }
 
 @media screen {

@@ -1,6 +1,7 @@
 // The box that calls out everyone who would start receiving mail.
 import icons { Icon }
 import ../rules/callouts { Callout }
+import ../rules/shortlist { Query }
 import ../state/comparison
 
 const addresses_named = 6
@@ -8,17 +9,30 @@ const addresses_named = 6
 // The style sheet makes any longer list overflow, so nothing has to be measured.
 const most_without_scrolling = 4
 
-pub view NewReaders(on.choose: Text) {
+pub view NewReaders(on.choose: Query) {
   live people = callouts.all(comparison.hosts, comparison.report)
+  live expected_count = comparison.report.expected.size
 
   <aside class="new-readers" class.quiet={@people.is_empty()} aria-label="New readers">
-    <h2>{callouts.heading(@people.size)}</h2>
-    if @people.is_empty() {
+    if not @people.is_empty() {
+      <h2>{callouts.heading(@people.size)}</h2>
+      <People
+        key={@people.size}
+        people={@people}
+        on.choose={on.choose(Query { new_reader: value })}
+      />
+    } else if @expected_count == 0 {
+      <h2>{callouts.heading(0)}</h2>
       <p class="muted">
         "No inbox gets anything that it didn't get before, even through a catch-all."
       </p>
-    } else {
-      <People key={@people.size} people={@people} on.choose={on.choose(value)}/>
+    }
+    if @expected_count > 0 {
+      <p class="renamed">
+        <button class="link" on.click={on.choose(Query { is_for_expected: true })}>
+          {callouts.renamed_line(@expected_count)}
+        </button>
+      </p>
     }
   </aside>
 }
