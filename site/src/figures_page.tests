@@ -1,5 +1,6 @@
 import test_tabs { css, open_tab, wait }
-import ./page_steps { drawn_in, lines_of, open_sample, open_with }
+import ./page_steps { drawn_in, lines_of, open_renamed, open_sample, open_with }
+import ./rules/shorthand { new_ann, old_ann }
 
 with test_tabs
 
@@ -127,4 +128,14 @@ test "a search finds mail that only passed through an address on the old host" {
   tab = open_sample()
   tab.type("Find an address or a reader", "comms@")
   expect drawn_in(tab) == "comms@ press@ media@"
+}
+
+test "a renamed reader is marked on both sides, whether she's kept, gained or lost" {
+  tab = open_renamed("{old_ann} / it@ alias ann@", "{new_ann} / hr@ group ann@ / it@ alias bo@")
+  expect lines_of(tab, "hr@", "after")
+    == ["bo@ mailbox", "ann@ alias ann.lee@ was ann@ mailbox, starts getting it"]
+  expect lines_of(tab, "it@", "before") == ["ann@ now ann.lee@ mailbox, stops getting it"]
+  tab.type("Find an address or a reader", "pay@")
+  expect lines_of(tab, "pay@", "before") == ["ann@ now ann.lee@ mailbox"]
+  expect lines_of(tab, "pay@", "after") == ["ann@ alias ann.lee@ was ann@ mailbox"]
 }

@@ -26,6 +26,8 @@ pub data Line {
   tone: Tone,
   label: Text,
   note: Text,
+  // A renamed reader's address on the other host, as in "was ann@".
+  mark: Text? = none,
   stops: List<Stop> = [],
   shared: Size = 0,
   parent: Size = 0,
@@ -37,13 +39,21 @@ pub data Line {
 data End { tone: Tone, address: Text, way: List<Text> }
 
 pub fn before(hosts: Hosts, found: Finding) -> List<Line> {
-  draw(hosts.before, hosts.home, ends_of(found.before, found.lost, :lost))
-    + other_loops(found.before)
+  ends = ends_of(found.before, found.lost, :lost)
+  lines = draw(hosts.before, hosts.home, ends, reader => {
+    hosts.renamed_to(reader).map(to => "now {hosts.short(to)}")
+  })
+
+  lines + other_loops(found.before)
 }
 
 pub fn after(hosts: Hosts, found: Finding) -> List<Line> {
-  draw(hosts.after, hosts.home, ends_of(found.after, found.gained, :gained))
-    + other_loops(found.after)
+  ends = ends_of(found.after, found.gained, :gained)
+  lines = draw(hosts.after, hosts.home, ends, reader => {
+    hosts.renamed_from(reader).map(from => "was {hosts.short(from)}")
+  })
+
+  lines + other_loops(found.after)
 }
 
 fn ends_of(route: Route, changed: Set<Text>, change: Tone) -> List<End> {
@@ -84,7 +94,7 @@ fn other_loops(route: Route) -> List<Line> {
   ]
 }
 
-fn draw(host: Host, home: Str, ends: [End]) -> List<Line> {
+fn draw(host: Host, home: Str, ends: [End], mark: fn(Str) -> Text?) -> List<Line> {
   var drawn = List<End>(), folds = List<Line>()
   for tone, group in ends.group_by(end => end.tone) {
     kept = if group.size > most_ends_of_a_tone { most_ends_of_a_tone - 1 } else { group.size }
@@ -100,12 +110,12 @@ fn draw(host: Host, home: Str, ends: [End]) -> List<Line> {
 
   // Sorting brings together the lines that start the same way.
   drawn.sort_by(end => end.way)
-  var lines = drawn.map(end => line_to(host, home, end)) + folds
+  var lines = drawn.map(end => line_to(host, home, end, mark(end.address))) + folds
   join_branches(edit lines)
   lines
 }
 
-fn line_to(host: Host, home: Str, end: End) -> Line {
+fn line_to(host: Host, home: Str, end: End, mark: Text?) -> Line {
   name = words.name(end.address, home)
   fate = host.fate(end.address).label
   Line {
@@ -116,6 +126,7 @@ fn line_to(host: Host, home: Str, end: End) -> Line {
       :circle => end.tone.note
       :lost | :gained | :bounce => "{fate}, {end.tone.note}"
     },
+    mark: if end.tone == :circle { none } else { mark },
     stops: stops_on(host, home, end.way),
   }
 }

@@ -28,8 +28,8 @@ footer { display: flex; flex-wrap: wrap; align-items: start; gap: 0.35rem }
 .heads { display: none }
 .side-title { color: var(--muted-foreground); font-size: 0.65rem }
 
-ul { margin: 0; padding: 0; list-style: none }
-li { display: grid; grid-template-columns: 58% 42%; margin: 0; color: var(--tone) }
+ul { display: grid; grid-template-columns: minmax(0, 1fr); margin: 0; padding: 0; list-style: none }
+li { display: grid; grid-template: 100% / 58% 42%; margin: 0; color: var(--tone) }
 i { font: italic 0.78rem/1.1 var(--font-heading) }
 
 .wire { position: relative }

@@ -6,6 +6,7 @@ import ../rules/words
 
 // Heights are in pixels, and distances across are percentages of a line's length.
 const line_height = 44
+const mark_height = 14
 const bend_width = 12
 
 const long_name = 20
@@ -39,20 +40,22 @@ pub view ColumnHeads() {
 }
 
 view Side(title: Str, lines: [Line], children: view(), ...div) {
+  live gap = if lines.any(line => line.mark is not none) { mark_height } else { 0 }
+
   <div ...>
     <p class="side-title kicker">{title}</p>
-    <ul>
-      for row, line in lines key row { <Branch row={row} line={line}/> }
+    <ul style.gap="{@gap}px">
+      for row, line in lines key row { <Branch row={row} line={line} gap={@gap}/> }
     </ul>
     children()
   </div>
 }
 
-view Branch(row: Int, line: Line) {
+view Branch(row: Int, line: Line, gap: Int) {
   <li data-tone={line.tone} class.fold={not line.folded.is_empty()} style.height="{line_height}px">
     <div class="wire">
       <svg viewBox="0 0 100 {line_height}" preserveAspectRatio="none" aria-hidden="true">
-        <Wire shared={line.shared} rows_up={row - line.parent}/>
+        <Wire shared={line.shared} drop={(row - line.parent) * (line_height + gap)}/>
       </svg>
       for i in line.shared..line.stops.size {
         stop = line.stops[i]
@@ -71,6 +74,7 @@ view Branch(row: Int, line: Line) {
       <b data-tip={tip_for(line)} tabindex={tab_stop_if(not line.folded.is_empty())}>
         <Breakable address={line.label}/>
       </b>
+      if line.mark is some(mark) { " " <i data-tip={mark}>{mark}</i> }
       " " <i>{line.note}</i>
     </div>
   </li>
@@ -82,10 +86,10 @@ view Breakable(address: Str) {
 }
 
 // A wire leaves its parent's just past their last shared stop, and bends down to its own row.
-view Wire(shared: Int, rows_up: Int) {
+view Wire(shared: Int, drop: Int) {
   x = if shared == 0 { 0 } else { stop_x(shared - 1) + 9 }
   y = line_height / 2
-  top = y - rows_up * line_height
+  top = y - drop
   middle = x + bend_width / 2
 
   <path d="M{x} {top}C{middle} {top} {middle} {y} {x + bend_width} {y}H100"/>
