@@ -129,6 +129,13 @@ pub fn Hosts.reader_before(self, reader: Str) -> Text? {
   if @renamed_to(reader) is none { reader } else { none }
 }
 
+// The address is an inbox on both hosts, but a rename says that it's not the same person's.
+pub fn Hosts.changes_hands(self, address: Str) -> Bool {
+  @reader_before(address) != address
+    and @before.fate(address).is_read
+    and @after.fate(address).is_read
+}
+
 // A rename from one of these addresses to the other applies.
 pub spec fn Hosts.renames(self, from: Str, to: Str) -> Bool {
   @pairs.new_of.get(from) == to and @before.has_mailbox(from) and @after.has_mailbox(to)

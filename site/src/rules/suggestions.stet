@@ -14,7 +14,7 @@ pub data Suggestion { key title: Text, fix: Fix }
 pub fn for_finding(hosts: Hosts, found: Finding) -> List<Suggestion> {
   if found.verdict == :unchanged { return [] }
   var ideas =
-    causes.of(hosts, found).first_items(most_of_a_sort).map(cause => restore(hosts, cause))
+    causes.of(hosts, found).first_items(most_of_a_sort).map(cause => restore(hosts, cause.address))
   dead_ends = found.after.dead_ends.keys()
   ideas.append(
     dead_ends.first_items(most_of_a_sort).filter_map(end => drop_member(hosts, found, end))
