@@ -1,9 +1,10 @@
 // The list of renames, and which of them apply.
 import test_tabs { css }
 import ./page_steps {
-  counts_of, open_renamed, open_sample, open_with, paste_new, save_renames, type_renames,
+  counts_of, instructions_in, open_renamed, open_sample, open_with, paste_new, save_renames,
+  type_renames,
 }
-import ./rules/shorthand { new_ann, old_ann, spell_out }
+import ./rules/shorthand { anns_office, new_ann, old_ann, spell_out }
 
 with test_tabs
 
@@ -54,4 +55,23 @@ test "renames are her own work, even beside the made-up pair" {
   save_renames(tab, "june@marlowe.example nadia@marlowe.example")
   for control in ["Exports", "Open the made-up pair", "Erase"] { tab.click(control) }
   expect counts_of(tab) == "3 2 5 2 11"
+}
+
+test "a lost old address is sent to the new one, and reopening it leaves that fix alone" {
+  set_time_limit(120s)
+  after = "ann.lee@ mailbox / {anns_office}"
+  tab = open_renamed(old_ann, after)
+  expect counts_of(tab) == "2 0 0 1 2"
+  tab.click("Fix ann@")
+  expect tab.texts(css(".suggestions b")) == ["Send ann@ straight to ann.lee@"]
+  tab.click("Try: Send ann@ straight to ann.lee@")
+  expect counts_of(tab) == "0 0 0 1 4"
+  tab.click("Changes 1")
+  expect instructions_in(tab) == ["Create this alias. Send to ann.lee@x.test."]
+
+  paste_new(tab, "{after} / ann.lee@ mailbox spy@out.test")
+  for control in ["Accept ann@", "Accept ann@"] { tab.click(control) }
+  expect counts_of(tab) == "0 0 2 1 2"
+  tab.click("Changes 1")
+  expect instructions_in(tab) == ["Create this alias. Send to ann.lee@x.test."]
 }

@@ -21,7 +21,12 @@ pub data Effect {
 pub fn of(hosts: Hosts, report: Report, fix: Fix) -> Effect {
   var fixed = copy hosts, effect = Effect {}
   fixed.set_row(fix.address, fix.row)
-  for address in affected_by(report, fix) {
+
+  // A new catch-all hasn't been visited yet, and a rename that starts or stops applying changes who
+  // the readers of other mail are.
+  affects_all = addresses.is_catch_all(fix.address)
+    or fixed.renamed_from(fix.address) != hosts.renamed_from(fix.address)
+  for address in affected_by(report, fix, affects_all) {
     now = finding.examine(fixed, address)
     is_caught = not fixed.lists(address) and fixed.after.fate(address) == :passed_on
     match report.findings.get(address) {
@@ -33,32 +38,30 @@ pub fn of(hosts: Hosts, report: Report, fix: Fix) -> Effect {
   effect
 }
 
-// A row only matters to the mail that visits it, but a new catch-all hasn't been visited yet.
-fn affected_by(report: Report, fix: Fix) -> Set<Text> {
+// Most rows only matter to the mail that visits them.
+fn affected_by(report: Report, fix: Fix, affects_all: Bool) -> Set<Text> {
   var affected = Set.of([fix.address])
   for address, found in report.findings {
-    if addresses.is_catch_all(fix.address) or found.after.visited.has(fix.address) {
-      affected.add(address)
-    }
+    if affects_all or found.after.visited.has(fix.address) { affected.add(address) }
   }
 
   affected
 }
 
 fn Effect.add(edit self, was: Finding, now: Finding, is_caught: Bool) {
-  @new_readers.add_all(now.gained.difference(was.gained))
+  if not now.is_expected { @new_readers.add_all(now.gained.difference(was.gained)) }
   if is_caught {
     @left_to_catch_all = now.address
     return
   }
 
-  has_same_ends = now.after.readers == was.after.readers
+  has_same_ends = now.gained == was.gained
+    and now.lost == was.lost
     and now.after.dead_ends == was.after.dead_ends
     and now.after.looped == was.after.looped
-  if now.verdict == was.verdict and has_same_ends { return }
-  if now.verdict == :unchanged {
-    @mended.push(now.address)
-  } else {
+  if not now.is_difference() {
+    if was.is_difference() { @mended.push(now.address) }
+  } else if was.is_expected or now.verdict != was.verdict or not has_same_ends {
     @disturbed.get_or_insert(now.verdict, []).push(now.address)
   }
 }

@@ -1,7 +1,8 @@
 import ./busy_hosts
 import ./plan { Plan }
+import ./renamed_hosts
 import ./rows { Row }
-import ./shorthand { hosts_of }
+import ./shorthand { anns_office, hosts_of, new_ann, old_ann }
 
 test "a fix that only moves the trouble says so" {
   (after, target, warning) = each(
@@ -28,20 +29,53 @@ test "any fix names each difference that it would alter, and each new reader" (s
   // The page only offers fixes for the customer's own addresses.
   listed = hosts.before.rows.keys() + other.after.rows.keys().filter(row => hosts.after.owns(row))
   address = listed[seed % listed.size]
-  fix = Fix { address, row: other.after.rows.get(address) }
+  compare_with_trying(hosts, Fix { address, row: other.after.rows.get(address) })
+}
+
+test "so does a fix that makes a rename start or stop applying" (seed: u32) {
+  (hosts, lines) = renamed_hosts.from_seed(seed)
+  for (from, to) in lines {
+    if addresses.is_catch_all(to) or not hosts.after.owns(to) { continue }
+    for address in [from, to] {
+      compare_with_trying(hosts, Fix {
+        address,
+        row: if seed % 2 == 0 { Row(:mailbox) } else { none },
+      })
+    }
+  }
+}
+
+test "a fix that makes an address expected mends it, and gives no new mail" {
+  (after, summary) = each(
+    ("{new_ann} / ann.lee@ mailbox spy@out.test", "Mends ann.lee@, ann@ and pay@."),
+    ("ann@ alias ann.lee@ / {anns_office}", "Mends ann@ and pay@."),
+  )
+  hosts = hosts_of(old_ann, after, "ann@ ann.lee@")
+  fix = Fix { address: "ann.lee@x.test", row: Row(:mailbox) }
+  expect of(hosts, Report(hosts), fix).summary(hosts.home) == summary
+}
+
+fn compare_with_trying(hosts: Hosts, fix: Fix) {
   foretold = of(hosts, Report(hosts), fix)
 
   var plan = Plan(), new_readers = Set<Text>()
   plan.try_fix(fix, hosts.after.rows)
   fixed = plan.laid_over(hosts)
-  for examined in Report(hosts).findings.keys() + [address] {
+  for examined in Report(hosts).findings.keys() + [fix.address] {
     (was, now) = (finding.examine(hosts, examined), finding.examine(fixed, examined))
     plan.accept(was)
     is_named = foretold.disturbed.get(now.verdict) is some(named) and named.has(now.address)
-    expect is_named == plan.leaves_open(now)
+
+    // An address that's left to a catch-all gets no verdict.
+    is_caught = not fixed.lists(examined) and fixed.after.rows.has("*@{addresses.domain(examined)}")
+    expect (foretold.left_to_catch_all == examined) == is_caught
+    expect is_named == (plan.leaves_open(now) and not is_caught)
     expect foretold.mended.has(now.address)
-      == (was.verdict != :unchanged and now.verdict == :unchanged)
-    new_readers.add_all(now.gained.difference(was.gained))
+      == (not is_caught
+        and was.verdict != :unchanged
+        and not was.is_expected
+        and (now.verdict == :unchanged or now.is_expected))
+    if not now.is_expected { new_readers.add_all(now.gained.difference(was.gained)) }
   }
 
   expect foretold.new_readers == new_readers

@@ -1,5 +1,7 @@
 import ./busy_hosts
 import ./effect
+import ./model
+import ./renamed_hosts
 import ./report { Report }
 import ./sample
 import ./shorthand { hosts_of }
@@ -87,4 +89,28 @@ test "a suggestion is a valid row at one of the customer's addresses" (seed: u32
     expect hosts.after.owns(idea.fix.address)
     expect idea.fix.row?.flaw(idea.fix.address) is none
   }
+}
+
+test "no suggestion ends a rename, or puts either of its addresses back" (seed: u32) {
+  (hosts, lines) = renamed_hosts.from_seed(seed)
+  applied = model.applied(hosts, lines)
+  for idea in Report(hosts).findings.values().flat_map(found => for_finding(hosts, found)) {
+    for (from, to) in applied {
+      if idea.fix.address == to { expect idea.fix.row?.kind == :mailbox }
+      if [from, to].has(idea.fix.address) { expect not idea.title.starts_with("Put") }
+    }
+  }
+}
+
+test "mail isn't sent straight to whoever has taken over an old reader's address" {
+  hosts = hosts_of(
+    "ann@ mailbox / bo@ mailbox / cy@ mailbox / hr@ group bo@ cy@ / it@ alias bo@",
+    "bo@ mailbox / cy@ mailbox",
+    "ann@ bo@",
+  )
+  expect offered(hosts, "hr@").last()
+    == "Send hr@ straight to cy@: Mends no address by itself. Leaves hr@ rerouted."
+  expect offered(hosts, "it@") == [
+    "Put it@ back as it was: Mends no address by itself. Leaves it@ rerouted. Gives new mail to bo@.",
+  ]
 }
