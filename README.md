@@ -77,6 +77,7 @@ The optional **Renames** box says which mailboxes have a new address. The page n
 - A rename *applies* only if its old address is a mailbox on the old host, and its new one is a mailbox on the new, after ticks and fixes. Findings says how many apply, and how many lines rename nobody. Changes and the copied text list both, with why each such line does nothing.
 - The two mailboxes are then one reader, in verdicts, callouts, acceptances and what a fix is said to do. Renames don't chain, create no alias, and never change where mail goes. Unless another rename pairs it, a new mailbox with her old address is somebody else, and so is an old one with her new address.
 - Gained readers go by their new addresses, and lost ones by their old. Figures mark a renamed reader "was ann@" on the right, and "now ann.lee@" on the left.
+- An acceptance goes by those addresses too. It's also open again if a gained reader's address turns out to be somebody else's.
 - A figure's sentence doesn't blame a rename, or the alias that keeps its old address. It compares a renamed mailbox's forwards with those that it had, and says when an address now belongs to somebody else.
 - A rename's new address is *expected* if the old export has no row for it, it neither bounces nor loops, and it reaches only people who got her old address's mail.
   - It keeps its verdict and count, but needs no decision, and isn't among the differences drawn at first. It's neither open nor accepted, and an earlier acceptance counts again once it's no longer expected.

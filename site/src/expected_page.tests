@@ -87,6 +87,25 @@ test "an acceptance isn't counted while its address is expected" {
   expect progress_of(tab) == "2 differences need a decision, and 1 is accepted."
 }
 
+test "a rename that alters an accepted difference opens it, until the rename is taken out" {
+  tab = open_renamed(old_ann, "{new_ann} / pay@ group bo@", "")
+  tab.click("Accept pay@")
+  save_renames(tab, "ann@ ann.lee@")
+  expect counts_of(tab) == "0 0 1 1 3" and progress_of(tab) == "1 difference needs a decision."
+  expect tab.texts(css("[data-tone=gained] b")) == ["bo@"]
+    and tab.count(css("[data-tone=lost]")) == 0
+  save_renames(tab, "")
+  expect tab.attribute("Accept pay@", "aria-pressed") == "true"
+}
+
+test "an accepted reader stays accepted, unless their address turns out to be somebody else's" {
+  (member, is_accepted) = each(("ann.lee@", true), ("ann@", false))
+  tab = open_renamed(old_ann, "{old_ann} / ann.lee@ mailbox / hr@ group {member}", "")
+  tab.click("Accept hr@")
+  save_renames(tab, "ann@ ann.lee@")
+  expect tab.attribute("Accept hr@", "aria-pressed") == "{is_accepted}"
+}
+
 fn for_staff(line: fn(Int) -> Text) -> Text { List.filled_by(120, i => line(i + 1)).join(" / ") }
 
 test "one leak stands out among 120 renamed mailboxes" {

@@ -25,6 +25,8 @@ pub data Finding {
   // Gained readers go by their new addresses, and lost ones by their old.
   gained: Set<Text>,
   lost: Set<Text>,
+  // The gained readers whose addresses were somebody else's on the old host.
+  new_owners: Set<Text>,
   is_expected: Bool,
 }
 
@@ -36,6 +38,10 @@ pub fn examine(hosts: Hosts, address: Str) -> Finding {
 
   claim every reader: Text {
     result.lost.has(reader) == hosts.stops_delivering(address, reader)
+  }
+
+  claim every reader: Text {
+    result.new_owners.has(reader) == (result.gained.has(reader) and hosts.changes_hands(reader))
   }
 
   // Each side of a figure is drawn from that host's own readers.
@@ -79,6 +85,7 @@ pub fn examine(hosts: Hosts, address: Str) -> Finding {
   Finding {
     address,
     verdict,
+    new_owners: gained.filter(reader => hosts.changes_hands(reader)),
     gained,
     lost,
     is_expected: is_expected(hosts, address, after),

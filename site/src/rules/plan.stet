@@ -20,6 +20,8 @@ data Difference {
   // The addresses in all of its loops. Older plans were saved without this, so a loop that they
   // accepted is open again.
   circle: Set<Text> = Set(),
+  // Accepting that Ann gets some mail doesn't accept it for whoever takes over her address.
+  new_owners: Set<Text> = Set(),
 }
 
 Difference is Json
@@ -163,6 +165,7 @@ spec fn is_same_difference(seen: Finding, now: Finding) -> Bool {
   seen.verdict == now.verdict
     and seen.gained == now.gained
     and seen.lost == now.lost
+    and seen.new_owners == now.new_owners
     and seen.after.dead_ends == now.after.dead_ends
     and seen.after.looped == now.after.looped
 }
@@ -206,5 +209,6 @@ fn difference_in(found: Finding) -> Difference {
     lost: found.lost,
     dead_ends: found.after.dead_ends,
     circle: found.after.looped,
+    new_owners: found.new_owners,
   }
 }
