@@ -1,8 +1,8 @@
 // The list of renames, and which of them apply.
 import test_tabs { css }
 import ./page_steps {
-  counts_of, instructions_in, open_renamed, open_sample, open_with, paste_new, save_renames,
-  type_renames,
+  counts_of, drawn_in, instructions_in, open_renamed, open_sample, open_with, paste_new,
+  progress_of, save_renames, type_renames,
 }
 import ./rules/shorthand { anns_office, new_ann, old_ann, spell_out }
 
@@ -74,4 +74,45 @@ test "a lost old address is sent to the new one, and reopening it leaves that fi
   expect counts_of(tab) == "0 0 2 1 2"
   tab.click("Changes 1")
   expect instructions_in(tab) == ["Create this alias. Send to ann.lee@x.test."]
+}
+
+test "Findings counts the renames and the idle lines, and Changes and the copied text list them" {
+  tab = open_renamed(old_ann, new_ann, "ann@ ann.lee@ / pay@ hr@")
+  expect counts_of(tab) == "0 0 0 1 4"
+  expect tab.texts(css(".renames")) == ["1 rename applies, and 1 line renames nobody. See which"]
+  tab.click("See which")
+  expect tab.texts(css(".applied td")) == ["ann@x.test", "ann.lee@x.test"]
+  expect tab.texts(css(".idle td"))
+    == ["2", "pay@x.test", "hr@x.test", "pay@x.test isn't a mailbox on the old host."]
+  tab.click("Copy the changes")
+  sections = """
+    RENAMES THAT APPLY (1)
+    - ann@x.test is now ann.lee@x.test
+
+    LINES THAT RENAME NOBODY (1)
+    - Line 2, pay@x.test hr@x.test: pay@x.test isn't a mailbox on the old host.
+
+    """
+  expect tab.copied() is some(text) and text.ends_with(sections)
+
+  save_renames(tab, "# none yet")
+  tab.click("Findings")
+  expect tab.count(css(".renames")) == 0
+}
+
+test "a whole domain can be renamed, with exceptions, while it's ticked" {
+  set_time_limit(120s)
+  moved = "ann@y.test mailbox / rob@y.test mailbox / ann@ alias ann@y.test / bo@ alias rob@y.test"
+  tab = open_renamed(old_ann, "pay@ group ann@ / hr@ group bo@ / {moved}", "*@ *@y.test")
+  expect tab.is_visible("1 rename applies") and counts_of(tab) == "0 0 2 2 2"
+  expect drawn_in(tab) == "hr@ bo@ rob@y.test"
+    and progress_of(tab) == "3 differences need a decision."
+
+  type_renames(tab, "*@ *@y.test / bo@ rob@y.test")
+  expect counts_of(tab) == "0 0 0 2 4" and progress_of(tab) == ""
+
+  for control in ["Exports", "y.test is moving", "Follow the mail"] { tab.click(control) }
+  expect tab.texts(css(".renames")) == ["0 renames apply, and 2 lines rename nobody. See which"]
+  expect counts_of(tab) == "0 0 4 0 0"
+  expect tab.texts(css(".new-readers li .kicker")) == ["Outside", "Outside"]
 }

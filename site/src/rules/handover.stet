@@ -6,6 +6,7 @@ import ./finding { Finding }
 import ./headline
 import ./hosts { Hosts }
 import ./plan { Plan, SetAside }
+import ./rename_summary { RenameSummary }
 import ./report { Report }
 import ./words
 
@@ -16,6 +17,7 @@ pub fn write(
   changes: [Change],
   set_aside: [SetAside],
   all_domains: [Domain],
+  renames: RenameSummary = RenameSummary {},
 ) -> Text {
   var open = List<Text>(), accepted = List<Text>()
   for address in report.findings.keys()
@@ -46,6 +48,19 @@ pub fn write(
   if not report.expected.is_empty() {
     expected = report.expected.map(address => describe(report.findings[address]))
     sections.push(section("Renamed mailboxes' new addresses, as expected", expected))
+  }
+
+  if not renames.is_empty() {
+    sections += [
+      section(
+        "Renames that apply",
+        renames.applied.map(rename => "{rename.from} is now {rename.to}"),
+      ),
+      section(
+        "Lines that rename nobody",
+        renames.idle.map(line => "Line {line.number}, {line.from} {line.to}: {line.why}"),
+      ),
+    ]
   }
 
   sections.join("\n")

@@ -1,15 +1,18 @@
 // What the page has worked out from the exports and the decisions.
 import ../rules/changes
 import ../rules/domains
+import ../rules/rename_summary
 import ../rules/report { Report }
 import ./decisions
 import ./moving
 import ./pasted
+import ./renaming
 
 pub live hosts = decisions.current.laid_over(moving.hosts)
 pub live report = Report(@hosts)
 pub live remaining_changes = changes.between(moving.hosts.after.rows, @hosts.after.rows)
 pub live set_aside = decisions.current.set_aside(moving.hosts)
+pub live renames = rename_summary.of(@hosts, renaming.list, moving.unticked)
 
 pub live fixed_list = changes.in_working_order(
   pasted.new_export.rows,

@@ -12,6 +12,7 @@ import ../rules/words
 import ../state/comparison
 import ../state/decisions
 import ../state/moving
+import ./rename_lists { AppliedRenames, IdleLines }
 import ./set_aside { SetAsideFixes }
 
 data Chore { address: Text, instruction: Text }
@@ -21,7 +22,7 @@ pub view ChangesScreen() {
   live count = comparison.remaining_changes.size
   live note = handover.write(
     comparison.hosts, comparison.report, decisions.current, comparison.remaining_changes,
-    comparison.set_aside, moving.all_domains,
+    comparison.set_aside, moving.all_domains, comparison.renames,
   )
 
   <div class="changes">
@@ -44,6 +45,8 @@ pub view ChangesScreen() {
     </div>
     if @count > 0 { <ChangeTable/> }
     if not comparison.set_aside.is_empty() { <SetAsideFixes/> }
+    if not comparison.renames.idle.is_empty() { <IdleLines/> }
+    if not comparison.renames.applied.is_empty() { <AppliedRenames/> }
     <code_view.Code text={@note} title="What gets copied" line_numbers={false} wrap={true}/>
   </div>
 }

@@ -63,6 +63,13 @@ view Headline() {
         <button class="link" on.click={browsing.go_to(:changes)}>"See why"</button>
       </p>
     }
+    if not comparison.renames.is_empty() {
+      <p class="renames">
+        <b>{comparison.renames.applied_count()}</b>
+        ", and {comparison.renames.idle_count()}. "
+        <button class="link" on.click={browsing.go_to(:changes)}>"See which"</button>
+      </p>
+    }
     if domains.note(moving.all_domains) is some(note) { <p class="scope">{note}</p> }
   </header>
 }
