@@ -81,6 +81,11 @@ pub fn examine(hosts: Hosts, address: Str) -> Finding {
   proof refused_mail_goes_nowhere(hosts.after, address)
   gained = gained_between(hosts, before.readers, after.readers)
   lost = lost_between(hosts, before.readers, after.readers)
+  prove every reader: Text {
+    gained.has(reader) == hosts.starts_delivering(address, reader)
+  }
+
+  prove every reader: Text { lost.has(reader) == hosts.stops_delivering(address, reader) }
   verdict = judge(hosts, address, before, after, gained.is_empty() and lost.is_empty())
   Finding {
     address,
@@ -95,6 +100,14 @@ pub fn examine(hosts: Hosts, address: Str) -> Finding {
 }
 
 fn is_expected(hosts: Hosts, address: Str, after: Route) -> Bool {
+  proved require every reader: Text {
+    after.readers.has(reader) == hosts.after.delivers(address, reader)
+  }
+
+  proved require after.dead_ends.is_empty() == not hosts.after.bounces(address)
+  proved require after.circle.is_empty() == not hosts.after.loops(address)
+  claim result == hosts.expects(address)
+
   from = hosts.renamed_from(address) else return false
   if hosts.before.rows.has(address) { return false }
   old_readers = route.follow(hosts.before, from).readers
@@ -104,11 +117,29 @@ fn is_expected(hosts: Hosts, address: Str, after: Route) -> Bool {
 }
 
 fn gained_between(hosts: Hosts, before: Set<Text>, after: Set<Text>) -> Set<Text> {
+  claim every reader: Text {
+    result.has(reader)
+      == (after.has(reader) and not any was in before { hosts.is_same_reader(was, reader) })
+  }
+
   after.filter(reader => not (hosts.reader_before(reader) is some(was) and before.has(was)))
 }
 
 fn lost_between(hosts: Hosts, before: Set<Text>, after: Set<Text>) -> Set<Text> {
+  claim every reader: Text {
+    result.has(reader)
+      == (before.has(reader) and not any now in after { hosts.is_same_reader(reader, now) })
+  }
+
   before.filter(reader => not (hosts.reader_after(reader) is some(now) and after.has(now)))
+}
+
+// Whatever the renames, the same addresses bounce and loop.
+pub proof fn renames_hide_no_bounce_or_loop(one: Hosts, other: Hosts, address: Str) {
+  require identical(one.before, other.before) and identical(one.after, other.after)
+  claim if verdict_for(one, address) is :bouncing | :looping {
+    verdict_for(other, address) == verdict_for(one, address)
+  }
 }
 
 // README.md's table of verdicts, in terms of what the hosts do and not of what the search found.

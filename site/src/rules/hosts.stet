@@ -5,6 +5,7 @@ import ./pairs { Pairs }
 import ./renames { Renames }
 import ./rows { Row, Rows }
 
+// `pairs` are the renames that she has asked for, whether or not they apply.
 // `home` is the domain that has the most rows, which the page leaves out of short addresses.
 pub type Hosts {
   pub readonly before: Host,
@@ -21,6 +22,14 @@ pub type Hosts {
 // domain, its mail bounces, and isn't taken for mail to an outsider.
 pub fn Hosts.new(before: Rows, after: Rows, renames: Renames = Renames()) -> Hosts {
   claim identical(result.before.rows, before) and identical(result.after.rows, after)
+  claim every address: Text {
+    result.before.elsewhere.has(address) == sends_outside(before, address)
+  }
+
+  claim every from: Text {
+    result.pairs.new_of.get(from) == if before.has(from) { renames.asked_for(from) } else { none }
+  }
+
   claim every address: Text {
     result.after.owns(address) == any listed: Text {
       result.lists(listed) and addresses.domain(listed) == addresses.domain(address)
@@ -50,12 +59,7 @@ pub fn Hosts.new(before: Rows, after: Rows, renames: Renames = Renames()) -> Hos
 
 // The addresses that these rows send mail to, in domains where they have no row.
 fn sent_outside(rows: Rows) -> Set<Text> {
-  claim every target: Text {
-    result.has(target)
-      == ((any _, row in rows { row.targets.has(target) })
-        and not addresses.is_catch_all(target)
-        and not has_domain(rows, addresses.domain(target)))
-  }
+  claim every target: Text { result.has(target) == sends_outside(rows, target) }
 
   domains = domains_of(rows)
   var outside = Set<Text>()
@@ -66,6 +70,12 @@ fn sent_outside(rows: Rows) -> Set<Text> {
   }
 
   outside
+}
+
+spec fn sends_outside(rows: Rows, target: Str) -> Bool {
+  (any _, row in rows { row.targets.has(target) })
+    and not addresses.is_catch_all(target)
+    and not has_domain(rows, addresses.domain(target))
 }
 
 fn domains_of(rows: Rows) -> Set<Text> {
@@ -186,4 +196,36 @@ pub spec fn Hosts.expects(self, address: Str) -> Bool {
         if @after.delivers(address, reader) { @delivered_before(from, reader) }
       }
     }
+}
+
+// Nobody is two readers on the other host, so renames neither merge people nor chain.
+pub proof fn readers_pair_one_to_one(hosts: Hosts, was: Str, now: Str, other: Str) {
+  require hosts.is_same_reader(was, now)
+  claim hosts.is_same_reader(was, other) == (other == now)
+  claim hosts.is_same_reader(other, now) == (other == was)
+}
+
+// All that a stranger gets at a renamed mailbox's old address is new mail.
+pub proof fn a_stranger_is_a_new_reader(hosts: Hosts, address: Str, from: Str, to: Str) {
+  require hosts.renames(from, to) and not any other: Text { hosts.renames(other, from) }
+  claim hosts.starts_delivering(address, from) == hosts.after.delivers(address, from)
+}
+
+pub proof fn without_renames_a_reader_is_an_address(
+  before: Rows,
+  after: Rows,
+  address: Str,
+  other: Str,
+) {
+  claim if Hosts(before, after) returns hosts {
+    hosts.is_same_reader(address, other) == (address == other) and not hosts.expects(address)
+  }
+}
+
+// Mail is followed by a host's rows and by what it owns, and renames change neither.
+pub proof fn renames_move_no_mail(before: Rows, after: Rows, renames: Renames, address: Str) {
+  claim if Hosts(before, after, renames) returns renamed and Hosts(before, after) returns plain {
+    renamed.before.owns(address) == plain.before.owns(address)
+      and renamed.after.owns(address) == plain.after.owns(address)
+  }
 }

@@ -71,6 +71,7 @@ fn Plan.was_tried_on(self, pasted: Rows, address: Str) -> Bool {
 // A fix for another domain is left over from another customer's exports, and does nothing.
 pub fn Plan.laid_over(self, pasted: Hosts) -> Hosts {
   claim identical(result.before, pasted.before)
+  claim identical(result.pairs, pasted.pairs)
   claim every address: Text {
     applies = pasted.after.owns(address) and @was_tried_on(pasted.after.rows, address)
     if @fixes.get(address) is some(fix) and applies {

@@ -14,6 +14,9 @@ pub type Renames {
   right_sides: Map<Text, Size>,
   pub readonly problems: List<Problem>,
 }
+  claim every to: Text {
+    @right_sides.has(to) == any _, line in @lines { line.to == to }
+  }
 
 pub fn Renames.new() -> Renames { Renames { lines: Map(), right_sides: Map(), problems: [] } }
 
@@ -59,6 +62,15 @@ fn Renames.add(edit self, line: Line) {
 
 // The new address that the list gives an old one, whether or not either is a mailbox.
 pub fn Renames.asked_for(self, from: Str) -> Text? {
+  // Nothing is guessed: it's on a line of its own, or else its whole domain is.
+  claim every to: Text {
+    (result == to)
+      == (to != from and match @lines.get(from) {
+        some(own) => own.to == to
+        none => @sweeps(from, to)
+      })
+  }
+
   if @lines.get(from) is some(own) {
     return if own.to == from { none } else { own.to }
   }
@@ -66,4 +78,10 @@ pub fn Renames.asked_for(self, from: Str) -> Text? {
   line = try @lines.get(addresses.catch_all_for(from))
   to = addresses.moved_to(from, addresses.domain(line.to))
   if to == from or @right_sides.has(to) { none } else { to }
+}
+
+spec fn Renames.sweeps(self, from: Str, to: Str) -> Bool {
+  @lines.get("*@{addresses.domain(from)}") is some(line)
+    and to == "{from.cut_last('@').0}@{addresses.domain(line.to)}"
+    and not any _, other in @lines { other.to == to }
 }

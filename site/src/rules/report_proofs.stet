@@ -11,7 +11,12 @@ proof fn catch_all_stands_for(hosts: Hosts, address: Str, reader: Str) {
   if hosts.lists(address) or not hosts.starts_delivering(address, reader) { return }
   falls_to_catch_all(hosts.after, address, reader)
   falls_to_catch_all(hosts.before, address, reader)
-  if not hosts.before.rows.has(catch_all) { falls_to_catch_all(hosts.before, catch_all, reader) }
+  prove every was: Text {
+    if hosts.is_same_reader(was, reader) { not hosts.before.delivers(catch_all, was) }
+  } by {
+    falls_to_catch_all(hosts.before, address, was)
+    if not hosts.before.rows.has(catch_all) { falls_to_catch_all(hosts.before, catch_all, was) }
+  }
 }
 
 // An address with no row reaches itself, whatever its catch-all reaches, and nothing else.
