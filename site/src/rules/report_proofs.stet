@@ -14,7 +14,6 @@ proof fn catch_all_stands_for(hosts: Hosts, address: Str, reader: Str) {
   prove every was: Text {
     if hosts.is_same_reader(was, reader) { not hosts.before.delivers(catch_all, was) }
   } by {
-    falls_to_catch_all(hosts.before, address, was)
     if not hosts.before.rows.has(catch_all) { falls_to_catch_all(hosts.before, catch_all, was) }
   }
 }
