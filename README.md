@@ -38,12 +38,13 @@ Every address that either host lists at a ticked domain, once the fixes are made
 | unchanged | Nobody got its mail before, and the new host refuses the address outright. |
 | looping | On the new host, some copy of a message goes round in a circle. |
 | bouncing | On the new host, some copy ends at a deleted account, an unknown address or an empty group. |
-| unchanged | The same inboxes get it, by whatever way. |
+| unchanged | The same readers get it, by whatever way. |
 | new | The old host had no row for it, and nobody got its mail. |
-| rerouted | Different inboxes get it. |
+| rerouted | Different readers get it. |
 
 - The headline is made from those counts. Accepting a difference changes neither.
 - Anyone who would start receiving mail is called out, whatever the verdict, and even once it's accepted. A catch-all counts as one address, which stands for all the unlisted ones.
+- A count has at most three rows of envelopes. With more than four new readers, their box scrolls, and a bar under it says so.
 - Pressing a new reader shows exactly the addresses whose mail they'd start getting, so it turns off "Only undecided". A typed search finds its text in any address, hop or reader.
 - If mail has several ways to a reader, the shortest is drawn, and decides whether it's said to come through a catch-all. If it meets several loops, one is drawn, and the addresses in the others are counted.
 - Fixes are kept apart from the exports, and laid over a copy of the new one. A fix belongs to the row that the new export had for its address when she tried it, or to its having none. Rows match if their kind and targets do, in any order.
@@ -60,7 +61,7 @@ Every address that either host lists at a ticked domain, once the fixes are made
   - Where there are several domains, Findings and the copied text name those taken to be moving and those left out, with how many addresses the exports have at each.
   - With none ticked, or if the ticks leave either export with no rows, nothing is compared, and the page says why.
   - Ticks outlast fresh exports, and are saved and erased with her other work. They don't alter what she pasted, and Undo doesn't change them. The download keeps an unticked domain's rows as they were pasted.
-- Opening or dropping a file onto an export that isn't blank asks first. Cancel leaves it as it was.
+- Opening or dropping a file onto an export, or onto Renames, asks first unless that box is blank. Cancel leaves it as it was.
 - An acceptance is for one exact difference: its verdict, the readers gained and lost, the dead ends, and the addresses in all of its loops. If a fix or a fresh export makes it another, it's open again.
 - A chain with more than two hops on the way is drawn as its first hop and a count. More than five ends of one sort are drawn as four and a count. Point at a count, or tab to it, to see its hops or its first 30 addresses.
 
@@ -91,31 +92,33 @@ The brief leaves these open, and real hosts differ.
 - A `deleted` row refuses mail even if there's a catch-all. If your host lets that mail fall to the catch-all, leave the row out.
 - A ticked domain that has a row in either export is the customer's. Any other address is an outside inbox, which is taken to work. If only the new export has a domain, the addresses in it that the old host sent mail to were outside inboxes until the move.
 - A reader is known by their address, so a renamed mailbox is one reader lost and one gained, unless Renames lists it.
+- If the old host sent mail outside to an address that's now a rename's new one, that outside inbox is taken to be somebody else's. So a forward from `ann@old.example` to `ann@new.example`, made ahead of the move, shows as a lost reader for her to accept.
 - `ann+tag@` isn't `ann@`, and there are no aliases for whole domains.
 
 ## What's proved, and what's only tested
 
-The proofs hold for any rows, whenever the code runs to its end. That it does end, and doesn't panic, is proved for reading an export, and otherwise only tested. The other proofs begin once the exports have been read into rows, and stop before anything is drawn.
+The proofs hold for any rows, whenever the code runs to its end. That it does end, and doesn't panic, is proved for reading an export or the renames, and otherwise only tested. The other proofs begin once the exports have been read into rows and the renames into lines, and stop before anything is drawn.
 
 | About | Proved | Where the proof stops, and tests take over |
 |-|-|-|
 | Domains | An address's domain is what follows its @. Every domain with a row is offered a tick. Unticking one drops its rows and no others, and its addresses are then outside and unlisted on both hosts, whatever the fixes. A domain is the customer's exactly if either export has a row left in it. Whether the old host sent mail outside depends on what's left of the old export alone. | Each domain's number of addresses, the sentence that names the domains, when nothing is compared, and which domain is left out of short addresses. |
 | Following mail | The readers and dead ends that are found are exactly those that the mail can reach, in any number of hops. A loop is found exactly when there is one, and the mail really goes round it. | That the way to a reader is the shortest, and which addresses are in any further loops. |
+| Renames | An old address is paired only as its own line says, or else as its domain's does if no line has the new address on its right. A pair applies exactly if both ends are mailboxes, and the list of renames that apply has exactly those. Nobody is two readers on the other host. All that a stranger gets at a renamed mailbox's old address is new mail. Renames change neither host's rows or domains, nor which addresses are bouncing or looping. With none, a reader is just an address, and nothing is expected. An address is expected exactly as the rule above says. | That the lines never ask for one new address twice is checked on every call. Which lines rename nobody, and why, and the marks in figures. |
 | Verdicts | Each address gets the verdict in the table above, and exactly its readers gained and lost. Mail that loops is always "looping". Mail that had a reader and now bounces is always "bouncing" or "looping". "Unchanged" never hides a reader who's gained or lost, nor "new" one who's lost. | The sentence that explains the cause. |
 | Counts | Every listed address has one finding, and the five counts add up to the number of addresses. The headline's numbers are those counts, with none twice. They cover all the trouble, and are good news exactly when there's none. | The headline's words, the line under it, and the counts of open and accepted differences. |
-| New readers | Anyone who would start receiving mail for any address, even one that neither host lists, has a callout. It has exactly the listed addresses whose mail they'd gain, and says rightly whether they're outside. Mail that's said to come through a catch-all has a way through one, and the rest has a way through none. The list for one new reader has exactly the addresses whose mail they'd gain. | The callouts' order and words, and that pressing a reader shows that list. |
-| Fixes | Fixes change only their own rows of the new host's copy. A fix for one of the customer's addresses applies exactly while the export has the row that it was tried on. It's listed as set aside exactly if it neither applies nor is done, with what it asked for and what's there. Trying one or taking one back leaves the other fixes, and what she accepted, alone. The list of changes has exactly the rows that differ, once each, with removals last. | That the page tries a fix on the row that's pasted. The rest of the changes' order. Suggested and hand-written fixes, what they're said to mend or break, each change's instruction, and the downloaded list. |
-| Accepting | An acceptance holds exactly while the difference is the same. Accepting or reopening one touches no other address's, and no fix. Mail that gains or loses a reader is open until it's accepted. | Which other differences count as open, and "Accept all". |
+| New readers | Anyone who would start receiving mail for any address, even one that neither host lists, has a callout, unless that address is in the list of expected ones. It has exactly the other listed addresses whose mail they'd gain, and says rightly whether they're outside. Mail that's said to come through a catch-all has a way through one, and the rest has a way through none. The list for one new reader has exactly the addresses whose mail they'd gain, and the one for renamed mailboxes has exactly those that are expected. | The callouts' order and words, and that pressing a reader, or the line for renamed mailboxes, shows its list. |
+| Fixes | Fixes change only their own rows of the new host's copy. A fix for one of the customer's addresses applies exactly while the export has the row that it was tried on. It's listed as set aside exactly if it neither applies nor is done, with what it asked for and what's there. Trying one or taking one back leaves the other fixes, and what she accepted, alone. The list of changes has exactly the rows that differ, once each, with removals last. No suggestion removes or closes a renamed mailbox, or makes its old address a mailbox again. | That the page tries a fix on the row that's pasted. The rest of the changes' order. Which fixes are suggested, hand-written ones, what they're said to mend or break, each change's instruction, and the downloaded list. |
+| Accepting | An acceptance holds exactly while the difference is the same and its address isn't expected. Accepting or reopening one touches no other address's, no fix, and no row that a fix was tried on, so it can't set a fix aside. Mail that gains or loses a reader is open until it's accepted, except that an expected address is never open. | Which other differences count as open, and "Accept all". |
 | The copied text | A difference's line has every reader gained or lost, every dead end and each loop that was found. A new reader's line has all the mail that they'd gain. A section has every line that it's given. | Which lines each section is given, that each address stands by itself after the right words, and that there's nothing extra. |
 
 It's also proved that the function that erases her work, for Start over and the made-up pair, is only called if she has no work of her own, or has just agreed. What counts as her own work is only tested, and the proof relies on Stet's experimental model of a page. The compiler checks that the two functions that save the exports are only used by the Exports screen, Start over and the made-up pair, and that the page's code doesn't use the network.
 
-What the paste format's lines mean, asking before a file replaces an export, searching, saving, Undo and everything that's drawn are only tested. The findings, the callouts and the copied text are also compared with a plain model that tries every path, on generated hosts with up to three catch-alls. No test covers the message for a browser that refuses to copy, or ignoring the picture that comes with pasted spreadsheet cells.
+What the lines of an export or of the renames mean, asking before a file replaces an export, searching, saving, Undo and everything that's drawn are only tested. The findings, the callouts and the copied text are also compared with a plain model that tries every path, on generated hosts with up to three catch-alls. So are the findings, the new readers and the renames that apply, on hosts with right, wrong and idle renames. No test covers the message for a browser that refuses to copy, or ignoring the picture that comes with pasted spreadsheet cells.
 
 ## The code
 
-- `site/src/rules/` has the rules and their claims, with no vars or views. Start at `host.stet`, and then read `route`, `finding` and `report`. The claims are stated in the words that the spec functions in `host.stet` define.
-- The plain model is `site/src/rules/model.tests`, and `small_hosts.tests` and `busy_hosts.tests` generate its hosts.
+- `site/src/rules/` has the rules and their claims, with no vars or views. Start at `host.stet`, and then read `hosts`, `route`, `finding` and `report`. The claims are stated in the words that the spec functions in `host.stet` and `hosts.stet` define.
+- The plain model is `site/src/rules/model.tests`, and `small_hosts.tests`, `busy_hosts.tests` and `renamed_hosts.tests` generate its hosts.
 - `site/src/state/` has what the page remembers, and `site/src/views/` draws it.
 - The page tests are beside `site/src/app.stet`.
 
