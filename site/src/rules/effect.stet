@@ -57,6 +57,7 @@ fn Effect.add(edit self, was: Finding, now: Finding, is_caught: Bool) {
 
   has_same_ends = now.gained == was.gained
     and now.lost == was.lost
+    and now.new_owners == was.new_owners
     and now.after.dead_ends == was.after.dead_ends
     and now.after.looped == was.after.looped
   if not now.is_difference() {

@@ -55,6 +55,13 @@ test "a fix that makes an address expected mends it, and gives no new mail" {
   expect of(hosts, Report(hosts), fix).summary(hosts.home) == summary
 }
 
+test "a fix that turns a gained reader into somebody else names that mail too" {
+  hosts = hosts_of(old_ann, "{old_ann} / hr@ group ann@", "ann@ ann.lee@")
+  fix = Fix { address: "ann.lee@x.test", row: Row(:mailbox) }
+  expect of(hosts, Report(hosts), fix).warnings(hosts.home)
+    == ["Leaves ann@, pay@ and hr@ rerouted.", "Gives new mail to ann@."]
+}
+
 fn compare_with_trying(hosts: Hosts, fix: Fix) {
   foretold = of(hosts, Report(hosts), fix)
 
