@@ -15,6 +15,10 @@ The page is written in Stet, whose pages are experimental. It has only been trie
     stet prove          # proves the claims
     stet release        # writes the site to site/dist
 
+## An open question
+
+**Should an address that was already broken need a decision if it also gains or loses a reader?** For now it does. The ticket that defined "already broken" looks only at dead ends and loops. By its words alone, a group that still lists a leaver could drop half its members, or gain an outsider, and need no decision. That would break the older rule that mail which gains or loses a reader is open until it's accepted, and the ticket doesn't name that rule. So such an address isn't taken to be already broken.
+
 ## The paste format
 
     ann@example.com    mailbox
@@ -65,6 +69,22 @@ Every address that either host lists at a ticked domain, once the fixes are made
 - An acceptance is for one exact difference: its verdict, the readers gained and lost, the dead ends, and the addresses in all of its loops. If a fix or a fresh export makes it another, it's open again.
 - A chain with more than two hops on the way is drawn as its first hop and a count. More than five ends of one sort are drawn as four and a count. Point at a count, or tab to it, to see its hops or its first 30 addresses.
 
+### Already broken
+
+A bouncing or looping address is *already broken* if, after ticks and fixes, all of these hold:
+
+- The old export has a row for it.
+- Each of its dead ends on the new host was one of its dead ends on the old. They go by address, whether deleted, unknown or empty.
+- Each address in its loops on the new host was in its loops on the old.
+- It neither gains nor loses a reader. A renamed mailbox is the same reader.
+
+So a bouncing or looping address with a new dead end, a new address in its loops, or other readers always needs a decision until she accepts it.
+
+- An already broken address keeps its verdict and its count, in the headline too. It needs no decision, and isn't among the differences drawn at first. Pressing its count, or searching, still draws it, marked "Already broken".
+- It's neither open nor accepted, and "Accept all" skips it. An earlier acceptance counts again once it's no longer already broken.
+- Being already broken makes no difference to which fixes are suggested, or to what they're said to do.
+- If there are any, a line under the headline counts them. Pressing it shows just those, and turns off "Only undecided". The copied text then has them in their own section, with each dead end and loop, and in no other list of differences.
+
 ### Renames
 
 The optional **Renames** box says which mailboxes have a new address. The page never guesses a rename. **A wrong one can hide a new reader,** since whoever has the new mailbox is taken to have had the old one's mail all along.
@@ -75,7 +95,7 @@ The optional **Renames** box says which mailboxes have a new address. The page n
 - Each line has an old address, then its new one. Separators, case and comments are as in the exports, but no header is skipped. The list outlasts fresh exports, and is saved and erased with her other work, even while both exports are blank. Undo doesn't change it.
 - A line with `*@` on both sides renames each mailbox to the same name at the other domain, unless another line has that old address on its left, or that new one on its right. That other line needn't apply. A line with one address twice renames nobody, so it can make an exception.
 - A malformed line stops the comparison. So do two different lines with the same left side, or the same right side. A line that's repeated counts once.
-- A rename *applies* only if its old address is a mailbox on the old host, and its new one is a mailbox on the new, after ticks and fixes. Findings says how many apply, and how many lines rename nobody. Changes and the copied text list both, with why each such line does nothing.
+- A rename *applies* only if its old address is a mailbox on the old host, and its new one is a mailbox on the new, after ticks and fixes. Findings says how many apply, and how many lines rename nobody, if any do. Changes and the copied text list both, with why each such line does nothing.
 - The two mailboxes are then one reader, in verdicts, callouts, acceptances and what a fix is said to do. Renames don't chain, create no alias, and never change where mail goes. Unless another rename pairs it, a new mailbox with her old address is somebody else, and so is an old one with her new address.
 - Gained readers go by their new addresses, and lost ones by their old. Figures mark a renamed reader "was ann@" on the right, and "now ann.lee@" on the left.
 - An acceptance goes by those addresses too. It's also open again if a gained reader's address turns out to be somebody else's.
