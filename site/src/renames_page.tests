@@ -100,6 +100,10 @@ test "Findings counts the renames and the idle lines, and Changes and the copied
   expect tab.count(css(".renames")) == 0
 }
 
+test "Findings says nothing of idle lines when there are none" {
+  expect open_renamed(old_ann, new_ann).texts(css(".renames")) == ["1 rename applies. See which"]
+}
+
 test "a whole domain can be renamed, with exceptions, while it's ticked" {
   set_time_limit(120s)
   moved = "ann@y.test mailbox / rob@y.test mailbox / ann@ alias ann@y.test / bo@ alias rob@y.test"

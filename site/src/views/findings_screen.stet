@@ -66,7 +66,8 @@ view Headline() {
     if not comparison.renames.is_empty() {
       <p class="renames">
         <b>{comparison.renames.applied_count()}</b>
-        ", and {comparison.renames.idle_count()}. "
+        if not comparison.renames.idle.is_empty() { ", and {comparison.renames.idle_count()}" }
+        ". "
         <button class="link" on.click={browsing.go_to(:changes)}>"See which"</button>
       </p>
     }
