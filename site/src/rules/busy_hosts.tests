@@ -33,6 +33,19 @@ pub fn from_seed(seed: u32) -> Hosts {
   Hosts(before, after)
 }
 
+// Two hosts that differ in one group. It lists itself on the old, and an alias for itself on the
+// new, so its loops widen and nothing else changes.
+pub fn with_a_detour(seed: u32) -> Hosts {
+  var rng = random.new(seed +% 1), before = copy from_seed(seed).after.rows
+  address = own_addresses[rng.below(own_addresses.size)]
+  before["detour@x.test"] = Row(:alias, [address])
+  targets: List<Text> = if before.get(address) is some(row) { copy row.targets } else { [] }
+  before[address] = Row(:group, targets + [address])
+  var after = copy before
+  after[address] = Row(:group, targets + ["detour@x.test"])
+  Hosts(before, after)
+}
+
 // Gives the address another row, or none.
 fn redraw(edit rng: random.Rng, edit rows: Rows, address: Str) {
   rows.swap_remove(address)
@@ -60,9 +73,14 @@ test "the hard cases each turn up in at least one pair in ten" {
   pairs = List.filled_by(100, seed => model.outcomes(from_seed(u32(seed))).values())
   is_common = each(
     passes_between_catch_alls, meets_a_catch_all_late, gains_many_readers, only_starts_to_bounce,
-    only_starts_to_loop, meets_several_loops,
+    only_starts_to_loop, meets_several_loops, already_bounced, already_looped,
+    has_old_trouble_and_other_readers,
   )
   expect pairs.count(outcomes => outcomes.any(is_common)) >= 10
+}
+
+test "a detour always widens a loop" (seed: u32) {
+  expect model.outcomes(with_a_detour(seed)).values().any(only_widens_its_loops)
 }
 
 fn ways_to_new_readers(outcome: model.Outcome) -> List<List<Text>> {
@@ -94,4 +112,26 @@ fn only_starts_to_loop(outcome: model.Outcome) -> Bool {
 
 fn meets_several_loops(outcome: model.Outcome) -> Bool {
   outcome.after.circles.first() is some(first) and first.size < outcome.after.looped().size
+}
+
+fn already_bounced(outcome: model.Outcome) -> Bool {
+  outcome.is_already_broken and outcome.verdict == :bouncing
+}
+
+fn already_looped(outcome: model.Outcome) -> Bool {
+  outcome.is_already_broken and outcome.verdict == :looping
+}
+
+fn has_old_trouble_and_other_readers(outcome: model.Outcome) -> Bool {
+  outcome.verdict is :bouncing | :looping
+    and outcome.before.dead_ends.has_all(outcome.after.dead_ends)
+    and outcome.before.looped().has_all(outcome.after.looped())
+    and outcome.before.readers != outcome.after.readers
+}
+
+fn only_widens_its_loops(outcome: model.Outcome) -> Bool {
+  not outcome.before.circles.is_empty()
+    and not outcome.before.looped().has_all(outcome.after.looped())
+    and outcome.before.dead_ends.has_all(outcome.after.dead_ends)
+    and outcome.before.readers == outcome.after.readers
 }

@@ -28,6 +28,7 @@ pub data Finding {
   // The gained readers whose addresses were somebody else's on the old host.
   new_owners: Set<Text>,
   is_expected: Bool,
+  is_already_broken: Bool,
 }
 
 pub fn examine(hosts: Hosts, address: Str) -> Finding {
@@ -86,7 +87,15 @@ pub fn examine(hosts: Hosts, address: Str) -> Finding {
   }
 
   prove every reader: Text { lost.has(reader) == hosts.stops_delivering(address, reader) }
-  verdict = judge(hosts, address, before, after, gained.is_empty() and lost.is_empty())
+  keeps_readers = gained.is_empty() and lost.is_empty()
+  verdict = judge(hosts, address, before, after, keeps_readers)
+
+  // An old bounce or loop is no excuse for a reader who's gained or lost.
+  is_already_broken = verdict is :bouncing | :looping
+    and hosts.before.rows.has(address)
+    and before.dead_ends.has_all(after.dead_ends)
+    and before.looped.has_all(after.looped)
+    and keeps_readers
   Finding {
     address,
     verdict,
@@ -94,6 +103,7 @@ pub fn examine(hosts: Hosts, address: Str) -> Finding {
     gained,
     lost,
     is_expected: is_expected(hosts, address, after),
+    is_already_broken,
     before,
     after,
   }

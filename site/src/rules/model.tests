@@ -29,6 +29,7 @@ pub data Outcome {
   after: Delivery,
   renamed: List<Rename>,
   is_expected: Bool = false,
+  is_already_broken: Bool = false,
 }
 
 pub fn Outcome.gained(self) -> Set<Text> {
@@ -100,7 +101,12 @@ pub fn outcomes(hosts: Hosts, lines: [Rename] = []) -> Map<Text, Outcome> {
       :rerouted
     }
 
-    found[address] = Outcome { verdict, before, after, renamed }
+    is_already_broken = (verdict == :bouncing or verdict == :looping)
+      and old_rows.has(address)
+      and after.dead_ends.keys().all(end => before.dead_ends.has(end))
+      and after.circles.flatten().all(stop => before.circles.any(circle => circle.has(stop)))
+      and before.readers == after.people(renamed)
+    found[address] = Outcome { verdict, before, after, renamed, is_already_broken }
   }
 
   for (from, to) in renamed {

@@ -47,6 +47,10 @@ test "the report agrees with the model on busy hosts" (seed: u32) {
   compare_with_model(busy_hosts.from_seed(seed))
 }
 
+test "the report agrees with the model when a loop widens" (seed: u32) {
+  compare_with_model(busy_hosts.with_a_detour(seed))
+}
+
 test "what the old host did with its mail doesn't depend on the new export" (seed: u32) {
   hosts = busy_hosts.from_seed(seed)
   report = Report(hosts)
@@ -85,6 +89,7 @@ fn compare_with_model(hosts: Hosts, lines: [model.Rename] = []) {
     expect found.gained == expected.gained()
     expect found.lost == expected.lost()
     expect report.expected.has(address) == expected.is_expected
+    expect found.is_already_broken == expected.is_already_broken
     called_out = report.new_readers.keys().filter(reader => report.new_readers[reader].has(address))
     expect Set.of(called_out) == if expected.is_expected { Set() } else { expected.gained() }
     compare_route(found.before, expected.before)
