@@ -95,6 +95,7 @@ test "the keyboard stops at each sort of fold, on both sides" {
     ("a@ group b@ c@ / b@ alias b@ / c@ alias c@", "c@x.test"),
   )
   tab = open_with(rows, rows)
+  tab.type("Find an address or a reader", "a@")
   tab.focus("Fix a@")
   for side in ["after", "before"] {
     tab.press("shift+tab")

@@ -13,9 +13,13 @@ pub fn open_sample() -> BrowserTab { open_saved(sample.old_text, sample.new_text
 
 pub fn open_saved(old_text: Str, new_text: Str) -> BrowserTab {
   tab = open_blank_tab()
-  tab.store(:local, "exports", json.fill(`{"old_text": ?, "new_text": ?}`, old_text, new_text))
+  store_exports(tab, old_text, new_text)
   tab.visit("/")
   tab
+}
+
+fn store_exports(tab: BrowserTab, old_text: Str, new_text: Str) {
+  tab.store(:local, "exports", json.fill(`{"old_text": ?, "new_text": ?}`, old_text, new_text))
 }
 
 pub fn headline_of(tab: BrowserTab) -> Text { tab.texts(css("h1")).join("") }
@@ -42,6 +46,11 @@ pub fn paste_new(tab: BrowserTab, after: Str) {
   tab.click("Exports")
   tab.type("New host's export", spell_out(after))
   tab.click("Follow the mail")
+}
+
+// Saves both exports as another tab would.
+pub fn save_exports(tab: BrowserTab, before: Str, after: Str) {
+  store_exports(tab, spell_out(before), spell_out(after))
 }
 
 // Replaces the renames, and goes back to the findings.

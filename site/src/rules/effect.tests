@@ -76,7 +76,10 @@ fn compare_with_trying(hosts: Hosts, fix: Fix) {
     // An address that's left to a catch-all gets no verdict.
     is_caught = not fixed.lists(examined) and fixed.after.rows.has("*@{addresses.domain(examined)}")
     expect (foretold.left_to_catch_all == examined) == is_caught
-    expect is_named == (plan.leaves_open(now) and not is_caught)
+
+    // What a fix is said to do takes no account of whether an address is already broken.
+    expect is_named
+      == (plan.leaves_open(Finding { ..now, is_already_broken: false }) and not is_caught)
     expect foretold.mended.has(now.address)
       == (not is_caught
         and was.verdict != :unchanged
@@ -106,4 +109,12 @@ test "an address that would leave the counts for a catch-all is said to, and get
       expect said == []
     }
   }
+}
+
+test "a fix that leaves an address already broken doesn't mend it" {
+  rows = "a@ group p@ left@ / p@ mailbox"
+  hosts = hosts_of(rows, "{rows} / a@ group typo@")
+  fix = Fix { address: "a@x.test", row: hosts.before.rows["a@x.test"] }
+  expect of(hosts, Report(hosts), fix).summary(hosts.home)
+    == "Mends no address by itself. Leaves a@ bouncing."
 }

@@ -162,8 +162,11 @@ spec fn verdict_for(hosts: Hosts, address: Str) -> Verdict {
   if not was_read and not hosts.before.rows.has(address) { :new } else { :rerouted }
 }
 
-// Whether it's for her to fix or accept.
+// Whether there's something for a fix to mend.
 pub fn Finding.is_difference(self) -> Bool { @verdict != :unchanged and not @is_expected }
+
+// Whether she's asked to fix or accept it. What was already broken can be mended, but needn't be.
+pub fn Finding.needs_decision(self) -> Bool { @is_difference() and not @is_already_broken }
 
 // Every address that the mail visits on either host.
 pub fn Finding.stops(self) -> List<Text> {

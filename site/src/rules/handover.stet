@@ -19,12 +19,13 @@ pub fn write(
   all_domains: [Domain],
   renames: RenameSummary = RenameSummary {},
 ) -> Text {
-  var open = List<Text>(), accepted = List<Text>()
+  var open = List<Text>(), accepted = List<Text>(), already_broken = List<Text>()
   for address in report.findings.keys()
       .sorted_by(address => Int(report.findings[address].verdict)) {
     found = report.findings[address]
     if plan.leaves_open(found) { open.push(describe(found)) }
     if plan.accepts(found) { accepted.push(describe(found)) }
+    if found.is_already_broken { already_broken.push(describe(found)) }
   }
 
   lead = if changes.is_empty() { "If the mail moved now" } else { "With the changes below" }
@@ -45,6 +46,10 @@ pub fn write(
     section("Accepted as intended", accepted),
     section("Would start receiving mail", callouts.all(hosts, report).map(call_out)),
   ]
+  if not already_broken.is_empty() {
+    sections.push(section("Already broken before the move", already_broken))
+  }
+
   if not report.expected.is_empty() {
     expected = report.expected.map(address => describe(report.findings[address]))
     sections.push(section("Renamed mailboxes' new addresses, as expected", expected))

@@ -69,12 +69,23 @@ test "the text reads back as the model's differences and new readers" (seed: u32
   hosts = busy_hosts.from_seed(seed)
   (report, outcomes) = (Report(hosts), model.outcomes(hosts))
   differences = outcomes.keys().filter(address => outcomes[address].verdict != :unchanged)
-  (accepted, open) = (differences[..differences.size / 2], differences[differences.size / 2..])
+  (chosen, others) = (differences[..differences.size / 2], differences[differences.size / 2..])
   var plan = Plan()
-  for address in accepted { plan.accept(report.findings[address]) }
+  for address in chosen { plan.accept(report.findings[address]) }
   text = write(hosts, report, plan, [], [], [])
 
-  for (title, expected) in [("STILL TO DECIDE", open), ("ACCEPTED AS INTENDED", accepted)] {
+  broken = differences.filter(address => outcomes[address].is_already_broken)
+  var sections: List<(Str, List<Text>)> = [
+    ("STILL TO DECIDE", others.filter(address => not broken.has(address))),
+    ("ACCEPTED AS INTENDED", chosen.filter(address => not broken.has(address))),
+  ]
+  if broken.is_empty() {
+    expect not text.contains("ALREADY BROKEN")
+  } else {
+    sections.push(("ALREADY BROKEN BEFORE THE MOVE", broken))
+  }
+
+  for (title, expected) in sections {
     lines = items_under(text, title)
     expect lines.map(line => Text(line.cut(':').0)).sorted() == expected.sorted()
     for line in lines {

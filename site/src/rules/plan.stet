@@ -145,7 +145,7 @@ fn having_tried(plan: Plan, fix: Fix, pasted: Rows) -> Plan {
 }
 
 pub fn Plan.accept(edit self, found: Finding) {
-  claim @accepts(found) == not found.is_expected
+  claim @accepts(found) == not (found.is_expected or found.is_already_broken)
 
   // Nothing else changes, so no fix is lost, altered or set aside.
   claim identical(self, Plan { ..old self, accepted: @accepted })
@@ -155,7 +155,10 @@ pub fn Plan.accept(edit self, found: Finding) {
     if other.address != found.address {
       @accepts(other) == (old self).accepts(other)
     } else {
-      @accepts(other) == (is_same_difference(found, other) and not other.is_expected)
+      @accepts(other)
+        == (is_same_difference(found, other)
+          and not other.is_expected
+          and not other.is_already_broken)
     }
   }
 
@@ -181,14 +184,14 @@ pub fn Plan.reopen(edit self, address: Str) {
   @accepted.swap_remove(address)
 }
 
-// An expected address is neither open nor accepted.
+// An address that's expected or already broken is neither open nor accepted.
 pub fn Plan.accepts(self, found: Finding) -> Bool {
-  if found.is_expected { return false }
+  if found.is_expected or found.is_already_broken { return false }
   @accepted.get(found.address) is some(seen) and seen == difference_in(found)
 }
 
 pub fn Plan.leaves_open(self, found: Finding) -> Bool {
-  found.is_difference() and not @accepts(found)
+  found.needs_decision() and not @accepts(found)
 }
 
 // Mail that gains or loses a reader needs a decision, until she has accepted just that. The only

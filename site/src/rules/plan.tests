@@ -68,7 +68,24 @@ test "an acceptance lasts just while every path of its mail ends as it did" (see
     is_same = seen.readers == now.after.readers
       and seen.dead_ends == now.after.dead_ends
       and seen.looped() == now.after.looped()
-    expect plan.accepts(finding.examine(fixed, address)) == is_same
+    expect plan.accepts(finding.examine(fixed, address)) == (is_same and not now.is_already_broken)
+  }
+}
+
+test "a new dead end, or a new address in a loop, needs a decision until it's accepted" (
+  seed: u32,
+) {
+  for hosts in [busy_hosts.from_seed(seed), busy_hosts.with_a_detour(seed)] {
+    for address, outcome in model.outcomes(hosts) {
+      is_worse = not outcome.before.dead_ends.has_all(outcome.after.dead_ends)
+        or not outcome.before.looped().has_all(outcome.after.looped())
+      if outcome.verdict is not :bouncing | :looping or not is_worse { continue }
+      found = finding.examine(hosts, address)
+      var plan = Plan()
+      expect plan.leaves_open(found)
+      plan.accept(found)
+      expect plan.accepts(found) and not plan.leaves_open(found)
+    }
   }
 }
 

@@ -5,7 +5,7 @@ import ./finding { Finding, Verdict }
 import ./hosts { Hosts }
 import ./report { Report }
 
-// With nothing chosen, it's the differences that are shown.
+// With nothing chosen, it's the differences that need a decision that are shown, accepted or not.
 pub data Query {
   verdict: Verdict? = none,
   search: Text = "",
@@ -43,7 +43,7 @@ fn is_match(found: Finding, query: Query, search: Str) -> Bool {
   if query.new_reader is some(reader) { return found.gained.has(reader) }
   if query.is_for_expected { return found.is_expected }
   if query.verdict is some(wanted) and found.verdict != wanted { return false }
-  if search.is_empty() { return query.verdict is not none or found.is_difference() }
+  if search.is_empty() { return query.verdict is not none or found.needs_decision() }
 
   found.before.visited.any((stop, _) => stop.contains(search))
     or found.after.visited.any((stop, _) => stop.contains(search))

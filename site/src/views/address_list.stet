@@ -134,7 +134,9 @@ view Entry(found: Finding, on.fix) {
     <button class="small" aria-label="Fix {@drawn.name}" on.click={on.fix()}>"Fix…"</button>
     if found.is_expected {
       <small>"Needs no decision"</small>
-    } else if found.verdict != :unchanged {
+    } else if found.is_already_broken {
+      <small>"Already broken"</small>
+    } else if found.needs_decision() {
       <button
         class="small"
         aria-label="Accept {@drawn.name}"
