@@ -76,3 +76,7 @@ pub fn progress(open: Int, accepted: Int) -> Text {
   if accepted == 0 { return "{left}." }
   "{left}, and {accepted.with_commas()} {words.is_or_are(accepted)} accepted."
 }
+
+pub fn already_broken(count: Int) -> Text {
+  "{words.counted(count, "address was", "addresses were")} already broken before the move."
+}

@@ -11,6 +11,7 @@ pub data Query {
   search: Text = "",
   new_reader: Text? = none,
   is_for_expected: Bool = false,
+  is_for_already_broken: Bool = false,
 }
 
 pub fn matching(hosts: Hosts, report: Report, query: Query) -> List<Text> {
@@ -42,6 +43,7 @@ pub fn matching(hosts: Hosts, report: Report, query: Query) -> List<Text> {
 fn is_match(found: Finding, query: Query, search: Str) -> Bool {
   if query.new_reader is some(reader) { return found.gained.has(reader) }
   if query.is_for_expected { return found.is_expected }
+  if query.is_for_already_broken { return found.is_already_broken }
   if query.verdict is some(wanted) and found.verdict != wanted { return false }
   if search.is_empty() { return query.verdict is not none or found.needs_decision() }
 

@@ -21,3 +21,4 @@ pub live fixed_list = changes.in_working_order(
 
 pub live accepted_count = @report.findings.count((_, found) => decisions.current.accepts(found))
 pub live open_count = @report.findings.count((_, found) => decisions.current.leaves_open(found))
+pub live already_broken_count = @report.findings.count((_, found) => found.is_already_broken)

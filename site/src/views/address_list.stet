@@ -49,6 +49,7 @@ pub view AddressList(edit is_undecided_only: Bool) {
           browsing.query.search,
           browsing.query.new_reader,
           browsing.query.is_for_expected,
+          browsing.query.is_for_already_broken,
         )
       }
       addresses={@shown}
@@ -96,6 +97,7 @@ fn title(query: Query, count: Int) -> Text {
     return words.counted(count, "expected address", "expected addresses")
   }
 
+  if query.is_for_already_broken { return "{count.with_commas()} already broken" }
   if not query.search.is_blank() { return "{words.address_count(count)} found" }
   verdict = query.verdict else return words.counted(count, "difference", "differences")
   "{count.with_commas()} {verdict.name}"

@@ -7,3 +7,4 @@
 .headline { display: grid; gap: 0.65rem; margin-block-end: 1.5rem }
 .headline h1 span { color: var(--verdict) }
 .scope { overflow-wrap: anywhere }
+.already-broken button { text-align: start; white-space: normal }

@@ -14,8 +14,8 @@ import ./tally { Tally }
 pub view FindingsScreen() {
   var is_undecided_only = false
 
-  // That's all of their new mail, even what she has accepted.
-  fn show_new_mail(query: Query) {
+  // That's all of them, even those that she has accepted or that need no decision.
+  fn show_all(query: Query) {
     @is_undecided_only = false
     browsing.show(query)
     Window.scroll_to("addresses")
@@ -23,15 +23,15 @@ pub view FindingsScreen() {
 
   <div class="front">
     <div>
-      <Headline/>
+      <Headline on.choose={show_all(value)}/>
       <Tally/>
     </div>
-    <NewReaders on.choose={show_new_mail(value)}/>
+    <NewReaders on.choose={show_all(value)}/>
   </div>
   <AddressList is_undecided_only={edit @is_undecided_only}/>
 }
 
-view Headline() {
+view Headline(on.choose: Query) {
   live clauses = headline.clauses(comparison.report)
 
   <header class="headline">
@@ -56,6 +56,13 @@ view Headline() {
         {headline.progress(comparison.open_count, comparison.accepted_count)}
       </b>
     </p>
+    if comparison.already_broken_count > 0 {
+      <p class="already-broken">
+        <button class="link" on.click={on.choose(Query { is_for_already_broken: true })}>
+          {headline.already_broken(comparison.already_broken_count)}
+        </button>
+      </p>
+    }
     if not comparison.set_aside.is_empty() {
       <p class="set-aside">
         <b>{words.fixes_set_aside(comparison.set_aside.size)}</b>

@@ -24,6 +24,7 @@ h3.long { font-size: 0.95rem }
 header p { color: var(--muted-foreground); font-size: 0.75rem }
 header .kicker { margin-inline-end: 0.2rem; color: var(--verdict); font-size: 0.68rem }
 footer { display: flex; flex-wrap: wrap; align-items: start; gap: 0.35rem }
+footer :global(small) { line-height: 1.75rem }
 
 .heads { display: none }
 .side-title { color: var(--muted-foreground); font-size: 0.65rem }
