@@ -62,6 +62,18 @@ pub fn examine(hosts: Hosts, address: Str) -> Finding {
   claim route.has_real_hops(hosts.after, address, result.after.visited)
   claim result.verdict == verdict_for(hosts, address)
   claim result.is_expected == hosts.expects(address)
+  claim result.is_already_broken
+    == (result.verdict is :bouncing | :looping
+      and hosts.before.rows.has(address)
+      and not hosts.has_new_dead_end(address)
+      and not result.has_new_address_in_loops()
+      and hosts.keeps_readers(address))
+
+  // Mail that worked on the old host is never said to have been broken, nor to have looped.
+  claim if result.is_already_broken {
+    hosts.before.loops(address)
+      or (hosts.before.bounces(address) and not hosts.after.loops(address))
+  }
 
   // No loop is hidden, and nor is a bounce of mail that someone used to get, whoever reads it now.
   claim if hosts.after.loops(address) { result.verdict == :looping }
@@ -92,9 +104,7 @@ pub fn examine(hosts: Hosts, address: Str) -> Finding {
 
   // An old bounce or loop is no excuse for a reader who's gained or lost.
   is_already_broken = verdict is :bouncing | :looping
-    and hosts.before.rows.has(address)
-    and before.dead_ends.has_all(after.dead_ends)
-    and before.looped.has_all(after.looped)
+    and has_only_old_trouble(hosts, address, before, after)
     and keeps_readers
   Finding {
     address,
@@ -124,6 +134,22 @@ fn is_expected(hosts: Hosts, address: Str, after: Route) -> Bool {
   after.dead_ends.is_empty()
     and after.circle.is_empty()
     and gained_between(hosts, old_readers, after.readers).is_empty()
+}
+
+fn has_only_old_trouble(hosts: Hosts, address: Str, before: Route, after: Route) -> Bool {
+  proved require every end: Text {
+    before.dead_ends.has(end) == hosts.before.bounces_at(address, end)
+      and after.dead_ends.has(end) == hosts.after.bounces_at(address, end)
+  }
+
+  claim result
+    == (hosts.before.rows.has(address)
+      and not hosts.has_new_dead_end(address)
+      and every stop in after.looped { before.looped.has(stop) })
+
+  hosts.before.rows.has(address)
+    and before.dead_ends.has_all(after.dead_ends)
+    and before.looped.has_all(after.looped)
 }
 
 fn gained_between(hosts: Hosts, before: Set<Text>, after: Set<Text>) -> Set<Text> {
@@ -160,6 +186,11 @@ spec fn verdict_for(hosts: Hosts, address: Str) -> Verdict {
   if hosts.after.bounces(address) { return :bouncing }
   if hosts.keeps_readers(address) { return :unchanged }
   if not was_read and not hosts.before.rows.has(address) { :new } else { :rerouted }
+}
+
+// This goes by the loops that were found. That each side has all of its loops is only tested.
+pub spec fn Finding.has_new_address_in_loops(self) -> Bool {
+  any stop in @after.looped { not @before.looped.has(stop) }
 }
 
 // Whether there's something for a fix to mend.

@@ -186,6 +186,13 @@ pub spec fn Hosts.keeps_readers(self, address: Str) -> Bool {
   }
 }
 
+// The address's mail bounces somewhere that it didn't on the old host.
+pub spec fn Hosts.has_new_dead_end(self, address: Str) -> Bool {
+  any end: Text {
+    @after.bounces_at(address, end) and not @before.bounces_at(address, end)
+  }
+}
+
 // A rename's new address, which gives mail to nobody who didn't get the old address's.
 pub spec fn Hosts.expects(self, address: Str) -> Bool {
   not @before.rows.has(address)

@@ -206,6 +206,21 @@ pub proof fn changed_readers_need_a_decision(plan: Plan, hosts: Hosts, address: 
   }
 }
 
+// So does a bounce or a loop that has a new dead end, or a new address in its loops. One that's
+// already broken is neither open nor accepted, whatever she has accepted before.
+pub proof fn new_trouble_needs_a_decision(plan: Plan, hosts: Hosts, address: Str) {
+  claim if finding.examine(hosts, address) returns found and found.verdict is :bouncing | :looping {
+    is_worse = hosts.has_new_dead_end(address)
+      or found.has_new_address_in_loops()
+      or (hosts.after.loops(address) and not hosts.before.loops(address))
+    if is_worse { plan.leaves_open(found) != plan.accepts(found) }
+  }
+
+  claim if finding.examine(hosts, address) returns found and found.is_already_broken {
+    not plan.leaves_open(found) and not plan.accepts(found)
+  }
+}
+
 fn difference_in(found: Finding) -> Difference {
   Difference {
     verdict: found.verdict,

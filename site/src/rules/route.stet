@@ -20,6 +20,7 @@ pub fn follow(host: Host, address: Str) -> Route {
   claim result.circle.is_empty() or host.is_circle(result.circle)
   claim every stop in result.circle { host.reaches(address, stop) }
   claim every stop in result.circle { result.looped.has(stop) }
+  claim result.looped.is_empty() == not host.loops(address)
   claim has_real_hops(host, address, result.visited)
 
   visited = visit(host, address)

@@ -28,6 +28,13 @@ pub fn matching(hosts: Hosts, report: Report, query: Query) -> List<Text> {
     }
   }
 
+  claim if query == (Query { is_for_already_broken: true }) {
+    every address: Text {
+      result.has(address)
+        == (report.findings.get(address) is some(found) and found.is_already_broken)
+    }
+  }
+
   search = query.search.trim().lower_ascii()
   chosen =
     report.findings.keys().filter(address => is_match(report.findings[address], query, search))
