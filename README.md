@@ -3,7 +3,7 @@
 A web page for the evening before a customer's email moves. It takes the address lists of the old and the new mail host, follows every alias, group, forward and catch-all to the inboxes at the end, and compares who would really get each message. That catches what matching rows misses: `invoices@` has the same row on both hosts, yet now ends at a deleted account.
 
 1. **Exports.** Paste both lists or open them as files, or open the made-up pair. Untick any domain that isn't moving, and list any mailboxes that are renamed.
-2. **Findings.** Read the headline, and see who would start receiving mail. Each address that differs has lines running left to its old readers and right to its new ones. **Fix…** suggests fixes and says what each would mend or break, or lets you write a row. **Accept** marks a difference as intended. Press a count to see just those addresses, or search for any address or reader.
+2. **Findings.** Read the headline, and see who would start receiving mail. Each address that differs has lines running left to its old readers and right to its new ones. **Fix…** suggests fixes and says what each would mend or break, or lets you write a row. **Accept** marks a difference as intended. Addresses that were already broken before the move need neither. Press a count to see just those addresses, or search for any address or reader.
 3. **Changes.** Copy out what remains to be done. When you paste a fresh export, the changes that it already has drop off the list, and a fix whose row has changed in another way is set aside.
 
 There's no server. Your work is kept in the browser until you press **Start over**.
@@ -125,15 +125,16 @@ The proofs hold for any rows, whenever the code runs to its end. That it does en
 | Following mail | The readers and dead ends that are found are exactly those that the mail can reach, in any number of hops. A loop is found exactly when there is one, and the mail really goes round it. | That the way to a reader is the shortest, and which addresses are in any further loops. |
 | Renames | An old address is paired only as its own line says, or else as its domain's does if no line has the new address on its right. A pair applies exactly if both ends are mailboxes, and the list of renames that apply has exactly those. Nobody is two readers on the other host. All that a stranger gets at a renamed mailbox's old address is new mail. Renames change neither host's rows or domains, nor which addresses are bouncing or looping. With none, a reader is just an address, and nothing is expected. An address is expected exactly as the rule above says. | That the lines never ask for one new address twice is checked on every call. Which lines rename nobody, and why, and the marks in figures. |
 | Verdicts | Each address gets the verdict in the table above, and exactly its readers gained and lost. Mail that loops is always "looping". Mail that had a reader and now bounces is always "bouncing" or "looping". "Unchanged" never hides a reader who's gained or lost, nor "new" one who's lost. | The sentence that explains the cause. |
+| Already broken | An address is already broken exactly as the rule above says, going by the addresses that were found in its loops. It's then neither open nor accepted, and its mail really did bounce or loop on the old host. A bouncing or looping address is open until it's accepted if it has a new dead end, if it loops and didn't before, or if a new address was found in its loops. The list for the line under the headline has exactly the already broken addresses. | That the addresses found in its loops, on either host, are the right ones. The line's count, that pressing it shows its list, which addresses are drawn at first, and that fixes are suggested and described as for any other address. |
 | Counts | Every listed address has one finding, and the five counts add up to the number of addresses. The headline's numbers are those counts, with none twice. They cover all the trouble, and are good news exactly when there's none. | The headline's words, the line under it, and the counts of open and accepted differences. |
 | New readers | Anyone who would start receiving mail for any address, even one that neither host lists, has a callout, unless that address is in the list of expected ones. It has exactly the other listed addresses whose mail they'd gain, and says rightly whether they're outside. Mail that's said to come through a catch-all has a way through one, and the rest has a way through none. The list for one new reader has exactly the addresses whose mail they'd gain, and the one for renamed mailboxes has exactly those that are expected. | The callouts' order and words, and that pressing a reader, or the line for renamed mailboxes, shows its list. |
 | Fixes | Fixes change only their own rows of the new host's copy. A fix for one of the customer's addresses applies exactly while the export has the row that it was tried on. It's listed as set aside exactly if it neither applies nor is done, with what it asked for and what's there. Trying one or taking one back leaves the other fixes, and what she accepted, alone. The list of changes has exactly the rows that differ, once each, with removals last. No suggestion removes or closes a renamed mailbox, or makes its old address a mailbox again. | That the page tries a fix on the row that's pasted. The rest of the changes' order. Which fixes are suggested, hand-written ones, what they're said to mend or break, each change's instruction, and the downloaded list. |
-| Accepting | An acceptance holds exactly while the difference is the same and its address isn't expected. Accepting or reopening one touches no other address's, no fix, and no row that a fix was tried on, so it can't set a fix aside. Mail that gains or loses a reader is open until it's accepted, except that an expected address is never open. | Which other differences count as open, and "Accept all". |
+| Accepting | An acceptance holds exactly while the difference is the same and its address is neither expected nor already broken. Accepting or reopening one touches no other address's, no fix, and no row that a fix was tried on, so it can't set a fix aside. Mail that gains or loses a reader is open until it's accepted, except that an expected address is never open. | Which other differences count as open, and "Accept all". |
 | The copied text | A difference's line has every reader gained or lost, every dead end and each loop that was found. A new reader's line has all the mail that they'd gain. A section has every line that it's given. | Which lines each section is given, that each address stands by itself after the right words, and that there's nothing extra. |
 
 It's also proved that the function that erases her work, for Start over and the made-up pair, is only called if she has no work of her own, or has just agreed. What counts as her own work is only tested, and the proof relies on Stet's experimental model of a page. The compiler checks that the two functions that save the exports are only used by the Exports screen, Start over and the made-up pair, and that the page's code doesn't use the network.
 
-What the lines of an export or of the renames mean, asking before a file replaces an export, searching, saving, Undo and everything that's drawn are only tested. The findings, the callouts and the copied text are also compared with a plain model that tries every path, on generated hosts with up to three catch-alls. So are the findings, the new readers and the renames that apply, on hosts with right, wrong and idle renames. No test covers the message for a browser that refuses to copy, or ignoring the picture that comes with pasted spreadsheet cells.
+What the lines of an export or of the renames mean, asking before a file replaces an export, searching, saving, Undo and everything that's drawn are only tested. The findings, including what's already broken, the callouts and the copied text are also compared with a plain model that tries every path, on generated hosts with up to three catch-alls. So are the findings, the new readers and the renames that apply, on hosts with right, wrong and idle renames. No test covers the message for a browser that refuses to copy, or ignoring the picture that comes with pasted spreadsheet cells.
 
 ## The code
 
