@@ -146,6 +146,7 @@ fn has_only_old_trouble(hosts: Hosts, address: Str, before: Route, after: Route)
     == (hosts.before.rows.has(address)
       and not hosts.has_new_dead_end(address)
       and every stop in after.looped { before.looped.has(stop) })
+  claim if result and hosts.after.bounces(address) { hosts.before.bounces(address) }
 
   hosts.before.rows.has(address)
     and before.dead_ends.has_all(after.dead_ends)
