@@ -117,24 +117,30 @@ The brief leaves these open, and real hosts differ.
 
 ## What's proved, and what's only tested
 
-The proofs hold for any rows, whenever the code runs to its end. That it does end, and doesn't panic, is proved for reading an export or the renames, and otherwise only tested. The other proofs begin once the exports have been read into rows and the renames into lines, and stop before anything is drawn.
+The proofs hold for any exports. Four gaps apply to all of them, and are only tested:
 
-| About | Proved | Where the proof stops, and tests take over |
+- **Reading.** The proofs begin once the exports and the renames have been read. What each pasted line means isn't proved.
+- **The page.** The proofs are about the rules. They don't show that the page gives those rules the right exports, ticks, renames and fixes, or that it draws their answers rightly. Nor do they cover searching, saving, Undo, or asking before a file replaces an export.
+- **Several loops.** If mail loops, one real loop is proved to be found. That the addresses in its other loops are found, and no others, isn't proved. So "already broken", acceptances and the copied text are only proved for the loops that were found.
+- **Finishing.** Reading is proved always to finish without a crash. The rest is proved to be right whenever it finishes.
+
+| About | Proved | Only tested |
 |-|-|-|
-| Domains | An address's domain is what follows its @. Every domain with a row is offered a tick. Unticking one drops its rows and no others, and its addresses are then outside and unlisted on both hosts, whatever the fixes. A domain is the customer's exactly if either export has a row left in it. Whether the old host sent mail outside depends on what's left of the old export alone. | Each domain's number of addresses, the sentence that names the domains, when nothing is compared, and which domain is left out of short addresses. |
-| Following mail | The readers and dead ends that are found are exactly those that the mail can reach, in any number of hops. A loop is found exactly when there is one, and the mail really goes round it. | That the way to a reader is the shortest, and which addresses are in any further loops. |
-| Renames | An old address is paired only as its own line says, or else as its domain's does if no line has the new address on its right. A pair applies exactly if both ends are mailboxes, and the list of renames that apply has exactly those. Nobody is two readers on the other host. All that a stranger gets at a renamed mailbox's old address is new mail. Renames change neither host's rows or domains, nor which addresses are bouncing or looping. With none, a reader is just an address, and nothing is expected. An address is expected exactly as the rule above says. | That the lines never ask for one new address twice is checked on every call. Which lines rename nobody, and why, and the marks in figures. |
-| Verdicts | Each address gets the verdict in the table above, and exactly its readers gained and lost. Mail that loops is always "looping". Mail that had a reader and now bounces is always "bouncing" or "looping". "Unchanged" never hides a reader who's gained or lost, nor "new" one who's lost. | The sentence that explains the cause. |
-| Already broken | An address is already broken exactly as the rule above says, going by the addresses that were found in its loops. It's then neither open nor accepted, and its mail really did bounce or loop on the old host. A bouncing or looping address is open until it's accepted if it has a new dead end, if it loops and didn't before, or if a new address was found in its loops. The list for the line under the headline has exactly the already broken addresses. | That the addresses found in its loops, on either host, are the right ones. The line's count, that pressing it shows its list, which addresses are drawn at first, and that fixes are suggested and described as for any other address. |
-| Counts | Every listed address has one finding, and the five counts add up to the number of addresses. The headline's numbers are those counts, with none twice. They cover all the trouble, and are good news exactly when there's none. | The headline's words, the line under it, and the counts of open and accepted differences. |
-| New readers | Anyone who would start receiving mail for any address, even one that neither host lists, has a callout, unless that address is in the list of expected ones. It has exactly the other listed addresses whose mail they'd gain, and says rightly whether they're outside. Mail that's said to come through a catch-all has a way through one, and the rest has a way through none. The list for one new reader has exactly the addresses whose mail they'd gain, and the one for renamed mailboxes has exactly those that are expected. | The callouts' order and words, and that pressing a reader, or the line for renamed mailboxes, shows its list. |
-| Fixes | Fixes change only their own rows of the new host's copy. A fix for one of the customer's addresses applies exactly while the export has the row that it was tried on. It's listed as set aside exactly if it neither applies nor is done, with what it asked for and what's there. Trying one or taking one back leaves the other fixes, and what she accepted, alone. The list of changes has exactly the rows that differ, once each, with removals last. No suggestion removes or closes a renamed mailbox, or makes its old address a mailbox again. | That the page tries a fix on the row that's pasted. The rest of the changes' order. Which fixes are suggested, hand-written ones, what they're said to mend or break, each change's instruction, and the downloaded list. |
-| Accepting | An acceptance holds exactly while the difference is the same and its address is neither expected nor already broken. Accepting or reopening one touches no other address's, no fix, and no row that a fix was tried on, so it can't set a fix aside. Mail that gains or loses a reader is open until it's accepted, except that an expected address is never open. | Which other differences count as open, and "Accept all". |
-| The copied text | A difference's line has every reader gained or lost, every dead end and each loop that was found. A new reader's line has all the mail that they'd gain. A section has every line that it's given. | Which lines each section is given, that each address stands by itself after the right words, and that there's nothing extra. |
+| Domains | Every domain that has a row gets a tick. Unticking one drops its rows and no others, and makes its addresses outside inboxes on both hosts, whatever the fixes. A domain is the customer's exactly if it's ticked and either export has a row in it. The new export can't change which mail the old host sent outside. | Each domain's number of addresses, the sentence that names the domains, when nothing is compared, and which domain is left out of short addresses. |
+| Following mail | Every reader and dead end that the mail can reach is found, however many hops away, and no others. A loop is found exactly when there is one. | That the way drawn to a reader is the shortest. |
+| Renames | No rename is guessed: each comes from the mailbox's own line, or else from its domain's. It applies, and is listed as applying, exactly if both ends are mailboxes. Renames never merge two readers, change where mail goes, or hide a bounce or a loop. If a stranger takes over a renamed mailbox's old address, all that they get counts as new mail. An address is expected exactly as the rule above says. With no renames, a reader is just an address, and nothing is expected. | Which lines rename nobody, and why. That no two mailboxes are given one new address is checked on every call. |
+| Verdicts | Each listed address gets the verdict in the table above, and exactly its readers gained and lost. Mail that loops is always "looping". Mail that had a reader and now bounces is always "bouncing" or "looping". "Unchanged" never hides a reader who's gained or lost, and "new" never hides one who's lost. | The sentence that explains the cause. |
+| Already broken | An address is already broken exactly as the rule above says. Its mail then really did bounce or loop on the old host, and it's neither open nor accepted. A bouncing or looping address is open until it's accepted if it has a new dead end, has started to loop, or has a new address in its loops. The list of already broken addresses has all of them, and no others. | Their count under the headline, which addresses are drawn at first, and that their fixes are suggested and described like any others. |
+| Counts | Every listed address is counted once, so the five counts add up. The headline's numbers are those counts, and it repeats none. It names all the trouble, and gives good news only if there's none. | The headline's words, the line under it, and the counts of open and accepted differences. |
+| New readers | Anyone who would start receiving mail is called out, even for an address that neither host lists. The exception is mail to an expected address, and those addresses have a list of their own. A callout names exactly the listed addresses whose mail its reader would gain, apart from expected ones, and says rightly whether the reader is outside. The list for one new reader has exactly the listed addresses whose mail they'd gain, expected or not. Mail that's said to come through a catch-all can get there that way, and the rest can get there without one. | The callouts' order and words. |
+| Fixes | A fix changes only its own row, in a copy of the new host. At the customer's domains, it applies exactly while the export has the row that it was tried on. If it neither applies nor is done, it's listed as set aside, with what it asked for and what's there. Trying a fix or taking it back leaves other addresses' fixes, and what she accepted, alone. The list of changes has exactly the rows that differ, once each, with removals last. No suggestion removes or closes a renamed mailbox, or makes its old address a mailbox again. | The rest of the changes' order, and each one's instruction. Which fixes are suggested, hand-written ones, and what a fix is said to mend or break. The downloaded list. |
+| Accepting | An acceptance holds exactly while the difference stays the same, and its address is neither expected nor already broken. Accepting or reopening an address changes no other acceptance, and no fix. An address that gains or loses a reader is open until it's accepted, unless it's expected. | Which other differences are open, and "Accept all". |
+| The copied text | A difference's line names every reader gained or lost, every dead end and the addresses in its loops. A new reader's line names every address in their callout. | That each of those lines is in the text, in the right section, with the right words and nothing extra. The changes to make, and the other sections. |
+| Her work | Start over and the made-up pair erase her work only if she has none of her own, or has just agreed. This relies on Stet's experimental model of a page. Only those two and the Exports screen use the functions that save the exports. The page's code doesn't use the network. | What counts as her own work. |
 
-It's also proved that the function that erases her work, for Start over and the made-up pair, is only called if she has no work of her own, or has just agreed. What counts as her own work is only tested, and the proof relies on Stet's experimental model of a page. The compiler checks that the two functions that save the exports are only used by the Exports screen, Start over and the made-up pair, and that the page's code doesn't use the network.
+The tests also compare the page's rules with a plain model that tries every path. They compare the findings, what's already broken, the callouts and the copied text, on generated hosts with up to three catch-alls. On hosts with right, wrong and idle renames, they compare the findings, the new readers and the renames that apply.
 
-What the lines of an export or of the renames mean, asking before a file replaces an export, searching, saving, Undo and everything that's drawn are only tested. The findings, including what's already broken, the callouts and the copied text are also compared with a plain model that tries every path, on generated hosts with up to three catch-alls. So are the findings, the new readers and the renames that apply, on hosts with right, wrong and idle renames. No test covers the message for a browser that refuses to copy, or ignoring the picture that comes with pasted spreadsheet cells.
+Two things have no test: the message for a browser that refuses to copy, and ignoring the picture that comes with pasted spreadsheet cells.
 
 ## The code
 
