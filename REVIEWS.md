@@ -44,3 +44,37 @@ I saw each of these. The first five follow from README.md's rules, but could hur
 4. **The open question in README.md still stands.** If all@ lists a leaver on both hosts and also drops bo@, it needs a decision, though it meets the ticket's three conditions. I'd keep that, since otherwise a lost reader wouldn't be drawn at first.
 5. **A rename makes old trouble need a decision, while its figure says that it's old.** Old: `ann@ mailbox left@ / left@ deleted`. New: `ann.lee@ mailbox left@ / ann@ alias ann.lee@ / left@ deleted`. With the rename `ann@ ann.lee@`, ann.lee@ is open, under "It was already bouncing on the old host." If ann@ and bo@ forward to each other instead, all three addresses are open, under "It was already looping on the old host."
 6. **Emptying both exports by hand disables Start over, but erases no decision.** What she accepted, with the customer's addresses, stays in the browser, and Start over can't erase it until she types something.
+
+## 2027-01-08, second review, at d888dc3
+
+The code is as it was for the review above, and its three bugs still stand. The notation is the same.
+
+### What I tried
+
+All of it was on the built page, in Chromium, in places that the review above left.
+
+- 1,400 generated pairs of hosts, some with renames or a move to another domain, and about 3,200 suggested fixes. A separate model checked each figure's lines, what each fix was said to mend or break, the order of the changes, and the download. On 600 pairs it checked the facts in each figure's sentence too. Only the first point for the owner, below, came of that.
+- Editing the boxes: Ctrl+Z, Tab, emoji in an unread line, and pasting a list into "Sends mail on to".
+- Double clicks, Back after another tab's changes, and a fresh export from another tab while **Fix…** is open.
+- Long addresses at a phone's width, 150 changes, 200 domains, 10,000 unread lines, and exports of 40,000 lines with one line for each member. No step took over 2.5 s.
+
+### Bug
+
+**Ctrl+Z after opening a file merges an earlier export into the file, which can hide a lost or a new reader.**
+
+- Input: every export begins `ann@ mailbox / bo@ mailbox`, and ends with a line break. Stay on Exports throughout.
+  1. Paste `pay@ group ann@ bo@` as the old host, and `pay@ group ann@` as the new.
+  2. Select all of the new export and paste it again, as she would with a fresh one.
+  3. On the new host, use **Open a file** with `pay@ group bo@`, and press **Replace**.
+  4. Press Ctrl+Z once, as she would if it was the wrong file.
+- Right answer: the box has either her earlier export or the file. With either, pay@ loses a reader, and the headline is "1 address would reach different people".
+- What it did: the box had the whole file, followed by the whole earlier export, and that was saved. No line was marked, and it still said "3 addresses". Findings said "3 addresses are unchanged". Dropping the file merges them too.
+- It can hide a new reader. Paste `pay@ group ann@` as the old host, and then paste it over itself. By mistake, open the new host's file there, with `pay@ group ann@ spy@else.test`. Press **Replace** and Ctrl+Z, and open that file as the new host. Her old export was back, but under the file's lines, and Findings said "Nobody would start receiving mail".
+- After **Start over** and **Erase**, Ctrl+Z likewise brought back an export that she had pasted over, and saved it again.
+
+### For the owner to decide
+
+I saw each of these. They follow from README.md's rules, but could hurt or mislead.
+
+1. **A suggested fix can silence a callout that's still true afterwards.** Old: `ann@ mailbox / pay@ group ann@`. New: `ann@ mailbox / g@p.test mailbox / pay@ group ann@ g@p.test`. At first g@p.test is called out. Try the suggestion "Remove g@p.test": pay@ is now bouncing, "Nobody would start receiving mail", and the copied text agrees. Paste the downloaded list as the new export: pay@ doesn't bounce, and g@p.test is called out as an outsider. This is the guest's domain again, but here the page foretells one thing for its own fixed list, and then finds another.
+2. **Making the changes from the top down can pass through a loop.** Old: `ann@ alias ann.lee@ / ann.lee@ mailbox`. New: `ann@ mailbox / ann.lee@ alias ann@`. Put both back as they were. The first change is "ann@x.test: Change from mailbox to alias. Send to ann.lee@x.test.", while ann.lee@ is still an alias for ann@. Until the second is made, they loop and she has no mailbox, so a host may refuse the first. README.md only promises to put created and brought-back addresses first.
