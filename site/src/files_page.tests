@@ -1,11 +1,8 @@
 // Opening a file over an export.
-import test_tabs { BrowserTab, css, open_tab }
+import test_tabs { open_tab }
+import ./page_steps { choose_file, drop_on }
 
 with test_tabs
-
-fn choose_file(tab: BrowserTab, host: Str, name: Str) {
-  tab.type(css("[aria-label='{host}'] input[type=file]"), name)
-}
 
 test "a file only replaces an export once she agrees" {
   tab = open_tab("/")
@@ -21,10 +18,6 @@ test "a file only replaces an export once she agrees" {
   expect tab.value("New host's export") == "b@x.test mailbox"
 }
 
-fn drop_file(tab: BrowserTab, host: Str, name: Str) {
-  tab.drop_files(css("[aria-label='{host}'] .drop-zone"), [name])
-}
-
 test "however a file arrives, it replaces nothing but a blank export unless she agrees" {
   set_time_limit(120s)
   (host, is_dropped) = (each("Old host", "New host"), each(false, true))
@@ -32,7 +25,7 @@ test "however a file arrives, it replaces nothing but a blank export unless she 
   tab = open_tab("/")
   tab.type("{host}'s export", typed)
   tab.add_file("fresh.txt", "text/plain", "b@x.test mailbox".bytes)
-  if is_dropped { drop_file(tab, host, "fresh.txt") } else { choose_file(tab, host, "fresh.txt") }
+  if is_dropped { drop_on(tab, host, ["fresh.txt"]) } else { choose_file(tab, host, "fresh.txt") }
   tab.press("escape")
   tab.reload()
   expect tab.value("{host}'s export") == if typed.is_blank() { "b@x.test mailbox" } else { typed }

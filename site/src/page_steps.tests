@@ -74,3 +74,37 @@ pub fn open_renamed(before: Str, after: Str, lines: Str = "ann@ ann.lee@") -> Br
 pub fn progress_of(tab: BrowserTab) -> Text { tab.texts(css(".progress")).join("") }
 
 pub fn instructions_in(tab: BrowserTab) -> List<Text> { tab.texts(css("td.instruction")) }
+
+// The titles of the three boxes on the Exports screen.
+pub const boxes: List<Text> = ["Old host", "New host", "Renames"]
+
+pub fn field_of(box: Str) -> Text { if box == "Renames" { box } else { "{box}'s export" } }
+
+pub fn texts_in_boxes(tab: BrowserTab) -> List<Text> { boxes.map(box => tab.value(field_of(box))) }
+
+// Spells out shorthand as a real export or file would have it, with a line break at the end.
+pub fn as_file(short: Str) -> Text { "{spell_out(short)}\n" }
+
+// Selects all that's in a box, and pastes in its place.
+pub fn paste_over(tab: BrowserTab, box: Str, text: Str) {
+  tab.press_in(field_of(box), "ctrl+a")
+  tab.paste(field_of(box), text)
+}
+
+pub fn choose_file(tab: BrowserTab, box: Str, name: Str) {
+  tab.type(css("[aria-label='{box}'] input[type=file]"), name)
+}
+
+pub fn drop_on(tab: BrowserTab, box: Str, names: [Str]) {
+  tab.drop_files(css("[aria-label='{box}'] .drop-zone"), names)
+}
+
+pub fn start_over(tab: BrowserTab) {
+  tab.click("Start over")
+  tab.click("Erase")
+}
+
+// All that the browser has saved for the page.
+pub fn saved_in(tab: BrowserTab) -> Text {
+  tab.stored_keys(:local).filter_map(key => tab.stored(:local, key)).join("\n")
+}

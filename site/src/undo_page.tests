@@ -1,0 +1,94 @@
+// Undo and redo by keyboard, in the three boxes.
+import test_tabs { BrowserTab, open_tab }
+import ./page_steps {
+  as_file, choose_file, drop_on, field_of, headline_of, open_sample, paste_over, saved_in,
+  start_over, texts_in_boxes,
+}
+
+with test_tabs
+
+fn paying(members: Str) -> Text { as_file("ann@ mailbox / bo@ mailbox / pay@ group {members}") }
+
+fn open_pasted() -> BrowserTab {
+  tab = open_tab("/")
+  paste_over(tab, "Old host", paying("ann@ bo@"))
+  paste_over(tab, "New host", paying("ann@"))
+  tab
+}
+
+fn open_file(tab: BrowserTab, box: Str, text: Str, is_dropped: Bool) {
+  is_blank = tab.value(field_of(box)).is_blank()
+  tab.add_file("fresh.txt", "text/plain", text.bytes)
+  if is_dropped { drop_on(tab, box, ["fresh.txt"]) } else { choose_file(tab, box, "fresh.txt") }
+  if not is_blank { tab.click("Replace") }
+}
+
+test "undo brings back exactly what a file replaced, and redo the file" {
+  set_time_limit(120s)
+  (box, earlier, file) = each(
+    ("Old host", paying("ann@ bo@"), paying("bo@")),
+    ("New host", paying("ann@"), paying("bo@")),
+    ("Renames", as_file("ann@ eve@"), as_file("bo@ cy@")),
+  )
+  tab = open_pasted()
+  for _ in 0..2 { paste_over(tab, box, earlier) }
+  pasted = texts_in_boxes(tab)
+  open_file(tab, box, file, each(false, true))
+  for key in ["ctrl+z", "ctrl+z", "ctrl+shift+z"] {
+    tab.press(key)
+    expect texts_in_boxes(tab) == pasted
+  }
+
+  tab.press("ctrl+shift+z")
+  expect tab.value(field_of(box)) == file
+  tab.press("ctrl+z")
+  tab.reload()
+  expect headline_of(tab) == "1 address would reach different people"
+  tab.click("Exports")
+  expect texts_in_boxes(tab) == pasted
+}
+
+test "undo brings back an export that she pasted over, but nothing after Start over" {
+  set_time_limit(120s)
+  tab = open_pasted()
+  paste_over(tab, "New host", paying("bo@"))
+  tab.press("ctrl+z")
+  expect texts_in_boxes(tab) == [paying("ann@ bo@"), paying("ann@"), ""]
+  paste_over(tab, "New host", paying("bo@"))
+  start_over(tab)
+  tab.press("ctrl+z")
+  expect texts_in_boxes(tab) == ["", "", ""] and not saved_in(tab).contains("x.test")
+  tab.reload()
+  expect texts_in_boxes(tab) == ["", "", ""]
+}
+
+test "redo brings back the whole of a paste over an export" {
+  tab = open_pasted()
+  paste_over(tab, "New host", paying("bo@"))
+  for key in ["ctrl+z", "ctrl+shift+z"] { tab.press(key) }
+  expect tab.value("New host's export") == paying("bo@")
+  for _ in 0..2 { tab.press("ctrl+z") }
+  expect texts_in_boxes(tab) == [paying("ann@ bo@"), "", ""]
+}
+
+test "undo doesn't bring back an export that she had emptied before Start over" {
+  set_time_limit(120s)
+  (tab, other) = (open_pasted(), open_tab("/"))
+  tab.press_in("New host's export", "ctrl+a")
+  tab.press("backspace")
+  start_over(each(tab, other))
+  tab.press_in("New host's export", "ctrl+z")
+  expect texts_in_boxes(tab) == ["", "", ""] and not saved_in(tab).contains("x.test")
+}
+
+test "Start over in another tab leaves nothing to redo" {
+  tab = open_sample()
+  tab.click("Accept hr@")
+  tab.click("Undo")
+  expect tab.is_enabled("Redo")
+  other = open_tab("/")
+  other.click("Start over")
+  other.click("Open the made-up pair")
+  tab.click("Findings")
+  expect tab.is_disabled("Redo")
+}
