@@ -1,7 +1,8 @@
 // Undo and redo by keyboard, in the three boxes.
+import random
 import test_tabs { BrowserTab, open_tab }
 import ./page_steps {
-  as_file, choose_file, drop_on, field_of, headline_of, open_sample, paste_over, saved_in,
+  as_file, boxes, choose_file, drop_on, field_of, headline_of, open_sample, paste_over, saved_in,
   start_over, texts_in_boxes,
 }
 
@@ -91,4 +92,71 @@ test "Start over in another tab leaves nothing to redo" {
   other.click("Open the made-up pair")
   tab.click("Findings")
   expect tab.is_disabled("Redo")
+}
+
+// Each way that a box's text can change without her editing it there.
+type Replacement = chosen_file | dropped_file | other_tab | erased | erased_in_other_tab
+
+fn edit_by_hand(tab: BrowserTab, box: Str, line: Str, edit rng: random.Rng) {
+  tab.focus(field_of(box))
+  match rng.below(4) {
+    0 => tab.press("z")
+    1 => tab.paste(field_of(box), line)
+    2 => paste_over(tab, box, line)
+    else => {
+      tab.press("ctrl+a")
+      tab.press("backspace")
+    }
+  }
+}
+
+test "whatever replaces her edits, undo and redo only give a box a text that it has held" {
+  set_time_limit(180s)
+  (replacement, seed) = (each(Replacement.all), each(1, 2))
+  var rng = random.new(10 * Int(replacement) + seed)
+  (tab, other) = (open_tab("/"), open_tab("/"))
+
+  // Each box and the texts that it has held since she last started over.
+  var held = Set.of(boxes.map(box => (box, Text(""))))
+  for round, box in boxes {
+    paste_over(tab, box, "# first {round}\n")
+    for turn in 0..3 {
+      for name in boxes { held.add((name, tab.value(field_of(name)))) }
+      edited = if rng.chance(0.7) { box } else { boxes[rng.below(boxes.size)] }
+      edit_by_hand(tab, edited, "# edit {round}.{turn}\n", edit rng)
+    }
+
+    for name in boxes { held.add((name, tab.value(field_of(name)))) }
+    fresh = "# fresh {round}\n"
+    match replacement {
+      :chosen_file | :dropped_file => open_file(tab, box, fresh, replacement == :dropped_file)
+      :other_tab => paste_over(other, box, fresh)
+      :erased | :erased_in_other_tab => {
+        // There has to be something to erase, even if she has emptied this box.
+        paste_over(tab, boxes[(round + 1) % boxes.size], fresh)
+        start_over(if replacement == :erased { tab } else { other })
+        held.clear()
+        expect texts_in_boxes(tab) == ["", "", ""]
+      }
+    }
+
+    for name in boxes { held.add((name, tab.value(field_of(name)))) }
+    if rng.chance(0.5) { tab.focus(field_of(boxes[rng.below(boxes.size)])) }
+    for _ in 0..8 {
+      tab.press(if rng.chance(0.65) { "ctrl+z" } else { "ctrl+shift+z" })
+      for name in boxes { expect held.has((name, tab.value(field_of(name)))) }
+    }
+  }
+}
+
+test "her own edits are undone and redone in order, from box to box" {
+  tab = open_pasted()
+  tab.press("ctrl+a")
+  tab.press("backspace")
+  tab.press("ctrl+z")
+  expect texts_in_boxes(tab) == [paying("ann@ bo@"), paying("ann@"), ""]
+  for _ in 0..2 { tab.press("ctrl+z") }
+  expect texts_in_boxes(tab) == ["", "", ""]
+  for _ in 0..2 { tab.press("ctrl+shift+z") }
+  expect texts_in_boxes(tab) == [paying("ann@ bo@"), paying("ann@"), ""]
 }
