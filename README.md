@@ -66,6 +66,7 @@ Every address that either host lists at a ticked domain, once the fixes are made
   - With none ticked, or if the ticks leave either export with no rows, nothing is compared, and the page says why.
   - Ticks outlast fresh exports, and are saved and erased with her other work. They don't alter what she pasted, and Undo doesn't change them. The download keeps an unticked domain's rows as they were pasted.
 - Opening or dropping a file onto an export, or onto Renames, asks first unless that box is blank. Cancel leaves it as it was.
+- Ctrl+Z and Ctrl+Shift+Z only ever give a box a whole text that it has held. A paste, a file or a run of typing is one step, and the three boxes share their steps until she leaves Exports. They never take back what another tab has put in a box, and bring back nothing after Start over, in any tab. The page keeps these steps itself, so the browser's menus can undo typing but can't redo it.
 - An acceptance is for one exact difference: its verdict, the readers gained and lost, the dead ends, and the addresses in all of its loops. If a fix or a fresh export makes it another, it's open again.
 - A chain with more than two hops on the way is drawn as its first hop and a count. More than five ends of one sort are drawn as four and a count. Point at a count, or tab to it, to see its hops or its first 30 addresses.
 
@@ -120,7 +121,7 @@ The brief leaves these open, and real hosts differ.
 The proofs hold for any exports. Four gaps apply to all of them, and are only tested:
 
 - **Reading.** The proofs begin once the exports and the renames have been read. What each pasted line means isn't proved.
-- **The page.** The proofs are about the rules. They don't show that the page gives those rules the right exports, ticks, renames and fixes, or that it draws their answers rightly. Nor do they cover searching, saving, Undo, or asking before a file replaces an export.
+- **The page.** The proofs are about the rules. They don't show that the page gives those rules the right exports, ticks, renames and fixes, or that it draws their answers rightly. Nor do they cover searching, saving, Undo, Ctrl+Z in the boxes, or asking before a file replaces an export.
 - **Several loops.** If mail loops, one real loop is proved to be found. That the addresses in its other loops are found, and no others, isn't proved. So "already broken", acceptances and the copied text are only proved for the loops that were found.
 - **Finishing.** Reading is proved always to finish without a crash. The rest is proved to be right whenever it finishes.
 
@@ -149,4 +150,4 @@ Two things have no test: the message for a browser that refuses to copy, and ign
 - `site/src/state/` has what the page remembers, and `site/src/views/` draws it.
 - The page tests are beside `site/src/app.stet`.
 
-It uses Stet's look, tabs, dialogs, toasts, tooltips, MultiSelect, uploads, icons, code_view and data_table. Two parts that might have fit are left out. `diff_view` compares lines, which is the comparison that this page replaces, and the changes are instructions for a person and not a patch. `tree_view` draws an outline that folds, and can't draw two trees of lines that grow from one address.
+It uses Stet's look, tabs, dialogs, toasts, tooltips, shortcuts, MultiSelect, uploads, icons, code_view, data_table and undo. Some parts that might have fit are left out. The boxes don't use `undo`, whose steps can't be extended by more typing, or changed when another tab edits a box. `diff_view` compares lines, which is the comparison that this page replaces, and the changes are instructions for a person and not a patch. `tree_view` draws an outline that folds, and can't draw two trees of lines that grow from one address.

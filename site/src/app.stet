@@ -4,6 +4,7 @@ import widgets/dialog
 import widgets/tabs
 import widgets/toasts
 import widgets/tooltips
+import ./state/box_history
 import ./state/browsing { Screen }
 import ./state/comparison
 import ./state/decisions
@@ -37,7 +38,7 @@ view Page() {
     [Int(Screen.findings), Int(Screen.changes)]
   }
 
-  <div id="sheet">
+  <div id="sheet" on.keydown={if browsing.screen == :exports { box_history.hear_key(event) }}>
     <header class="masthead">
       <p class="nameplate">"Where the Mail Lands"</p>
       <tabs.Tabs
@@ -69,7 +70,7 @@ view Page() {
     <main>
       <tabs.Panel id="screens">
         match browsing.screen {
-          :exports => <ExportsScreen/>
+          :exports => <ExportsScreen key={desk.work_number}/>
           :findings => <FindingsScreen/>
           :changes => <ChangesScreen/>
         }

@@ -78,7 +78,9 @@ pub fn instructions_in(tab: BrowserTab) -> List<Text> { tab.texts(css("td.instru
 // The titles of the three boxes on the Exports screen.
 pub const boxes: List<Text> = ["Old host", "New host", "Renames"]
 
-pub fn field_of(box: Str) -> Text { if box == "Renames" { box } else { "{box}'s export" } }
+pub fn field_of(box: Str) -> Text {
+  if box == "Renames" { box } else { "{box}'s export" }
+}
 
 pub fn texts_in_boxes(tab: BrowserTab) -> List<Text> { boxes.map(box => tab.value(field_of(box))) }
 

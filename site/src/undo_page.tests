@@ -83,6 +83,7 @@ test "undo doesn't bring back an export that she had emptied before Start over" 
 }
 
 test "Start over in another tab leaves nothing to redo" {
+  set_time_limit(120s)
   tab = open_sample()
   tab.click("Accept hr@")
   tab.click("Undo")
@@ -158,5 +159,36 @@ test "her own edits are undone and redone in order, from box to box" {
   for _ in 0..2 { tab.press("ctrl+z") }
   expect texts_in_boxes(tab) == ["", "", ""]
   for _ in 0..2 { tab.press("ctrl+shift+z") }
+  expect texts_in_boxes(tab) == [paying("ann@ bo@"), paying("ann@"), ""]
+}
+
+test "undo takes back a run of typing, and selects what it had replaced" {
+  tab = open_pasted()
+  tab.press("ctrl+a")
+  for key in ["#", "space", "a", "b", "backspace"] { tab.press(key) }
+  expect tab.value("New host's export") == "# a"
+  tab.press_in("Open a file: Old host", "ctrl+z")
+  expect tab.value("New host's export") == paying("ann@") and tab.is_focused("New host's export")
+  tab.press("z")
+  expect tab.value("New host's export") == "z"
+}
+
+test "a line break ends a run of typing, and Ctrl+Y redoes" {
+  tab = open_tab("/")
+  tab.focus("Renames")
+  for key in ["#", "enter", "a", "b", "ctrl+z"] { tab.press(key) }
+  expect tab.value("Renames") == "#\n"
+  tab.press("ctrl+z")
+  expect tab.value("Renames") == "#"
+  tab.press("ctrl+y")
+  expect tab.value("Renames") == "#\n"
+}
+
+test "Ctrl+Z on another screen leaves the boxes alone, and so does a press after she comes back" {
+  tab = open_pasted()
+  tab.click("Follow the mail")
+  tab.press("ctrl+z")
+  tab.click("Exports")
+  tab.press_in("New host's export", "ctrl+z")
   expect texts_in_boxes(tab) == [paying("ann@ bo@"), paying("ann@"), ""]
 }

@@ -8,7 +8,7 @@ import ./pasted
 var history = undo.History<Plan>.new(max_steps: 200)
 
 // Undo would erase what another tab has just decided.
-live store = storage.slot("plan", Plan(), on.outside_change: @history.clear())
+live store = storage.slot("plan", Plan(), on.outside_change: forget_steps())
 
 pub live current = @store.value
 pub live can_undo = @history.can_undo()
@@ -44,7 +44,9 @@ pub fn step_forward() {
   if @history.redo(edit next) { @store.set(next) }
 }
 
+pub fn forget_steps() { @history.clear() }
+
 pub fn clear() {
-  @history.clear()
+  forget_steps()
   @store.set(Plan())
 }

@@ -1,4 +1,5 @@
 // Starting a new piece of work.
+import storage
 import widgets/dialog
 import ../rules/plan { Plan }
 import ../rules/sample
@@ -7,6 +8,12 @@ import ./decisions
 import ./moving
 import ./pasted
 import ./renaming
+
+// Counts the pieces of work that she has begun. It's saved so that every tab hears of a new one,
+// and drops the undo steps that could bring the last one back.
+live begun = storage.slot("begun", 0, on.outside_change: decisions.forget_steps())
+
+pub live work_number = @begun.value
 
 live has_own_work = not (pasted.is_empty or pasted.is_sample)
   or decisions.current != Plan()
@@ -39,6 +46,7 @@ fn begin(old_text: Str, new_text: Str) {
   renaming.set("")
   pasted.set_old(old_text)
   pasted.set_new(new_text)
+  @begun.change(count => count += 1)
   browsing.show_differences()
   browsing.go_to(if moving.is_ready { :findings } else { :exports })
 }

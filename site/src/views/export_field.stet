@@ -1,13 +1,22 @@
 // One host's export, or the renames, with the lines that can't be read marked and explained.
+import browser
+import page
 import uploads
 import extra/code_view
 import widgets/dialog
 import widgets/toasts
+import ../rules/edits { Version }
 import ../rules/export { Export, Problem }
 import ../rules/words
+import ../state/box_history
 import ../state/renaming
 
 const problems_shown = 5
+
+// The browser's names for the edits that make up a run of typing.
+const typing_inputs: List<Text> = [
+  "insertText", "insertCompositionText", "deleteContentBackward", "deleteContentForward",
+]
 
 const export_example = """
   ann@example.com    mailbox
@@ -55,17 +64,49 @@ view PasteField(
 ) {
   // A CodeField edits a var, so two tasks keep this one in step with the saved text.
   var draft: Text = text
+  var id = page.uuid()
+
+  // What the next edit starts from.
+  var latest = Version { box: name, text }
+
+  // A CodeField makes the edits for Enter and Tab itself, with no beforeinput, so they end a run.
+  var is_typing = false
 
   task show_saved {
     restart on text
 
-    @draft = text
+    if @draft != text {
+      show(Version { box: name, text })
+      box_history.supersede(@latest)
+    }
   }
 
   task save_draft {
     restart on @draft
 
     if @draft != text { on.change(@draft) }
+  }
+
+  task show_restored {
+    loop {
+      await until box_history.restored?.box == name
+      if box_history.take_restored() is some(version) {
+        show(version)
+        select(@id, version)
+      }
+    }
+  }
+
+  fn show(version: Version) {
+    @draft = version.text
+    @latest = version
+  }
+
+  fn note_selection(selection: (Int, Int)?) { @latest.selection = selection else return }
+
+  fn record(edited: Version, is_typed: Bool) {
+    box_history.record(@latest, edited, is_typed)
+    show(edited)
   }
 
   action open(files: List<File>) {
@@ -79,7 +120,7 @@ view PasteField(
 
     if @draft.is_blank() or await may_replace(name) {
       // A browser does the same to the line endings of text that's pasted.
-      @draft = contents.replace("\r\n", "\n").replace("\r", "\n")
+      record(Version { box: name, text: contents.replace("\r\n", "\n").replace("\r", "\n") }, false)
     }
   }
 
@@ -99,15 +140,43 @@ view PasteField(
       </header>
       // Copied spreadsheet cells come with a picture, which the drop zone mustn't take as a file.
       <code_view.CodeField
+        id="box-{@id}"
         aria-label={name}
         placeholder={example}
         value={edit @draft}
         marks={marks(text, problems)}
         on.paste={event.stop_propagation()}
+        on.keydown={note_selection(event.selection)}
+        on.beforeinput={
+          // An input method selects the word that it's composing.
+          if not event.is_composing { note_selection(event.selection) }
+          @is_typing = typing_inputs.has(event.input_type)
+          box_history.hear_input(event)
+        }
+        on.input={
+          edited = Version { box: name, text: value, selection: event.selection else (0, 0) }
+          record(edited, replace(edit @is_typing, false))
+        }
       />
     </uploads.DropZone>
     if not problems.is_empty() { <Problems problems={problems}/> }
   </section>
+}
+
+action select(id: Str, version: Version) {
+  restart if running
+
+  await next_draw()
+  field = document.get_element_by_id("box-{id}")?.as<HTMLTextAreaElement>() else return
+  (start, end) = version.selection
+  field.set_selection_range(
+    version.text.first_bytes(start).utf16_size(),
+    version.text.first_bytes(end).utf16_size(),
+  )
+
+  // A field only scrolls to its selection as it takes the focus.
+  field.blur()
+  field.focus()
 }
 
 fn may_replace(name: Str) -> Bool {

@@ -2,6 +2,7 @@
 import ../rules/rows { Kind }
 import ../rules/sample
 import ../rules/words
+import ../state/box_history
 import ../state/browsing
 import ../state/comparison
 import ../state/desk
@@ -12,6 +13,9 @@ import ./export_field { ExportField, RenamesField }
 import ./route_figure { ColumnHeads, RouteFigure }
 
 pub view ExportsScreen() {
+  // The boxes begin with nothing to undo, each time that she comes here or starts over.
+  task forget_edits { box_history.clear() }
+
   <header class="opening">
     <h1>"The rows match. Does the mail?"</h1>
     <div>
