@@ -1,8 +1,10 @@
-// Opening a file over an export.
+// Opening files in the boxes.
 import test_tabs { open_tab }
-import ./page_steps { choose_file, drop_on }
+import ./page_steps { as_file, choose_file, counts_of, drop_on, new_readers_of, paste_over }
 
 with test_tabs
+
+const refusal = "Nothing was read. Open one file at a time, or paste them one after another."
 
 test "a file only replaces an export once she agrees" {
   tab = open_tab("/")
@@ -29,4 +31,19 @@ test "however a file arrives, it replaces nothing but a blank export unless she 
   tab.press("escape")
   tab.reload()
   expect tab.value("{host}'s export") == if typed.is_blank() { "b@x.test mailbox" } else { typed }
+}
+
+test "two files that are dropped together are refused, and can be pasted one after the other" {
+  set_time_limit(120s)
+  users = as_file("ann@ mailbox / bo@ mailbox")
+  groups = as_file("pay@ group ann@ spy@else.test")
+  tab = open_tab("/")
+  tab.add_file("users.csv", "text/csv", users.bytes)
+  tab.add_file("groups.csv", "text/csv", groups.bytes)
+  drop_on(tab, "New host", ["users.csv", "groups.csv"])
+  expect tab.value("New host's export") == "" and tab.is_visible(refusal)
+  paste_over(tab, "Old host", users + as_file("pay@ group ann@"))
+  for part in [users, groups] { tab.paste("New host's export", part) }
+  tab.click("Follow the mail")
+  expect counts_of(tab) == "0 0 1 0 2" and new_readers_of(tab) == ["spy@else.test"]
 }
