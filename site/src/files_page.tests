@@ -1,6 +1,9 @@
 // Opening files in the boxes.
 import test_tabs { open_tab }
-import ./page_steps { as_file, choose_file, counts_of, drop_on, new_readers_of, paste_over }
+import ./page_steps {
+  as_file, boxes, choose_file, counts_of, drop_on, field_of, new_readers_of, paste_over,
+  texts_in_boxes,
+}
 
 with test_tabs
 
@@ -46,4 +49,27 @@ test "two files that are dropped together are refused, and can be pasted one aft
   for part in [users, groups] { tab.paste("New host's export", part) }
   tab.click("Follow the mail")
   expect counts_of(tab) == "0 0 1 0 2" and new_readers_of(tab) == ["spy@else.test"]
+}
+
+test "whatever files arrive, a box reads all of them or says that it hasn't" {
+  set_time_limit(120s)
+  (box, typed) = (each(boxes), each("", "# her own"))
+  tab = open_tab("/")
+  tab.type(field_of(box), typed)
+  tab.add_file("a.txt", "text/plain", "# first".bytes)
+  tab.add_file("b.csv", "text/csv", "# second".bytes)
+  tab.add_file("empty.txt", "text/plain", "".bytes)
+  tab.add_file("picture.png", "image/png", [0x89, 0x50, 0xff])
+  before = texts_in_boxes(tab)
+  for names in ["a.txt b.csv", "picture.png a.txt", "b.csv empty.txt", "empty.txt b.csv a.txt"] {
+    expect not tab.is_visible(refusal)
+    drop_on(tab, box, names.words().list())
+    expect texts_in_boxes(tab) == before and not tab.is_visible("Replace")
+    expect tab.is_visible(refusal)
+    tab.reload()
+  }
+
+  drop_on(tab, box, ["b.csv"])
+  if not typed.is_empty() { tab.click("Replace") }
+  expect tab.value(field_of(box)) == "# second" and not tab.is_visible(refusal)
 }
