@@ -65,7 +65,8 @@ Every address that either host lists at a ticked domain, once the fixes are made
   - Where there are several domains, Findings and the copied text name those taken to be moving and those left out, with how many addresses the exports have at each.
   - With none ticked, or if the ticks leave either export with no rows, nothing is compared, and the page says why.
   - Ticks outlast fresh exports, and are saved and erased with her other work. They don't alter what she pasted, and Undo doesn't change them. The download keeps an unticked domain's rows as they were pasted.
-- Opening or dropping a file onto an export, or onto Renames, asks first unless that box is blank. Cancel leaves it as it was.
+- Opening, dropping or pasting a file onto an export, or onto Renames, asks first unless that box is blank. Cancel leaves it as it was.
+- A box takes one file at a time, since several could be parts of one export, or one from each host. If several arrive at once, none is read, and the page says so. For an export that's in several files, paste their text one after another.
 - Ctrl+Z and Ctrl+Shift+Z only ever give a box a whole text that it has held. A paste, a file or a run of typing is one step, and the three boxes share their steps until she leaves Exports. They never take back what another tab has put in a box, and bring back nothing after Start over, in any tab. The page keeps these steps itself, so the browser's menus can undo typing but can't redo it.
 - An acceptance is for one exact difference: its verdict, the readers gained and lost, the dead ends, and the addresses in all of its loops. If a fix or a fresh export makes it another, it's open again.
 - A chain with more than two hops on the way is drawn as its first hop and a count. More than five ends of one sort are drawn as four and a count. Point at a count, or tab to it, to see its hops or its first 30 addresses.
@@ -141,7 +142,7 @@ The proofs hold for any exports. Four gaps apply to all of them, and are only te
 
 The tests also compare the page's rules with a plain model that tries every path. They compare the findings, what's already broken, the callouts and the copied text, on generated hosts with up to three catch-alls. On hosts with right, wrong and idle renames, they compare the findings, the new readers and the renames that apply.
 
-Two things have no test: the message for a browser that refuses to copy, and ignoring the picture that comes with pasted spreadsheet cells.
+Three things have no page test: the message for a browser that refuses to copy, a paste that has files in it, and a file that arrives while another is being read. Telling pasted files from the picture that comes with spreadsheet cells is tested by itself.
 
 ## The code
 

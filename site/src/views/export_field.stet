@@ -5,6 +5,7 @@ import uploads
 import extra/code_view
 import widgets/dialog
 import widgets/toasts
+import ../rules/clipboard
 import ../rules/edits { Version }
 import ../rules/export { Export, Problem }
 import ../rules/words
@@ -110,7 +111,13 @@ view PasteField(
   }
 
   action open(files: List<File>) {
-    restart if running
+    queue if running
+
+    // They could be parts of one export, or one from each host.
+    if files.size > 1 {
+      toasts.show("Nothing was read. Open one file at a time, or paste them one after another.", kind: :error)
+      return
+    }
 
     file = files.first() else return
     contents = await Files.read_text(file) else {
@@ -138,14 +145,17 @@ view PasteField(
           "Open a file"
         </uploads.FileButton>
       </header>
-      // Copied spreadsheet cells come with a picture, which the drop zone mustn't take as a file.
       <code_view.CodeField
         id="box-{@id}"
         aria-label={name}
         placeholder={example}
         value={edit @draft}
         marks={marks(text, problems)}
-        on.paste={event.stop_propagation()}
+        on.paste={
+          // The drop zone takes pasted files, but mustn't take the picture that comes with cells.
+          content_types = event.files.map(file => Files.content_type(file))
+          if not clipboard.has_files(event.text, content_types) { event.stop_propagation() }
+        }
         on.keydown={note_selection(event.selection)}
         on.beforeinput={
           // An input method selects the word that it's composing.
