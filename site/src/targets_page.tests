@@ -74,3 +74,45 @@ test "she can still choose another address that contains what she typed" {
 
   expect_change(tab, "Send to joann@x.test.")
 }
+
+// Each name is part of another.
+type Name = a | ba | cba | dba
+
+type Ending = short | whole | capitals | spaced | longer_domain | outside
+
+test "Enter and Tab add the address that she typed and no other, whoever is listed or there" (
+  listed: List<Name>,
+  members: List<Name>,
+  name: Name,
+  ending: Ending,
+) {
+  set_time_limit(120s)
+  own = "{name.name}@x.test"
+  (typed, meant): (Text, Text) = match ending {
+    :short => ("{name.name}@", own)
+    :whole => (own, own)
+    :capitals => (own.upper_ascii(), own)
+    :spaced => (" {own} ", own)
+    :longer_domain => ("{own}.example", "{own}.example")
+    :outside => ("{name.name}@x.te", "{name.name}@x.te")
+  }
+
+  mailboxes = listed.map(other => "{other.name}@").join(" ")
+  present = members.map(member => "{member.name}@x.test")
+  var chips = List<List<Text>>()
+  tab = open_pay("{mailboxes} ann@ bo@", "bo@ {present.join(" ")}")
+  for key in ["tab", "enter"] {
+    tab.click("Close")
+    tab.click("Fix pay@")
+    tab.type(field, typed)
+    tab.press(key)
+    chips.push(chips_in(tab))
+  }
+
+  expect chips[0] == chips[1]
+  if present.has(meant) {
+    expect chips[1].size == Set.of(present).size + 1 and tab.is_disabled("Try this row")
+  } else {
+    expect_change(tab, "Send to {meant}.")
+  }
+}
