@@ -1,6 +1,7 @@
 // Typing addresses into "Sends mail on to".
 import test_tabs { BrowserTab, css }
 import ./page_steps { instructions_in, open_with }
+import ./rules/shorthand { spell_out }
 
 with test_tabs
 
@@ -75,32 +76,22 @@ test "she can still choose another address that contains what she typed" {
   expect_change(tab, "Send to joann@x.test.")
 }
 
-// Each name is part of another.
-type Name = a | ba | cba | dba
-
-type Ending = short | whole | capitals | spaced | longer_domain | outside
-
-test "Enter and Tab add the address that she typed and no other, whoever is listed or there" (
-  listed: List<Name>,
-  members: List<Name>,
-  name: Name,
-  ending: Ending,
-) {
+test "Enter and Tab add the address that she typed and no other, whoever is listed or there" {
   set_time_limit(120s)
-  own = "{name.name}@x.test"
-  (typed, meant): (Text, Text) = match ending {
-    :short => ("{name.name}@", own)
-    :whole => (own, own)
-    :capitals => (own.upper_ascii(), own)
-    :spaced => (" {own} ", own)
-    :longer_domain => ("{own}.example", "{own}.example")
-    :outside => ("{name.name}@x.te", "{name.name}@x.te")
-  }
 
-  mailboxes = listed.map(other => "{other.name}@").join(" ")
-  present = members.map(member => "{member.name}@x.test")
+  // Each name is part of the next.
+  mailboxes = each("a@ cba@ dcba@", "cba@ ba@ a@")
+  members = spell_out(each("bo@", "bo@ ba@", "bo@ cba@ a@"))
+  present = members.words().list().map(word => Text(word))
+  (typed, meant) = each(
+    ("ba@", "ba@x.test"),
+    ("ba@x.test", "ba@x.test"),
+    (" BA@X.test ", "ba@x.test"),
+    ("ba@x.test.example", "ba@x.test.example"),
+    ("ba@x.te", "ba@x.te"),
+  )
   var chips = List<List<Text>>()
-  tab = open_pay("{mailboxes} ann@ bo@", "bo@ {present.join(" ")}")
+  tab = open_pay("{mailboxes} ann@ bo@", members)
   for key in ["tab", "enter"] {
     tab.click("Close")
     tab.click("Fix pay@")
@@ -111,8 +102,10 @@ test "Enter and Tab add the address that she typed and no other, whoever is list
 
   expect chips[0] == chips[1]
   if present.has(meant) {
-    expect chips[1].size == Set.of(present).size + 1 and tab.is_disabled("Try this row")
+    expect chips[1] == present.sorted() and tab.is_disabled("Try this row")
   } else {
-    expect_change(tab, "Send to {meant}.")
+    tab.click("Try this row")
+    tab.click("Fix pay@")
+    expect chips_in(tab) == (present + [Text(meant)]).sorted()
   }
 }

@@ -36,6 +36,12 @@ pub fn Draft.check(self, hosts: Hosts) -> Check {
   }
 }
 
+// Keeps the first spelling of each address, as she typed it.
+pub fn without_repeats(targets: [Text], home: Str) -> List<Text> {
+  var seen = Set<Text>()
+  targets.filter(typed => seen.add(addresses.read_short(typed, home) else typed))
+}
+
 // The customer's addresses that this one's mail visits on either host, nearest first.
 pub fn editable_on(hosts: Hosts, found: Finding) -> List<Text> {
   found.stops().filter(stop => hosts.after.owns(stop))

@@ -1,7 +1,7 @@
 // A form for writing one row of the new host by hand.
 import widgets/combobox { MultiSelect, Option }
 import ../rules/addresses
-import ../rules/draft { Check, Draft }
+import ../rules/draft { Check, Draft, without_repeats }
 import ../rules/plan { Fix }
 import ../rules/rows { Kind }
 import ../state/comparison
@@ -58,15 +58,28 @@ view Targets(edit targets: List<Text>) {
       id="targets"
       allows_custom={true}
       chosen={@targets.map(option_for)}
-      options={known_targets(@search).first_items(most_targets_offered).map(option_for)}
+      options={options_for(@search.trim())}
       on.search={@search = value}
-      on.change={@targets = value.map(option => option.value)}
+      on.change={@targets = without_repeats(value.map(option => option.label), comparison.hosts.home)}
     />
   </div>
 }
 
+// Enter takes the first option, so once she has typed an @, that has to be just what she typed.
+fn options_for(typed: Str) -> List<Option> {
+  var options = known_targets(typed).first_items(most_targets_offered).map(option_for)
+  if typed.has('@') {
+    options.retain(option => option.label != typed)
+
+    // A MultiSelect hides an option whose value is already chosen, and Enter would take the next.
+    options.insert(0, Option { value: "", label: typed })
+  }
+
+  options
+}
+
 fn known_targets(search: Str) -> List<Text> {
-  typed = search.trim().lower_ascii()
+  typed = search.lower_ascii()
   comparison.hosts.after.rows.keys()
     .filter(address => address.contains(typed) and not addresses.is_catch_all(address))
 }
