@@ -123,3 +123,25 @@ test "adding a member by hand keeps the group's others" {
   tab.click("Changes 1")
   expect tab.texts(css("td.instruction")) == ["Send to wen@marlowe.example."]
 }
+
+// The addresses p000@ and on, in shorthand.
+fn staff(count: Int) -> List<Text> { List.filled_by(count, i => "p{i.zero_pad(3)}@") }
+
+test "the mailbox that's missing from the end of a large group can be created" {
+  set_time_limit(120s)
+  mailboxes = staff(120).map(address => "{address} mailbox").join(" / ")
+  before = "{mailboxes} / all@ group {staff(120).join(" ")}"
+  tab = open_with(before, "{before} zoe@")
+  tab.click("Fix all@")
+  for address in ["p119@x.test", "zoe@x.test"] {
+    tab.type("Row", address)
+    expect tab.value("Row") == address
+  }
+
+  tab.type("Kind", "mailbox")
+  tab.click("Try this row")
+  expect counts_of(tab) == "0 0 1 1 120"
+  expect tab.texts(css(".new-readers li")) == ["zoe@ Gets mail for all@ and zoe@."]
+  tab.click("Changes 1")
+  expect tab.texts(css("td.instruction")) == ["Create this mailbox."]
+}
