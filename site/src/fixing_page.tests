@@ -4,6 +4,7 @@ import ./page_steps {
   try_suggestion,
 }
 import ./rules/sample
+import ./rules/shorthand { shorten }
 
 with test_tabs
 
@@ -144,4 +145,20 @@ test "the mailbox that's missing from the end of a large group can be created" {
   expect tab.texts(css(".new-readers li")) == ["zoe@ Gets mail for all@ and zoe@."]
   tab.click("Changes 1")
   expect tab.texts(css("td.instruction")) == ["Create this mailbox."]
+}
+
+test "Row offers each of the customer's addresses on the way, and no others, however many" {
+  set_time_limit(120s)
+  people = staff(each(1, 150, 1100))
+  chain = List.filled_by(people.size - 1, i => "{people[i]} alias {people[i + 1]} / ").join("")
+  long = each(
+    "all@ group {people.join(" ")} out@else.test",
+    "all@ alias p000@ / {chain}{people[people.size - 1]} forward out@else.test",
+  )
+  short = "all@ mailbox / elsewhere@ mailbox"
+  (before, after) = each((long, short), (short, long))
+  tab = open_with(before, after)
+  tab.click("Fix all@")
+  offered = tab.texts(css("select:has([value='all@x.test']) option"))
+  expect shorten(offered.sorted()) == "all@ {people.sorted().join(" ")}"
 }
