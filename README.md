@@ -58,6 +58,7 @@ Every address that either host lists at a ticked domain, once the fixes are made
   - Findings counts the fixes that are set aside. Changes and the copied text list them, with what each asked for and what the export now has. **Try again** tries one on the present row, and **Take back** drops it. Both can be undone.
   - A fix for a domain that neither export has is taken to be another customer's. It's kept, but does nothing and isn't listed.
   - Pasting never erases a fix, so pasting the earlier export makes it apply again.
+- A hand-written row can be for any of the customer's addresses that the mail visits on either host, however many there are.
 - In a hand-written row, once she has typed an @, what she typed is the first option, so Enter adds just what Tab does. An address that's already there isn't added again, however it's spelled. With no @, Enter takes the first listed address that has her text in it.
 - If a fix would leave an address that neither host lists, and a catch-all would take its mail, it says "Leaves careers@ to the catch-all" in place of any verdict, including that it mends it.
 - The changes can be made from the top down. One that creates an address, or brings back a deleted one, comes before any that starts sending straight to it. Those that need each other in a circle are in any order. Removals of rows come last. The copied text has the same order, and so do the changed rows in the download.

@@ -158,6 +158,7 @@ test "Row offers each of the customer's addresses on the way, and no others, how
   short = "all@ mailbox / elsewhere@ mailbox"
   (before, after) = each((long, short), (short, long))
   tab = open_with(before, after)
+  tab.type("Find an address or a reader", "all@")
   tab.click("Fix all@")
   offered = tab.texts(css("select:has([value='all@x.test']) option"))
   expect shorten(offered.sorted()) == "all@ {people.sorted().join(" ")}"

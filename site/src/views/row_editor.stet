@@ -7,8 +7,6 @@ import ../rules/rows { Kind }
 import ../state/comparison
 import ./effect_note { EffectNote }
 
-const most_rows_offered = 100
-
 // A longer list would cover the drawing.
 const most_targets_offered = 6
 
@@ -18,9 +16,7 @@ pub view RowEditor(choices: [Text], edit draft: Draft, check: Check, on.fix: Fix
       <label>
         "Row"
         <select value={@draft.address} on.change={@draft = Draft(comparison.hosts, value)}>
-          for address in choices.first_items(most_rows_offered) {
-            <option value={address}>{address}</option>
-          }
+          for address in choices { <option value={address}>{address}</option> }
         </select>
       </label>
       <label>
