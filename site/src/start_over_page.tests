@@ -1,5 +1,5 @@
 // Start over, once the exports have been emptied by hand.
-import test_tabs { BrowserTab, open_tab }
+import test_tabs { BrowserTab, open_blank_tab, open_tab }
 import ./page_steps {
   as_file, counts_of, open_with, paste_over, progress_of, saved_in, start_over, try_suggestion,
 }
@@ -65,4 +65,43 @@ test "so can an acceptance" {
   paste_exports(tab, old_pay, new_pay)
   tab.click("Follow the mail")
   expect progress_of(tab) == "1 difference needs a decision."
+}
+
+// What the page saves under each key, once she has used all that it offers.
+fn saved_by_an_evening() -> List<(Text, Text)> {
+  guest = "g@p.x.test mailbox"
+  tab = open_with("{old_pay} / {guest}", "{new_pay} / {guest} / cy@ mailbox")
+  try_suggestion(tab, "pay@", "Put pay@ back as it was")
+  tab.click("Accept cy@")
+  tab.click("Exports")
+  tab.click("p.x.test is moving")
+  paste_over(tab, "Renames", as_file("ann@ eve@"))
+  tab.stored_keys(:local).filter_map(key => (key, try tab.stored(:local, key)))
+}
+
+// Another version of the page may have saved something that this one can't read, or not all of.
+type Form = as_saved | unreadable | with_unknown_field | unread_copy | replaced_copy
+
+test "whatever is saved, even by itself, Start over asks and then erases all of it" {
+  set_time_limit(120s)
+  form = each(Form.all)
+  saved = saved_by_an_evening()
+  expect saved.size >= 4
+  for (key, text) in saved {
+    tab = open_blank_tab(browser: key)
+    match form {
+      :as_saved => tab.store(:local, key, text)
+      :unreadable => tab.store(:local, key, "[{text}]")
+      :with_unknown_field => tab.store(:local, key, `{"later": "x.test", ` + text[1..])
+      :unread_copy => tab.store(:local, "{key}.unread", text)
+      :replaced_copy => tab.store(:local, "{key}.replaced", text)
+    }
+
+    tab.visit("/")
+    tab.click("Start over")
+    expect saved_in(tab).contains("x.test")
+    tab.click("Erase")
+    expect not saved_in(tab).contains("x.test") and tab.is_disabled("Start over")
+    tab.close()
+  }
 }
