@@ -6,7 +6,7 @@ A web page for the evening before a customer's email moves. It takes the address
 2. **Findings.** Read the headline, and see who would start receiving mail. Each address that differs has lines running left to its old readers and right to its new ones. **Fix…** suggests fixes and says what each would mend or break, or lets you write a row. **Accept** marks a difference as intended. Addresses that were already broken before the move need neither. Press a count to see just those addresses, or search for any address or reader.
 3. **Changes.** Copy out what remains to be done. When you paste a fresh export, the changes that it already has drop off the list, and a fix whose row has changed in another way is set aside.
 
-There's no server. Your work is kept in the browser until you press **Start over**.
+There's no server. Your work is kept in the browser until you press **Start over**, which erases all of it, even if you've emptied the exports by hand or another version of the page saved it.
 
 The page is written in Stet, whose pages are experimental. It has only been tried in Chromium.
 
@@ -140,7 +140,7 @@ The proofs hold for any exports. Four gaps apply to all of them, and are only te
 | Fixes | A fix changes only its own row, in a copy of the new host. At the customer's domains, it applies exactly while the export has the row that it was tried on. If it neither applies nor is done, it's listed as set aside, with what it asked for and what's there. Trying a fix or taking it back leaves other addresses' fixes, and what she accepted, alone. The list of changes has exactly the rows that differ, once each, with removals last. No suggestion removes or closes a renamed mailbox, or makes its old address a mailbox again. | The rest of the changes' order, and each one's instruction. Which fixes are suggested, hand-written ones, and what a fix is said to mend or break. The downloaded list. |
 | Accepting | An acceptance holds exactly while the difference stays the same, and its address is neither expected nor already broken. Accepting or reopening an address changes no other acceptance, and no fix. An address that gains or loses a reader is open until it's accepted, unless it's expected. | Which other differences are open, and "Accept all". |
 | The copied text | A difference's line names every reader gained or lost, every dead end and the addresses in its loops. A new reader's line names every address in their callout. | That each of those lines is in the text, in the right section, with the right words and nothing extra. The changes to make, and the other sections. |
-| Her work | Start over and the made-up pair erase her work only if she has none of her own, or has just agreed. This relies on Stet's experimental model of a page. Only those two and the Exports screen use the functions that save the exports. The page's code doesn't use the network. | What counts as her own work. |
+| Her work | Start over and the made-up pair erase her work only if she has none of her own, or has just agreed. This relies on Stet's experimental model of a page. Only those two and the Exports screen use the functions that save the exports. The page's code doesn't use the network. | What counts as her own work, that Start over is enabled whenever any is saved, and that it erases all of it. |
 
 The tests also compare the page's rules with a plain model that tries every path. They compare the findings, what's already broken, the callouts and the copied text, on generated hosts with up to three catch-alls. On hosts with right, wrong and idle renames, they compare the findings, the new readers and the renames that apply.
 

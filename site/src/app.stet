@@ -60,7 +60,7 @@ view Page() {
         if browsing.screen != :exports { <UndoButtons/> }
         <button
           class="ghost small"
-          disabled={pasted.is_empty and renaming.text.is_blank()}
+          disabled={not desk.can_start_over}
           on.click={desk.start_over()}
         >
           "Start over"

@@ -1,7 +1,8 @@
 // Start over, once the exports have been emptied by hand.
 import test_tabs { BrowserTab, open_blank_tab, open_tab }
 import ./page_steps {
-  as_file, counts_of, open_with, paste_over, progress_of, saved_in, start_over, try_suggestion,
+  as_file, counts_of, open_with, paste_over, progress_of, saved_in, start_over, texts_in_boxes,
+  try_suggestion,
 }
 
 with test_tabs
@@ -103,5 +104,18 @@ test "whatever is saved, even by itself, Start over asks and then erases all of 
     tab.click("Erase")
     expect not saved_in(tab).contains("x.test") and tab.is_disabled("Start over")
     tab.close()
+  }
+}
+
+test "Start over leaves nothing to undo, even when the browser can't save" {
+  set_time_limit(120s)
+  tab = open_tab("/")
+  tab.set_storage_full(true)
+  for _ in 0..2 {
+    paste_exports(tab, old_pay, new_pay)
+    paste_over(tab, "New host", as_file(old_pay))
+    start_over(tab)
+    tab.press("ctrl+z")
+    expect texts_in_boxes(tab) == ["", "", ""] and tab.is_disabled("Start over")
   }
 }

@@ -10,6 +10,7 @@ var history = undo.History<Plan>.new(max_steps: 200)
 // Undo would erase what another tab has just decided.
 live store = storage.slot("plan", Plan(), on.outside_change: forget_steps())
 
+pub live is_unreadable = @store.is_unreadable
 pub live current = @store.value
 pub live can_undo = @history.can_undo()
 pub live can_redo = @history.can_redo()

@@ -11,6 +11,7 @@ Ticks is Json
 
 live store = storage.slot("ticks", Ticks {})
 
+pub live is_unreadable = @store.is_unreadable
 pub live unticked = @store.value.unticked
 pub live all_domains = domains.all(pasted.old_export.rows, pasted.new_export.rows, @unticked)
 

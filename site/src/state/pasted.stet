@@ -9,6 +9,7 @@ Pasted is Json
 
 live store = storage.slot("exports", Pasted {})
 
+pub live is_unreadable = @store.is_unreadable
 pub live old_text = @store.value.old_text
 pub live new_text = @store.value.new_text
 pub live old_export = export.read(@old_text)

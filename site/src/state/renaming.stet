@@ -8,6 +8,7 @@ Typed is Json
 
 live store = storage.slot("renames", Typed {})
 
+pub live is_unreadable = @store.is_unreadable
 pub live text = @store.value.text
 pub live list = renames.read(@text)
 
