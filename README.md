@@ -15,10 +15,6 @@ The page is written in Stet, whose pages are experimental. It has only been trie
     stet prove          # proves the claims
     stet release        # writes the site to site/dist
 
-## An open question
-
-**Should an address that was already broken need a decision if it also gains or loses a reader?** For now it does. The ticket that defined "already broken" looks only at dead ends and loops. By its words alone, a group that still lists a leaver could drop half its members, or gain an outsider, and need no decision. That would break the older rule that mail which gains or loses a reader is open until it's accepted, and the ticket doesn't name that rule. So such an address isn't taken to be already broken.
-
 ## The paste format
 
     ann@example.com    mailbox
@@ -62,6 +58,7 @@ Every address that either host lists at a ticked domain, once the fixes are made
 - In a hand-written row, once she has typed an @, what she typed is the first option, so Enter adds just what Tab does. An address that's already there isn't added again, however it's spelled. With no @, Enter takes the first listed address that has her text in it.
 - If a fix would leave an address that neither host lists, and a catch-all would take its mail, it says "Leaves careers@ to the catch-all" in place of any verdict, including that it mends it.
 - The changes can be made from the top down. One that creates an address, or brings back a deleted one, comes before any that starts sending straight to it. Those that need each other in a circle are in any order. Removals of rows come last. The copied text has the same order, and so do the changed rows in the download.
+  - **Swapping a mailbox with its alias can loop between the two changes.** If the mailbox is made an alias first, each sends mail to the other until the second change is made.
 - Each domain with a row in either export begins ticked as moving. An unticked domain's rows and fixes are left out on both hosts, so its addresses are outside inboxes, and none is counted. The findings are those that deleting its rows from both exports would give.
   - **A guest's domain misleads until she unticks it.** A new forward there shows as a bounce and not as a new reader, and a dropped one can count as unchanged. The same goes for a domain that's staying behind.
   - Where there are several domains, Findings and the copied text name those taken to be moving and those left out, with how many addresses the exports have at each.
@@ -86,6 +83,7 @@ So a bouncing or looping address with a new dead end, a new address in its loops
 
 - An already broken address keeps its verdict and its count, in the headline too. It needs no decision, and isn't among the differences drawn at first. Pressing its count, or searching, still draws it, marked "Already broken".
 - It's neither open nor accepted, and "Accept all" skips it. An earlier acceptance counts again once it's no longer already broken.
+- **An address is taken to be already broken even if only the old host accepts its plus address.** With `pay@ alias ann+pay@` on both hosts, the page sees a bounce on both, though it may be the move that breaks it.
 - Being already broken makes no difference to which fixes are suggested, or to what they're said to do.
 - If there are any, a line under the headline counts them. Pressing it shows just those, and turns off "Only undecided". The copied text then has them in their own section, with each dead end and loop, and in no other list of differences.
 
