@@ -58,11 +58,7 @@ view Page() {
       </tabs.Tabs>
       <div class="tools">
         if browsing.screen != :exports { <UndoButtons/> }
-        <button
-          class="ghost small"
-          disabled={not desk.can_start_over}
-          on.click={desk.start_over()}
-        >
+        <button class="ghost small" disabled={not desk.can_start_over} on.click={desk.start_over()}>
           "Start over"
         </button>
       </div>

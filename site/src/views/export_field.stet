@@ -115,7 +115,10 @@ view PasteField(
 
     // They could be parts of one export, or one from each host.
     if files.size > 1 {
-      toasts.show("Nothing was read. Open one file at a time, or paste them one after another.", kind: :error)
+      toasts.show(
+        "Nothing was read. Open one file at a time, or paste them one after another.",
+        kind: :error,
+      )
       return
     }
 

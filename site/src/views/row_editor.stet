@@ -56,7 +56,9 @@ view Targets(edit targets: List<Text>) {
       chosen={@targets.map(option_for)}
       options={options_for(@search.trim())}
       on.search={@search = value}
-      on.change={@targets = without_repeats(value.map(option => option.label), comparison.hosts.home)}
+      on.change={
+        @targets = without_repeats(value.map(option => option.label), comparison.hosts.home)
+      }
     />
   </div>
 }
