@@ -4,6 +4,12 @@ import test_tabs { BrowserTab, css, open_blank_tab }
 import ./rules/sample
 import ./rules/shorthand { spell_out }
 
+// An office where Ann's mailbox is renamed, all@ was already broken and an outsider joins two groups.
+const staff = "bo@ mailbox / left@ deleted / all@ group bo@ left@"
+pub const old_office = "ann@ mailbox / {staff} / pay@ group ann@ / hr@ group bo@"
+const leaks = "pay@ group ann@ spy@out.test / hr@ group bo@ spy@out.test"
+pub const new_office = "ann.lee@ mailbox / ann@ alias ann.lee@ / {staff} / {leaks}"
+
 // Opens the page at its findings, with two exports that are written in shorthand.
 pub fn open_with(before: Str, after: Str) -> BrowserTab {
   open_saved(spell_out(before), spell_out(after))

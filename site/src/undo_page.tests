@@ -2,8 +2,8 @@
 import random
 import test_tabs { BrowserTab, open_tab }
 import ./page_steps {
-  as_file, boxes, choose_file, drop_on, field_of, headline_of, open_sample, paste_over, saved_in,
-  start_over, texts_in_boxes,
+  as_file, boxes, choose_file, drop_on, field_of, headline_of, new_office, old_office, open_sample,
+  paste_over, saved_in, start_over, texts_in_boxes,
 }
 
 with test_tabs
@@ -191,4 +191,50 @@ test "Ctrl+Z on another screen leaves the boxes alone, and so does a press after
   tab.click("Exports")
   tab.press_in("New host's export", "ctrl+z")
   expect texts_in_boxes(tab) == [paying("ann@ bo@"), paying("ann@"), ""]
+}
+
+test "the unread lines and the caret follow an undo and a redo" {
+  set_time_limit(120s)
+  message = "Line 7: “zoë” isn't a whole address."
+  tab = open_tab("/")
+  for box in ["Old host", "New host"] { paste_over(tab, box, as_file(old_office)) }
+  tab.paste("New host's export", "zoë\n")
+  expect tab.is_visible(message) and tab.is_disabled("Follow the mail")
+  tab.press("ctrl+z")
+  expect not tab.is_visible(message) and tab.is_enabled("Follow the mail")
+  tab.press("ctrl+shift+z")
+  expect tab.is_visible(message) and tab.is_disabled("Follow the mail")
+  tab.press("z")
+  expect tab.value("New host's export") == "{as_file(old_office)}zoë\nz"
+}
+
+test "undo keeps what another tab has put in a box, and the next press goes on to the box before" {
+  set_time_limit(120s)
+  (ours, theirs) = (as_file(old_office), as_file(new_office))
+  tab = open_tab("/")
+  for box in ["Old host", "New host"] { paste_over(tab, box, ours) }
+  other = open_tab("/")
+  other.click("Exports")
+  paste_over(other, "New host", theirs)
+  tab.press_in("New host's export", "ctrl+z")
+  for either in [tab, other] { expect texts_in_boxes(either) == [ours, theirs, ""] }
+  tab.press("ctrl+z")
+  for either in [tab, other] { expect texts_in_boxes(either) == ["", theirs, ""] }
+}
+
+test "an indent is saved, and is a step of its own" {
+  set_time_limit(120s)
+  (tab, other) = (open_tab("/"), open_tab("/"))
+  tab.focus("Renames")
+  for (key, text) in [
+    ("#", "#"),
+    ("enter", "#\n"),
+    ("tab", "#\n  "),
+    ("shift+tab", "#\n"),
+    ("ctrl+z", "#\n  "),
+    ("ctrl+z", "#\n"),
+  ] {
+    tab.press(key)
+    expect tab.value("Renames") == text and other.value("Renames") == text
+  }
 }
