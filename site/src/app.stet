@@ -4,7 +4,7 @@ import widgets/dialog
 import widgets/tabs
 import widgets/toasts
 import widgets/tooltips
-import ./state/box_history
+import ./rules/edits
 import ./state/browsing { Screen }
 import ./state/comparison
 import ./state/decisions
@@ -12,21 +12,44 @@ import ./state/desk
 import ./state/moving
 import ./state/pasted
 import ./state/renaming
+import ./views/box_editor { hear_undo_key }
 import ./views/changes_screen { ChangesScreen }
-import ./views/export_field { RenamesField }
 import ./views/exports_screen { ExportsScreen }
 import ./views/findings_screen { FindingsScreen }
+import ./views/paste_box
 
-// No fix, tick, acceptance or undo can alter the pasted exports. Only their own screen and starting
-// over do.
-claim never uses pasted.set_old except [ExportsScreen, desk.start_over, desk.open_sample]
-claim never uses pasted.set_new except [ExportsScreen, desk.start_over, desk.open_sample]
+// No fix, tick, acceptance or Undo button can alter the pasted exports. Only starting over and
+// their own screen do, and the keys that undo in its boxes are heard on no other.
+claim never uses pasted.set_old except [
+  ExportsScreen,
+  hear_undo_key,
+  desk.start_over,
+  desk.open_sample,
+]
+
+claim never uses pasted.set_new except [
+  ExportsScreen,
+  hear_undo_key,
+  desk.start_over,
+  desk.open_sample,
+]
+
+claim before hear_undo_key(_) { browsing.screen == :exports }
+
+// Only a step of their own box alters the renames, unless she starts over.
+claim never uses renaming.set except [paste_box.PasteBox, hear_undo_key, desk.begin]
+
+claim before renaming.set(_) {
+  desk.may_discard returned true
+    or any edits.Edits.record(after: version) returned _ { version.box == :renames }
+    or any edits.Edits.undo returned some(version) { version.box == :renames }
+    or any edits.Edits.redo returned some(version) { version.box == :renames }
+}
 
 // No handler can erase her work without going through the check that asks her first.
 claim before desk.begin(_, _) { desk.may_discard returned true }
 claim never uses decisions.clear except [desk.begin]
 claim never uses moving.clear except [desk.begin]
-claim never uses renaming.set except [RenamesField, desk.begin]
 
 // A customer's addresses never leave the browser.
 claim never uses network
@@ -38,7 +61,7 @@ view Page() {
     [Int(Screen.findings), Int(Screen.changes)]
   }
 
-  <div id="sheet" on.keydown={if browsing.screen == :exports { box_history.hear_key(event) }}>
+  <div id="sheet" on.keydown={if browsing.screen == :exports { hear_undo_key(event) }}>
     <header class="masthead">
       <p class="nameplate">"Where the Mail Lands"</p>
       <tabs.Tabs

@@ -4,7 +4,8 @@ import test_tabs { BrowserTab, css, open_blank_tab }
 import ./rules/sample
 import ./rules/shorthand { spell_out }
 
-// An office where Ann's mailbox is renamed, all@ was already broken and an outsider joins two groups.
+// An office where Ann's mailbox is renamed, all@ was already broken and an outsider joins two
+// groups.
 const staff = "bo@ mailbox / left@ deleted / all@ group bo@ left@"
 pub const old_office = "ann@ mailbox / {staff} / pay@ group ann@ / hr@ group bo@"
 const leaks = "pay@ group ann@ spy@out.test / hr@ group bo@ spy@out.test"

@@ -1,18 +1,17 @@
-type Box = old_host | new_host
 type Move = change(box: Box, text: Text) | undo | redo
 
 test "undo and redo go back and forth through the texts that the boxes had" (moves: List<Move>) {
-  var edits = Edits(), texts = Map.of(Box.all, box => (Text(box.name), Text("")))
-  var earlier = List<Map<Text, Text>>(), later = List<Map<Text, Text>>()
+  var edits = Edits(), texts = Map.of(Box.all, box => (box, Text("")))
+  var earlier = List<Map<Box, Text>>(), later = List<Map<Box, Text>>()
   for move in moves {
     var expected = copy texts
     restored = match move {
       :change(box, text) => {
-        before = Version { box: box.name, text: texts[box.name] }
+        before = Version { box, text: texts[box] }
         edits.record(before, Version { ..before, text }, false)
         earlier.push(texts)
         later.clear()
-        texts[box.name] = text
+        texts[box] = text
         continue
       }
       :undo => {
@@ -27,10 +26,11 @@ test "undo and redo go back and forth through the texts that the boxes had" (mov
 
     if restored is some(version) { texts[version.box] = version.text }
     expect texts == expected
+    for box, text in texts { expect (edits.text_left_in(box) else text) == text }
   }
 }
 
-fn with_caret(text: Str, caret: Int, box: Str = "old") -> Version {
+fn with_caret(text: Str, caret: Int, box: Box = :old_host) -> Version {
   Version { box, text, selection: (caret, caret) }
 }
 
@@ -51,12 +51,13 @@ test "typing is one step until she moves, pastes or undoes" {
 test "undo and redo keep what another tab has put in a box, and still work in the others" {
   var edits = Edits()
   edits.record(with_caret("", 0), with_caret("a", 1), false)
-  edits.record(with_caret("", 0, box: "new"), with_caret("b", 1, box: "new"), false)
-  edits.record(with_caret("b", 1, box: "new"), with_caret("c", 1, box: "new"), false)
+  edits.record(with_caret("", 0, box: :new_host), with_caret("b", 1, box: :new_host), false)
+  edits.record(with_caret("b", 1, box: :new_host), with_caret("c", 1, box: :new_host), false)
   _ = edits.undo()
-  theirs = Version { box: "new", text: "theirs" }
+  theirs = Version { box: :new_host, text: "theirs" }
+  expect edits.text_left_in(:new_host) == "b" and edits.text_left_in(:renames) is none
   edits.supersede(theirs)
   expect edits.redo() == theirs
   for _ in 0..2 { expect edits.undo() == theirs }
-  expect edits.undo() == with_caret("", 0)
+  expect edits.undo() == with_caret("", 0) and edits.text_left_in(:old_host) == ""
 }

@@ -2,19 +2,19 @@
 import ../rules/rows { Kind }
 import ../rules/sample
 import ../rules/words
-import ../state/box_history
+import ../state/boxes
 import ../state/browsing
 import ../state/comparison
 import ../state/desk
 import ../state/moving
 import ../state/pasted
 import ./domain_ticks { DomainTicks }
-import ./export_field { ExportField, RenamesField }
+import ./paste_box { ExportBox, RenamesBox }
 import ./route_figure { ColumnHeads, RouteFigure }
 
 pub view ExportsScreen() {
   // The boxes begin with nothing to undo, each time that she comes here or starts over.
-  task forget_edits { box_history.clear() }
+  task forget_edits { boxes.forget_steps() }
 
   <header class="opening">
     <h1>"The rows match. Does the mail?"</h1>
@@ -34,21 +34,11 @@ pub view ExportsScreen() {
     <RouteFigure figure={sample.showpiece()}/>
   </section>
   <div class="pair">
-    <ExportField
-      title="Old host"
-      text={pasted.old_text}
-      found={pasted.old_export}
-      on.change={pasted.set_old(value)}
-    />
-    <ExportField
-      title="New host"
-      text={pasted.new_text}
-      found={pasted.new_export}
-      on.change={pasted.set_new(value)}
-    />
+    <ExportBox box={:old_host} found={pasted.old_export}/>
+    <ExportBox box={:new_host} found={pasted.new_export}/>
   </div>
   <div class="renames">
-    <RenamesField/>
+    <RenamesBox/>
     <div class="about muted">
       <p>
         "If a mailbox has a new address, write the old one and then the new, and they count as one "
