@@ -41,6 +41,8 @@ pub fn lines_of(tab: BrowserTab, name: Str, side: Str) -> List<Text> {
   tab.texts(css(".figure[aria-label='{name}'] .{side} li"))
 }
 
+pub const search_box = "Find an address or a reader"
+
 pub fn drawn_in(tab: BrowserTab) -> Text { tab.texts(css("#addresses h3")).join(" ") }
 
 pub fn try_suggestion(tab: BrowserTab, name: Str, title: Str) {
