@@ -5,37 +5,26 @@ import ./finding { Finding, Verdict }
 import ./hosts { Hosts }
 import ./report { Report }
 
-// With nothing chosen, it's the differences that need a decision that are shown, accepted or not.
-pub data Query {
-  verdict: Verdict? = none,
-  search: Text = "",
-  new_reader: Text? = none,
-  is_for_expected: Bool = false,
-  is_for_already_broken: Bool = false,
+// What she has asked to see. `differences` are those that need a decision, accepted or not.
+pub type Query =
+  | differences
+  | verdict(Verdict)
+  | search(Text)
+  | new_reader(Text)
+  | expected
+  | already_broken
+
+// What the search box has. Any other choice empties it.
+pub fn Query.typed(self) -> Str {
+  if self is :search(text) { text } else { "" }
 }
 
 pub fn matching(hosts: Hosts, report: Report, query: Query) -> List<Text> {
-  claim if query.new_reader is some(reader) {
-    every address: Text {
-      result.has(address)
-        == (report.findings.get(address) is some(found) and found.gained.has(reader))
-    }
+  claim every address: Text {
+    result.has(address) == (report.findings.get(address) is some(found) and asks_for(query, found))
   }
 
-  claim if query.is_for_expected and query.new_reader is none {
-    every address: Text {
-      result.has(address) == (report.findings.get(address) is some(found) and found.is_expected)
-    }
-  }
-
-  claim if query == (Query { is_for_already_broken: true }) {
-    every address: Text {
-      result.has(address)
-        == (report.findings.get(address) is some(found) and found.is_already_broken)
-    }
-  }
-
-  search = query.search.trim().lower_ascii()
+  search = query.typed().trim().lower_ascii()
   chosen =
     report.findings.keys().filter(address => is_match(report.findings[address], query, search))
 
@@ -46,16 +35,38 @@ pub fn matching(hosts: Hosts, report: Report, query: Query) -> List<Text> {
   })
 }
 
-// A search finds an address by its own name, or by any hop or reader on either host.
 fn is_match(found: Finding, query: Query, search: Str) -> Bool {
-  if query.new_reader is some(reader) { return found.gained.has(reader) }
-  if query.is_for_expected { return found.is_expected }
-  if query.is_for_already_broken { return found.is_already_broken }
-  if query.verdict is some(wanted) and found.verdict != wanted { return false }
-  if search.is_empty() { return query.verdict is not none or found.needs_decision() }
+  match query {
+    :differences => found.needs_decision()
+    :verdict(wanted) => found.verdict == wanted
+    :search(_) => if search.is_empty() { found.needs_decision() } else { visits(found, search) }
+    :new_reader(reader) => found.gained.has(reader)
+    :expected => found.is_expected
+    :already_broken => found.is_already_broken
+  }
+}
 
+// A search finds an address by its own name, or by any hop or reader on either host.
+fn visits(found: Finding, search: Str) -> Bool {
   found.before.visited.any((stop, _) => stop.contains(search))
     or found.after.visited.any((stop, _) => stop.contains(search))
+}
+
+// What each choice has to show. It checks `is_match`, so the two are kept apart.
+spec fn asks_for(query: Query, found: Finding) -> Bool {
+  search = query.typed().trim().lower_ascii()
+  match query {
+    :search(_) if not search.is_empty() => {
+      (any stop, _ in found.before.visited { stop.contains(search) })
+        or any stop, _ in found.after.visited { stop.contains(search) }
+    }
+    :differences | :search(_) =>
+      found.verdict != :unchanged and not found.is_expected and not found.is_already_broken
+    :verdict(wanted) => found.verdict == wanted
+    :new_reader(reader) => found.gained.has(reader)
+    :expected => found.is_expected
+    :already_broken => found.is_already_broken
+  }
 }
 
 // Follows an address that was searched for but that neither host lists, such as a misspelling.

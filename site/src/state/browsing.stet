@@ -10,7 +10,7 @@ pub table Screen | label: Str {
 }
 
 var chosen: Screen = if moving.is_ready { :findings } else { :exports }
-pub var query = Query {}
+pub var query = Query.differences
 
 pub live screen: Screen = if moving.is_ready { @chosen } else { :exports }
 
@@ -26,14 +26,16 @@ pub fn go_to(next: Screen) {
   Window.scroll_to("sheet")
 }
 
-pub fn show_differences() { @query = Query {} }
+pub fn show_differences() { @query = :differences }
 
 // Picking a count a second time goes back to all the differences.
 pub fn toggle_verdict(verdict: Verdict) {
-  @query = if @query.verdict == verdict { Query {} } else { Query { verdict } }
+  @query = if @query == :verdict(verdict) { :differences } else { :verdict(verdict) }
 }
 
 // A search looks through every verdict, so that a filter can't hide what's being looked for.
-pub fn search(text: Str) { @query = Query { search: text } }
+pub fn search(text: Str) {
+  @query = if text.is_empty() { :differences } else { :search(text) }
+}
 
 pub fn show(wanted: Query) { @query = wanted }

@@ -20,7 +20,7 @@ pub view AddressList(edit is_undecided_only: Bool) {
   live undecided =
     @matches.filter(address => decisions.current.leaves_open(comparison.report.findings[address]))
   live shown = if @is_undecided_only { @undecided } else { @matches }
-  live unlisted = shortlist.unlisted(comparison.hosts, browsing.query.search)
+  live unlisted = shortlist.unlisted(comparison.hosts, browsing.query.typed())
 
   <section id="addresses" aria-label="Addresses" tabindex="-1">
     <Toolbar
@@ -42,25 +42,13 @@ pub view AddressList(edit is_undecided_only: Bool) {
         }
       </p>
     }
-    <Pages
-      key={
-        (
-          browsing.query.verdict,
-          browsing.query.search,
-          browsing.query.new_reader,
-          browsing.query.is_for_expected,
-          browsing.query.is_for_already_broken,
-        )
-      }
-      addresses={@shown}
-      on.fix={@fixing = value}
-    />
+    <Pages key={browsing.query} addresses={@shown} on.fix={@fixing = value}/>
   </section>
   if @fixing is some(address) { <FixDialog address={address} on.close={@fixing = none}/> }
 }
 
 view Toolbar(count: Int, undecided: [Text], edit is_undecided_only: Bool) {
-  live is_narrowed = browsing.query != Query {}
+  live is_narrowed = browsing.query != :differences
 
   fn accept_all() {
     decisions.accept_all(undecided.map(address => comparison.report.findings[address]))
@@ -81,26 +69,24 @@ view Toolbar(count: Int, undecided: [Text], edit is_undecided_only: Bool) {
       type="search"
       aria-label="Find an address or a reader"
       placeholder="Find an address or a reader"
-      value={browsing.query.search}
+      value={browsing.query.typed()}
       on.input={browsing.search(value)}
     />
   </header>
 }
 
 fn title(query: Query, count: Int) -> Text {
-  if query.new_reader is some(reader) {
-    name = comparison.hosts.short(reader)
-    return "{words.address_count(count)} whose mail {name} would start getting"
+  match query {
+    :search(text) if not text.is_blank() => "{words.address_count(count)} found"
+    :differences | :search(_) => words.counted(count, "difference", "differences")
+    :verdict(verdict) => "{count.with_commas()} {verdict.name}"
+    :new_reader(reader) => {
+      name = comparison.hosts.short(reader)
+      "{words.address_count(count)} whose mail {name} would start getting"
+    }
+    :expected => words.counted(count, "expected address", "expected addresses")
+    :already_broken => "{count.with_commas()} already broken"
   }
-
-  if query.is_for_expected {
-    return words.counted(count, "expected address", "expected addresses")
-  }
-
-  if query.is_for_already_broken { return "{count.with_commas()} already broken" }
-  if not query.search.is_blank() { return "{words.address_count(count)} found" }
-  verdict = query.verdict else return words.counted(count, "difference", "differences")
-  "{count.with_commas()} {verdict.name}"
 }
 
 view Pages(addresses: [Text], on.fix: Text) {

@@ -58,7 +58,7 @@ view Headline(on.choose: Query) {
     </p>
     if comparison.already_broken_count > 0 {
       <p class="already-broken">
-        <button class="link" on.click={on.choose(Query { is_for_already_broken: true })}>
+        <button class="link" on.click={on.choose(:already_broken)}>
           {headline.already_broken(comparison.already_broken_count)}
         </button>
       </p>

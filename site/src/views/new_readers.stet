@@ -16,11 +16,7 @@ pub view NewReaders(on.choose: Query) {
   <aside class="new-readers" class.quiet={@people.is_empty()} aria-label="New readers">
     if not @people.is_empty() {
       <h2>{callouts.heading(@people.size)}</h2>
-      <People
-        key={@people.size}
-        people={@people}
-        on.choose={on.choose(Query { new_reader: value })}
-      />
+      <People key={@people.size} people={@people} on.choose={on.choose(:new_reader(value))}/>
     } else if @expected_count == 0 {
       <h2>{callouts.heading(0)}</h2>
       <p class="muted">
@@ -29,7 +25,7 @@ pub view NewReaders(on.choose: Query) {
     }
     if @expected_count > 0 {
       <p class="renamed">
-        <button class="link" on.click={on.choose(Query { is_for_expected: true })}>
+        <button class="link" on.click={on.choose(:expected)}>
           {callouts.renamed_line(@expected_count)}
         </button>
       </p>

@@ -16,7 +16,7 @@ pub view Tally() {
       count = comparison.report.count(verdict)
       <button
         class="count plain"
-        aria-pressed={browsing.query.verdict == verdict}
+        aria-pressed={browsing.query == :verdict(verdict)}
         on.click={browsing.toggle_verdict(verdict)}
         data-verdict={verdict}
         class.zero={count == 0}
