@@ -1,5 +1,7 @@
 import test_tabs { css, open_tab }
-import ./page_steps { counts_of, drawn_in, headline_of, new_readers_of, open_sample, open_with }
+import ./page_steps {
+  counts_of, drawn_in, headline_of, new_readers_of, open_sample, open_with, progress_of, start_over,
+}
 
 with test_tabs
 
@@ -9,7 +11,7 @@ test "an accepted difference is still counted, and its new reader still called o
   tab.click("Accept oskar@")
   tab.click("Accept sales@")
   tab.reload()
-  expect tab.texts(css(".progress")) == ["10 differences need a decision, and 2 are accepted."]
+  expect progress_of(tab) == "10 differences need a decision, and 2 are accepted."
   expect tab.count(css(".count[data-verdict=rerouted] svg.hollow")) == 2
   expect headline_of(tab) == headline and counts_of(tab) == "3 2 5 2 11"
   expect new_readers_of(tab).has("oskar@homemail.example")
@@ -42,8 +44,7 @@ test "two tabs share their decisions, and neither can undo the other's" {
 test "starting over asks first, and then forgets the decisions" {
   tab = open_sample()
   tab.click("Accept hr@")
-  tab.click("Start over")
-  tab.click("Erase")
+  start_over(tab)
   tab.click("Open the made-up pair")
   expect tab.is_visible("12 differences need a decision.") and tab.is_disabled("Undo")
 }

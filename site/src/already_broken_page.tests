@@ -1,8 +1,8 @@
 // Addresses that bounced or looped before the move, and are no worse after it.
 import test_tabs { BrowserTab, css }
 import ./page_steps {
-  counts_of, drawn_in, headline_of, new_readers_of, open_renamed, open_with, progress_of,
-  save_exports, try_suggestion,
+  copied_from, counts_of, drawn_in, headline_of, new_readers_of, open_renamed, open_with,
+  progress_of, save_exports, search_box, try_suggestion,
 }
 
 with test_tabs
@@ -14,12 +14,6 @@ const two_broken = "2 addresses were already broken before the move."
 
 fn line_of(tab: BrowserTab) -> Text { tab.texts(css(".already-broken")).join("") }
 
-fn copied_from(tab: BrowserTab) -> Text {
-  tab.click("Changes")
-  tab.click("Copy the changes")
-  tab.copied() else panic("nothing was copied")
-}
-
 test "what was already broken is counted, but isn't drawn at first and needs no decision" {
   tab = open_with(office, office)
   expect counts_of(tab) == "2 0 0 0 4" and headline_of(tab) == "2 addresses would bounce"
@@ -28,7 +22,7 @@ test "what was already broken is counted, but isn't drawn at first and needs no 
   expect drawn_in(tab) == "all@ staff@"
   expect tab.texts(css(".figure button")) == ["Fix…", "Fix…"]
   expect tab.texts(css(".figure footer small")) == ["Already broken", "Already broken"]
-  tab.type("Find an address or a reader", "staff")
+  tab.type(search_box, "staff")
   expect drawn_in(tab) == "staff@"
 }
 

@@ -1,5 +1,5 @@
 import test_tabs { css, open_tab }
-import ./page_steps { open_sample, try_suggestion }
+import ./page_steps { drop_on, open_sample, try_suggestion }
 
 with test_tabs
 
@@ -24,11 +24,10 @@ test "a line that can't be read is explained until it's mended" {
 
 test "an export can be dropped as a file, if it's text" {
   tab = open_tab("/")
-  zone = css("[aria-label='New host'] .drop-zone")
   tab.add_file("new.csv", "text/csv", "a@x.test,mailbox".bytes)
   tab.add_file("new.xlsx", "application/zip", [0x80, 0xc0, 0xff])
-  tab.drop_files(zone, ["new.csv"])
-  tab.drop_files(zone, ["new.xlsx"])
+  drop_on(tab, "New host", ["new.csv"])
+  drop_on(tab, "New host", ["new.xlsx"])
   expect tab.is_visible("That file isn't UTF-8 text.")
   expect tab.value("New host's export") == "a@x.test,mailbox"
 }
@@ -40,7 +39,7 @@ test "a comment in a file ends at a carriage return" {
     "text/csv",
     "a@x.test mailbox # Ann\rb@x.test forward spy@else.test".bytes,
   )
-  tab.drop_files(css("[aria-label='New host'] .drop-zone"), ["new.csv"])
+  drop_on(tab, "New host", ["new.csv"])
   expect tab.texts(css("[aria-label='New host'] .row-count")) == ["2 addresses"]
 }
 
@@ -49,7 +48,7 @@ test "a file is read as the lines that its field shows, however they end" {
   (first, second) = (each("\n", "\r\n", "\r"), each("\n", "\r\n", "\r"))
   tab = open_tab("/")
   tab.add_file("new.csv", "text/csv", "a@x.test,mailbox{first}b@x.test,mailbox{second}oops".bytes)
-  tab.drop_files(css("[aria-label='New host'] .drop-zone"), ["new.csv"])
+  drop_on(tab, "New host", ["new.csv"])
   expect tab.texts(css(".problems li")) == ["Line 3: “oops” isn't a whole address."]
   expect tab.is_visible("2 addresses")
 }

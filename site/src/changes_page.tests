@@ -1,5 +1,8 @@
 import test_tabs { css }
-import ./page_steps { counts_of, headline_of, open_sample, open_with, paste_new, try_suggestion }
+import ./page_steps {
+  copied_from, counts_of, headline_of, instructions_in, new_office, old_office, open_renamed,
+  open_sample, open_with, paying, try_suggestion, type_new_export,
+}
 
 with test_tabs
 
@@ -10,9 +13,7 @@ test "what's copied has the changes, what's open, what's accepted and the new re
   )
   try_suggestion(tab, "a@", "Put a@ back as it was")
   tab.click("Accept any unlisted address")
-  tab.click("Changes 1")
-  tab.click("Copy the changes")
-  expect tab.copied() == """
+  expect copied_from(tab, changes: 1) == """
     With the changes below, 1 address would bounce, 1 would loop and 1 would reach different people.
     Of 6 addresses in all, 2 are unchanged and 1 is new.
 
@@ -39,7 +40,7 @@ test "each fix is listed, and can be taken back" {
   try_suggestion(tab, "felix@", "Remove the catch-all")
   tab.click("Changes 2")
   expect headline_of(tab) == "2 changes to make on the new host"
-  expect tab.texts(css("td.instruction"))
+  expect instructions_in(tab)
     == ["Create this alias. Send to nadia@marlowe.example.", "Remove its row."]
   tab.click("Take back hr@marlowe.example")
   tab.click("Take back *@marlowe.example")
@@ -71,7 +72,7 @@ test "a change drops off the list once a fresh export has it" {
   tab.click("Follow the mail")
   expect counts_of(tab) == "0 2 4 2 15"
   tab.click("Changes 1")
-  expect tab.texts(css("td.instruction")) == ["Create this alias. Send to nadia@marlowe.example."]
+  expect instructions_in(tab) == ["Create this alias. Send to nadia@marlowe.example."]
 }
 
 test "a change that had dropped off is only listed again for the row that it was tried on" {
@@ -87,22 +88,42 @@ test "a change that had dropped off is only listed again for the row that it was
   tab.click("Exports")
   tab.type("New host's export", "p@x.test mailbox")
   tab.click("Changes 1")
-  expect tab.texts(css("td.instruction")) == ["Create this group. Send to p@x.test."]
+  expect instructions_in(tab) == ["Create this group. Send to p@x.test."]
 }
 
 test "a mailbox is created before a group sends to it, on the page and in what leaves it" {
-  rows = "ann@ mailbox / bo@ mailbox / pay@ group ann@"
+  rows = paying("ann@")
   tab = open_with("{rows} zoe@ / zoe@ mailbox", rows)
   for name in ["pay@", "zoe@"] { try_suggestion(tab, name, "Put {name} back as it was") }
   tab.click("Changes 2")
-  expect tab.texts(css("td.instruction")) == ["Create this mailbox.", "Send to zoe@x.test."]
-  tab.click("Copy the changes")
-  expect tab.copied() is some(text)
-    and text.contains("zoe@x.test: Create this mailbox.\n- [ ] pay@")
+  expect instructions_in(tab) == ["Create this mailbox.", "Send to zoe@x.test."]
+  expect copied_from(tab, changes: 2).contains("zoe@x.test: Create this mailbox.\n- [ ] pay@")
   tab.click("Download the fixed list")
   expect tab.downloads()[0].text().lines().map(line => line.cut('@').0)
     == ["ann", "bo", "zoe", "pay"]
 
-  paste_new(tab, "{rows} / zoe@ deleted")
+  type_new_export(tab, "{rows} / zoe@ deleted")
   expect tab.is_visible("1 fix is set aside") and counts_of(tab) == "2 0 0 0 2"
+}
+
+test "the copied text has all nine sections, in order" {
+  tab = open_renamed(old_office, new_office, "ann@ ann.lee@ / pay@ hr@")
+  for name in ["hr@", "pay@"] { try_suggestion(tab, name, "Put {name} back as it was") }
+  type_new_export(tab, "{new_office} / pay@ group bo@ / it@ alias bo@")
+  tab.click("Accept it@")
+  text = copied_from(tab, changes: 1)
+  expect text.starts_with(
+    "With the changes below, 1 address would bounce and 1 would reach different people.\n"
+  )
+  expect text.split_text("\n\n").list()[1..].map(section => section.lines()[0]) == [
+    "CHANGES TO MAKE ON THE NEW HOST (1)",
+    "FIXES SET ASIDE, NOT TO BE MADE (1)",
+    "STILL TO DECIDE (1)",
+    "ACCEPTED AS INTENDED (1)",
+    "WOULD START RECEIVING MAIL (2)",
+    "ALREADY BROKEN BEFORE THE MOVE (1)",
+    "RENAMED MAILBOXES' NEW ADDRESSES, AS EXPECTED (1)",
+    "RENAMES THAT APPLY (1)",
+    "LINES THAT RENAME NOBODY (1)",
+  ]
 }

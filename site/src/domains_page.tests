@@ -1,15 +1,15 @@
 // Saying which domains are moving.
 import test_tabs { BrowserTab, css, open_tab }
 import ./page_steps {
-  counts_of, instructions_in, lines_of, new_readers_of, open_sample, open_saved, open_with,
-  paste_new, try_suggestion,
+  copied_from, counts_of, instructions_in, lines_of, new_readers_of, open_sample, open_saved,
+  open_with, paying, start_over, try_suggestion, type_new_export,
 }
 import ./rules/busy_hosts
 import ./rules/export
 
 with test_tabs
 
-const shared = "guest@gmail.test mailbox / ann@ mailbox / bo@ mailbox / pay@ group ann@ bo@"
+const shared = "guest@gmail.test mailbox / {paying("ann@ bo@")}"
 
 fn open_with_spy() -> BrowserTab { open_with(shared, "{shared} spy@gmail.test") }
 
@@ -100,7 +100,7 @@ test "an unticked domain's fixes are left out until it's ticked again" {
   )
   try_suggestion(tab, "guest@gmail.test", "Put guest@gmail.test back as it was")
   toggle(tab, "gmail.test")
-  paste_new(tab, "ann@ mailbox / {now}")
+  type_new_export(tab, "ann@ mailbox / {now}")
   tab.click("Changes")
   expect instructions_in(tab) == [] and tab.count(css(".set-aside")) == 0
   toggle(tab, "gmail.test")
@@ -139,8 +139,7 @@ test "a tick is her own work, which is only erased once she agrees" {
   tab.click("Start over")
   tab.click("Cancel")
   expect not tab.is_checked("marlowe.example is moving")
-  tab.click("Start over")
-  tab.click("Erase")
+  start_over(tab)
   tab.type("Old host's export", "a@marlowe.example mailbox")
   expect tab.is_checked("marlowe.example is moving")
 }
@@ -148,9 +147,7 @@ test "a tick is her own work, which is only erased once she agrees" {
 fn expect_scope(tab: BrowserTab, note: Str) {
   tab.click("Findings")
   expect tab.texts(css(".scope")) == [note]
-  tab.click("Changes")
-  tab.click("Copy the changes")
-  expect tab.copied() is some(text) and text.lines()[2] == note
+  expect copied_from(tab).lines()[2] == note
 }
 
 test "the findings and the copied text name the domains that are moving, and those left out" {

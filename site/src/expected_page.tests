@@ -1,6 +1,8 @@
 // Who is called out when mailboxes are renamed, and which addresses need a decision.
 import test_tabs { BrowserTab, css }
-import ./page_steps { counts_of, drawn_in, new_readers_of, open_renamed, progress_of, save_renames }
+import ./page_steps {
+  copied_from, counts_of, drawn_in, new_readers_of, open_renamed, progress_of, save_renames,
+}
 import ./rules/shorthand { anns_office, new_ann, old_ann }
 
 with test_tabs
@@ -30,17 +32,14 @@ test "a renamed mailbox's new address is counted and called out, but needs no de
 test "the copied text says whom an expected address stops reaching" {
   tab = open_renamed("{old_ann} / *@ catch-all bo@", "{new_ann} / *@ catch-all bo@")
   expect counts_of(tab) == "0 0 1 0 5" and progress_of(tab) == ""
-  tab.click("Changes")
-  tab.click("Copy the changes")
   section = """
     WOULD START RECEIVING MAIL (0)
 
     RENAMED MAILBOXES' NEW ADDRESSES, AS EXPECTED (1)
     - ann.lee@x.test: rerouted; starts reaching ann.lee@x.test; stops reaching bo@x.test
     """
-  expect tab.copied() is some(text)
-    and text.contains(section)
-    and text.contains("STILL TO DECIDE (0)")
+  text = copied_from(tab)
+  expect text.contains(section) and text.contains("STILL TO DECIDE (0)")
 }
 
 test "a renamed reader's entry has only her other new mail, but pressing her shows it all" {

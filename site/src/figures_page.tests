@@ -1,5 +1,5 @@
 import test_tabs { css, open_tab, wait }
-import ./page_steps { drawn_in, lines_of, open_renamed, open_sample, open_with }
+import ./page_steps { drawn_in, lines_of, open_renamed, open_sample, open_with, search_box }
 import ./rules/shorthand { new_ann, old_ann }
 
 with test_tabs
@@ -48,17 +48,17 @@ test "the most urgent come first, and a count shows just its own addresses" {
 test "a search finds all that a person reads, whichever count was picked" {
   tab = open_sample()
   tab.click("2 Looping")
-  tab.type("Find an address or a reader", " Priya")
+  tab.type(search_box, " Priya")
   expect drawn_in(tab) == "priya@ invoices@ accounts@ margit@"
   tab.click(css(".new-readers button", text: "oskar@homemail.example"))
   expect drawn_in(tab) == "sales@ oskar@"
-  tab.type("Find an address or a reader", "zzz")
+  tab.type(search_box, "zzz")
   expect tab.is_visible("0 addresses found") and tab.is_visible(css(".nothing"))
 }
 
 test "an address that neither host lists can be followed too" {
   tab = open_sample()
-  tab.type("Find an address or a reader", "invoises@")
+  tab.type(search_box, "invoises@")
   expect lines_of(tab, "invoises@", "after")
     == ["*@ catch-all reception@ forward june@ mailbox, starts getting it"]
   expect tab.is_visible("Not listed, so not counted")
@@ -70,7 +70,7 @@ test "a long list is in pages, and a new search starts at the first" {
   expect tab.count(css(".figure")) == 25
   tab.click("Next page")
   expect drawn_in(tab) == "p26@"
-  tab.type("Find an address or a reader", "p")
+  tab.type(search_box, "p")
   expect drawn_in(tab).starts_with("p1@ p2@ ")
 }
 
@@ -95,7 +95,7 @@ test "the keyboard stops at each sort of fold, on both sides" {
     ("a@ group b@ c@ / b@ alias b@ / c@ alias c@", "c@x.test"),
   )
   tab = open_with(rows, rows)
-  tab.type("Find an address or a reader", "a@")
+  tab.type(search_box, "a@")
   tab.focus("Fix a@")
   for side in ["after", "before"] {
     tab.press("shift+tab")
@@ -127,7 +127,7 @@ test "only the domain with the most rows is left out of an address" {
 
 test "a search finds mail that only passed through an address on the old host" {
   tab = open_sample()
-  tab.type("Find an address or a reader", "comms@")
+  tab.type(search_box, "comms@")
   expect drawn_in(tab) == "comms@ press@ media@"
 }
 
@@ -136,7 +136,7 @@ test "a renamed reader is marked on both sides, whether she's kept, gained or lo
   expect lines_of(tab, "hr@", "after")
     == ["bo@ mailbox", "ann@ alias ann.lee@ was ann@ mailbox, starts getting it"]
   expect lines_of(tab, "it@", "before") == ["ann@ now ann.lee@ mailbox, stops getting it"]
-  tab.type("Find an address or a reader", "pay@")
+  tab.type(search_box, "pay@")
   expect lines_of(tab, "pay@", "before") == ["ann@ now ann.lee@ mailbox"]
   expect lines_of(tab, "pay@", "after") == ["ann@ alias ann.lee@ was ann@ mailbox"]
 }

@@ -1,7 +1,7 @@
 import test_tabs { BrowserTab, css }
 import ./page_steps {
-  counts_of, drawn_in, headline_of, lines_of, new_readers_of, open_sample, open_with,
-  try_suggestion,
+  counts_of, drawn_in, headline_of, instructions_in, lines_of, new_readers_of, open_sample,
+  open_with, search_box, try_suggestion,
 }
 import ./rules/sample
 import ./rules/shorthand { shorten }
@@ -122,7 +122,7 @@ test "adding a member by hand keeps the group's others" {
   tab.click(css("[role=option]", text: "wen@marlowe.example"))
   tab.click("Try this row")
   tab.click("Changes 1")
-  expect tab.texts(css("td.instruction")) == ["Send to wen@marlowe.example."]
+  expect instructions_in(tab) == ["Send to wen@marlowe.example."]
 }
 
 // The addresses p000@ and on, in shorthand.
@@ -144,7 +144,7 @@ test "the mailbox that's missing from the end of a large group can be created" {
   expect counts_of(tab) == "0 0 1 1 120"
   expect tab.texts(css(".new-readers li")) == ["zoe@ Gets mail for all@ and zoe@."]
   tab.click("Changes 1")
-  expect tab.texts(css("td.instruction")) == ["Create this mailbox."]
+  expect instructions_in(tab) == ["Create this mailbox."]
 }
 
 test "Row offers each of the customer's addresses on the way, and no others, however many" {
@@ -158,7 +158,7 @@ test "Row offers each of the customer's addresses on the way, and no others, how
   short = "all@ mailbox / elsewhere@ mailbox"
   (before, after) = each((long, short), (short, long))
   tab = open_with(before, after)
-  tab.type("Find an address or a reader", "all@")
+  tab.type(search_box, "all@")
   tab.click("Fix all@")
   offered = tab.texts(css("select:has([value='all@x.test']) option"))
   expect shorten(offered.sorted()) == "all@ {people.sorted().join(" ")}"

@@ -1,6 +1,6 @@
 // What the page tests share.
 import json
-import test_tabs { BrowserTab, css, open_blank_tab }
+import test_tabs { BrowserTab, css, open_blank_tab, open_tab }
 import ./rules/sample
 import ./rules/shorthand { spell_out }
 
@@ -10,6 +10,9 @@ const staff = "bo@ mailbox / left@ deleted / all@ group bo@ left@"
 pub const old_office = "ann@ mailbox / {staff} / pay@ group ann@ / hr@ group bo@"
 const leaks = "pay@ group ann@ spy@out.test / hr@ group bo@ spy@out.test"
 pub const new_office = "ann.lee@ mailbox / ann@ alias ann.lee@ / {staff} / {leaks}"
+
+// A smaller one, in which only the members of pay@ vary.
+pub fn paying(members: Str) -> Text { "ann@ mailbox / bo@ mailbox / pay@ group {members}" }
 
 // Opens the page at its findings, with two exports that are written in shorthand.
 pub fn open_with(before: Str, after: Str) -> BrowserTab {
@@ -51,7 +54,7 @@ pub fn try_suggestion(tab: BrowserTab, name: Str, title: Str) {
 }
 
 // Replaces the new export with one that's written in shorthand, and goes back to the findings.
-pub fn paste_new(tab: BrowserTab, after: Str) {
+pub fn type_new_export(tab: BrowserTab, after: Str) {
   tab.click("Exports")
   tab.type("New host's export", spell_out(after))
   tab.click("Follow the mail")
@@ -84,6 +87,13 @@ pub fn progress_of(tab: BrowserTab) -> Text { tab.texts(css(".progress")).join("
 
 pub fn instructions_in(tab: BrowserTab) -> List<Text> { tab.texts(css("td.instruction")) }
 
+// Goes to Changes, whose tab has to count this many, and copies them.
+pub fn copied_from(tab: BrowserTab, changes: Int = 0) -> Text {
+  tab.click(if changes == 0 { "Changes" } else { "Changes {changes}" })
+  tab.click("Copy the changes")
+  tab.copied() else panic("nothing was copied")
+}
+
 // The titles of the three boxes on the Exports screen.
 pub const boxes: List<Text> = ["Old host", "New host", "Renames"]
 
@@ -100,6 +110,19 @@ pub fn as_file(short: Str) -> Text { "{spell_out(short)}\n" }
 pub fn paste_over(tab: BrowserTab, box: Str, text: Str) {
   tab.press_in(field_of(box), "ctrl+a")
   tab.paste(field_of(box), text)
+}
+
+// Pastes two exports that are written in shorthand.
+pub fn paste_exports(tab: BrowserTab, before: Str, after: Str) {
+  paste_over(tab, "Old host", as_file(before))
+  paste_over(tab, "New host", as_file(after))
+}
+
+// Opens the page at its Exports screen, with two pastes to undo.
+pub fn open_pasted(before: Str, after: Str) -> BrowserTab {
+  tab = open_tab("/")
+  paste_exports(tab, before, after)
+  tab
 }
 
 pub fn choose_file(tab: BrowserTab, box: Str, name: Str) {

@@ -1,6 +1,6 @@
 // Pressing a new reader.
 import test_tabs { BrowserTab, css }
-import ./page_steps { drawn_in, open_saved, open_with }
+import ./page_steps { drawn_in, open_saved, open_with, search_box }
 import ./rules/busy_hosts
 import ./rules/export
 import ./rules/model
@@ -36,7 +36,7 @@ test "pressing a new reader shows their accepted mail too, whatever was chosen b
 test "a search that's typed after pressing a reader still finds any text" {
   tab = open_with_ann_and_joann()
   tab.click("ann@")
-  tab.type("Find an address or a reader", "ann@")
+  tab.type(search_box, "ann@")
   expect drawn_in(tab) == "ann@ bills@ pay@ hr@ joann@" and tab.is_visible("5 addresses found")
 }
 

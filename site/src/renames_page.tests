@@ -1,8 +1,8 @@
 // The list of renames, and which of them apply.
 import test_tabs { css }
 import ./page_steps {
-  counts_of, drawn_in, instructions_in, open_renamed, open_sample, open_with, paste_new,
-  progress_of, save_renames, type_renames,
+  copied_from, counts_of, drawn_in, instructions_in, open_renamed, open_sample, open_with,
+  progress_of, save_renames, start_over, type_new_export, type_renames,
 }
 import ./rules/shorthand { anns_office, new_ann, old_ann, spell_out }
 
@@ -17,7 +17,7 @@ test "a rename outlasts a reload and a fresh export, and alters neither export" 
   expect counts_of(tab) == "0 0 0 1 4" and tab.stored(:local, "exports") == exports
   tab.reload()
   expect counts_of(tab) == "0 0 0 1 4"
-  paste_new(tab, "{new_ann} / hr@ group ann@")
+  type_new_export(tab, "{new_ann} / hr@ group ann@")
   expect counts_of(tab) == "0 0 1 1 3"
 }
 
@@ -42,8 +42,7 @@ test "starting over asks before it erases the renames, even with both exports bl
   tab.click("Cancel")
   tab.reload()
   expect tab.value("Renames") == "ann@x.test ann.lee@x.test"
-  tab.click("Start over")
-  tab.click("Erase")
+  start_over(tab)
   expect tab.value("Renames") == ""
   tab.reload()
   expect tab.value("Renames") == "" and tab.is_disabled("Start over")
@@ -69,7 +68,7 @@ test "a lost old address is sent to the new one, and reopening it leaves that fi
   tab.click("Changes 1")
   expect instructions_in(tab) == ["Create this alias. Send to ann.lee@x.test."]
 
-  paste_new(tab, "{after} / ann.lee@ mailbox spy@out.test")
+  type_new_export(tab, "{after} / ann.lee@ mailbox spy@out.test")
   for control in ["Accept ann@", "Accept ann@"] { tab.click(control) }
   expect counts_of(tab) == "0 0 2 1 2"
   tab.click("Changes 1")
@@ -84,7 +83,6 @@ test "Findings counts the renames and the idle lines, and Changes and the copied
   expect tab.texts(css(".applied td")) == ["ann@x.test", "ann.lee@x.test"]
   expect tab.texts(css(".idle td"))
     == ["2", "pay@x.test", "hr@x.test", "pay@x.test isn't a mailbox on the old host."]
-  tab.click("Copy the changes")
   sections = """
     RENAMES THAT APPLY (1)
     - ann@x.test is now ann.lee@x.test
@@ -93,7 +91,7 @@ test "Findings counts the renames and the idle lines, and Changes and the copied
     - Line 2, pay@x.test hr@x.test: pay@x.test isn't a mailbox on the old host.
 
     """
-  expect tab.copied() is some(text) and text.ends_with(sections)
+  expect copied_from(tab).ends_with(sections)
 
   save_renames(tab, "# none yet")
   tab.click("Findings")

@@ -1,12 +1,11 @@
 // What becomes of a fix when a fresh export is pasted.
 import test_tabs { BrowserTab, css, open_tab }
 import ./page_steps {
-  counts_of, instructions_in, lines_of, new_readers_of, open_with, paste_new, try_suggestion,
+  copied_from, counts_of, instructions_in, lines_of, new_readers_of, open_with, paying,
+  try_suggestion, type_new_export,
 }
 
 with test_tabs
-
-fn paying(members: Str) -> Text { "ann@ mailbox / bo@ mailbox / pay@ group {members}" }
 
 fn open_with_pay_put_back() -> BrowserTab {
   tab = open_with(paying("ann@ bo@"), paying("ann@"))
@@ -16,23 +15,22 @@ fn open_with_pay_put_back() -> BrowserTab {
 
 test "a finished fix doesn't hide a reader that a later export adds" {
   tab = open_with_pay_put_back()
-  paste_new(tab, paying("bo@ ann@"))
-  paste_new(tab, paying("bo@ ann@ spy@out.test"))
+  type_new_export(tab, paying("bo@ ann@"))
+  type_new_export(tab, paying("bo@ ann@ spy@out.test"))
   expect new_readers_of(tab) == ["spy@out.test"] and counts_of(tab) == "0 0 1 0 2"
 }
 
 test "a fix that's set aside is listed apart, and can be tried again or taken back" {
   tab = open_with_pay_put_back()
-  paste_new(tab, paying("bo@ ann@"))
+  type_new_export(tab, paying("bo@ ann@"))
   tab.click("Changes")
   expect instructions_in(tab) == [] and tab.count(css(".set-aside")) == 0
-  paste_new(tab, paying("bo@ ann@ spy@out.test"))
+  type_new_export(tab, paying("bo@ ann@ spy@out.test"))
   expect tab.texts(css(".headline .set-aside b")) == ["1 fix is set aside"]
   tab.click("See why")
   (asked, present) = ("group ann@x.test, bo@x.test", "group ann@x.test, bo@x.test, spy@out.test")
   expect instructions_in(tab) == [] and tab.texts(css("td.spelled")) == [asked, present]
-  tab.click("Copy the changes")
-  expect tab.copied() is some(text) and text.contains("""
+  expect copied_from(tab).contains("""
     CHANGES TO MAKE ON THE NEW HOST (0)
 
     FIXES SET ASIDE, NOT TO BE MADE (1)
@@ -55,7 +53,7 @@ test "a fix that's set aside is listed apart, and can be tried again or taken ba
 
 test "a fix stays set aside after a reload, and applies again to the earlier export" {
   tab = open_with_pay_put_back()
-  paste_new(tab, paying("ann@ spy@out.test"))
+  type_new_export(tab, paying("ann@ spy@out.test"))
   for _ in 0..2 {
     expect tab.is_visible("1 fix is set aside") and counts_of(tab) == "0 0 1 0 2"
     expect lines_of(tab, "pay@", "before").has("bo@ mailbox, stops getting it")
@@ -63,7 +61,7 @@ test "a fix stays set aside after a reload, and applies again to the earlier exp
     tab.reload()
   }
 
-  paste_new(tab, "ANN@X.TEST MAILBOX / BO@X.TEST MAILBOX / PAY@X.TEST GROUP ANN@X.TEST")
+  type_new_export(tab, "ANN@X.TEST MAILBOX / BO@X.TEST MAILBOX / PAY@X.TEST GROUP ANN@X.TEST")
   expect counts_of(tab) == "0 0 0 0 3" and tab.count(css(".set-aside")) == 0
   tab.click("Changes 1")
   expect instructions_in(tab) == ["Send to bo@x.test."]
@@ -80,7 +78,7 @@ test "a second fix for an address belongs to the pasted row, and not to the firs
 
 test "an export that's pasted in another tab sets a fix aside in this one" {
   tab = open_with_pay_put_back()
-  paste_new(open_tab("/"), "ann@ mailbox / bo@ mailbox")
+  type_new_export(open_tab("/"), "ann@ mailbox / bo@ mailbox")
   tab.click("See why")
   expect tab.texts(css("td.spelled")) == ["group ann@x.test, bo@x.test", "no row"]
 }

@@ -1,14 +1,11 @@
 // Start over, once the exports have been emptied by hand.
 import test_tabs { BrowserTab, open_blank_tab, open_tab }
 import ./page_steps {
-  as_file, counts_of, open_with, paste_over, progress_of, saved_in, start_over, texts_in_boxes,
-  try_suggestion,
+  as_file, counts_of, open_with, paste_exports, paste_over, paying, progress_of, saved_in,
+  start_over, texts_in_boxes, try_suggestion,
 }
 
 with test_tabs
-
-const old_pay = "ann@ mailbox / bo@ mailbox / pay@ group ann@ bo@"
-const new_pay = "ann@ mailbox / bo@ mailbox / pay@ group ann@"
 
 fn empty_exports(tab: BrowserTab) {
   tab.click("Exports")
@@ -16,11 +13,6 @@ fn empty_exports(tab: BrowserTab) {
     tab.press_in(field, "ctrl+a")
     tab.press("backspace")
   }
-}
-
-fn paste_exports(tab: BrowserTab, before: Str, after: Str) {
-  paste_over(tab, "Old host", as_file(before))
-  paste_over(tab, "New host", as_file(after))
 }
 
 test "a tick can be erased once both exports are empty" {
@@ -41,29 +33,29 @@ test "a tick can be erased once both exports are empty" {
 
 test "so can a fix, which Cancel keeps" {
   set_time_limit(120s)
-  tab = open_with(old_pay, new_pay)
+  tab = open_with(paying("ann@ bo@"), paying("ann@"))
   try_suggestion(tab, "pay@", "Put pay@ back as it was")
   empty_exports(tab)
   tab.click("Start over")
   tab.click("Cancel")
-  paste_exports(tab, old_pay, new_pay)
+  paste_exports(tab, paying("ann@ bo@"), paying("ann@"))
   tab.click("Follow the mail")
   expect counts_of(tab) == "0 0 0 0 3"
   empty_exports(tab)
   start_over(tab)
   expect not saved_in(tab).contains("x.test")
-  paste_exports(tab, old_pay, new_pay)
+  paste_exports(tab, paying("ann@ bo@"), paying("ann@"))
   tab.click("Follow the mail")
   expect counts_of(tab) == "0 0 1 0 2"
 }
 
 test "so can an acceptance" {
   set_time_limit(120s)
-  tab = open_with(old_pay, new_pay)
+  tab = open_with(paying("ann@ bo@"), paying("ann@"))
   tab.click("Accept pay@")
   empty_exports(tab)
   start_over(tab)
-  paste_exports(tab, old_pay, new_pay)
+  paste_exports(tab, paying("ann@ bo@"), paying("ann@"))
   tab.click("Follow the mail")
   expect progress_of(tab) == "1 difference needs a decision."
 }
@@ -71,7 +63,7 @@ test "so can an acceptance" {
 // What the page saves under each key, once she has used all that it offers.
 fn saved_by_an_evening() -> List<(Text, Text)> {
   guest = "g@p.x.test mailbox"
-  tab = open_with("{old_pay} / {guest}", "{new_pay} / {guest} / cy@ mailbox")
+  tab = open_with("{paying("ann@ bo@")} / {guest}", "{paying("ann@")} / {guest} / cy@ mailbox")
   try_suggestion(tab, "pay@", "Put pay@ back as it was")
   tab.click("Accept cy@")
   tab.click("Exports")
@@ -112,8 +104,8 @@ test "Start over leaves nothing to undo, even when the browser can't save" {
   tab = open_tab("/")
   tab.set_storage_full(true)
   for _ in 0..2 {
-    paste_exports(tab, old_pay, new_pay)
-    paste_over(tab, "New host", as_file(old_pay))
+    paste_exports(tab, paying("ann@ bo@"), paying("ann@"))
+    paste_over(tab, "New host", as_file(paying("ann@ bo@")))
     start_over(tab)
     tab.press("ctrl+z")
     expect texts_in_boxes(tab) == ["", "", ""] and tab.is_disabled("Start over")

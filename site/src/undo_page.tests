@@ -2,20 +2,15 @@
 import random
 import test_tabs { BrowserTab, open_tab }
 import ./page_steps {
-  as_file, boxes, choose_file, drop_on, field_of, headline_of, new_office, old_office, open_sample,
-  paste_over, saved_in, start_over, texts_in_boxes,
+  as_file, boxes, choose_file, drop_on, field_of, headline_of, new_office, old_office, open_pasted,
+  open_sample, paste_over, paying, saved_in, start_over, texts_in_boxes,
 }
 
 with test_tabs
 
-fn paying(members: Str) -> Text { as_file("ann@ mailbox / bo@ mailbox / pay@ group {members}") }
-
-fn open_pasted() -> BrowserTab {
-  tab = open_tab("/")
-  paste_over(tab, "Old host", paying("ann@ bo@"))
-  paste_over(tab, "New host", paying("ann@"))
-  tab
-}
+const old_text = as_file(paying("ann@ bo@"))
+const new_text = as_file(paying("ann@"))
+const other_text = as_file(paying("bo@"))
 
 fn open_file(tab: BrowserTab, box: Str, text: Str, is_dropped: Bool) {
   is_blank = tab.value(field_of(box)).is_blank()
@@ -27,11 +22,11 @@ fn open_file(tab: BrowserTab, box: Str, text: Str, is_dropped: Bool) {
 test "undo brings back exactly what a file replaced, and redo the file" {
   set_time_limit(120s)
   (box, earlier, file) = each(
-    ("Old host", paying("ann@ bo@"), paying("bo@")),
-    ("New host", paying("ann@"), paying("bo@")),
+    ("Old host", old_text, other_text),
+    ("New host", new_text, other_text),
     ("Renames", as_file("ann@ eve@"), as_file("bo@ cy@")),
   )
-  tab = open_pasted()
+  tab = open_pasted(old_text, new_text)
   for _ in 0..2 { paste_over(tab, box, earlier) }
   pasted = texts_in_boxes(tab)
   open_file(tab, box, file, each(false, true))
@@ -51,11 +46,11 @@ test "undo brings back exactly what a file replaced, and redo the file" {
 
 test "undo brings back an export that she pasted over, but nothing after Start over" {
   set_time_limit(120s)
-  tab = open_pasted()
-  paste_over(tab, "New host", paying("bo@"))
+  tab = open_pasted(old_text, new_text)
+  paste_over(tab, "New host", other_text)
   tab.press("ctrl+z")
-  expect texts_in_boxes(tab) == [paying("ann@ bo@"), paying("ann@"), ""]
-  paste_over(tab, "New host", paying("bo@"))
+  expect texts_in_boxes(tab) == [old_text, new_text, ""]
+  paste_over(tab, "New host", other_text)
   start_over(tab)
   tab.press("ctrl+z")
   expect texts_in_boxes(tab) == ["", "", ""] and not saved_in(tab).contains("x.test")
@@ -64,17 +59,17 @@ test "undo brings back an export that she pasted over, but nothing after Start o
 }
 
 test "redo brings back the whole of a paste over an export" {
-  tab = open_pasted()
-  paste_over(tab, "New host", paying("bo@"))
+  tab = open_pasted(old_text, new_text)
+  paste_over(tab, "New host", other_text)
   for key in ["ctrl+z", "ctrl+shift+z"] { tab.press(key) }
-  expect tab.value("New host's export") == paying("bo@")
+  expect tab.value("New host's export") == other_text
   for _ in 0..2 { tab.press("ctrl+z") }
-  expect texts_in_boxes(tab) == [paying("ann@ bo@"), "", ""]
+  expect texts_in_boxes(tab) == [old_text, "", ""]
 }
 
 test "undo doesn't bring back an export that she had emptied before Start over" {
   set_time_limit(120s)
-  (tab, other) = (open_pasted(), open_tab("/"))
+  (tab, other) = (open_pasted(old_text, new_text), open_tab("/"))
   tab.press_in("New host's export", "ctrl+a")
   tab.press("backspace")
   start_over(each(tab, other))
@@ -151,24 +146,24 @@ test "whatever replaces her edits, undo and redo only give a box a text that it 
 }
 
 test "her own edits are undone and redone in order, from box to box" {
-  tab = open_pasted()
+  tab = open_pasted(old_text, new_text)
   tab.press("ctrl+a")
   tab.press("backspace")
   tab.press("ctrl+z")
-  expect texts_in_boxes(tab) == [paying("ann@ bo@"), paying("ann@"), ""]
+  expect texts_in_boxes(tab) == [old_text, new_text, ""]
   for _ in 0..2 { tab.press("ctrl+z") }
   expect texts_in_boxes(tab) == ["", "", ""]
   for _ in 0..2 { tab.press("ctrl+shift+z") }
-  expect texts_in_boxes(tab) == [paying("ann@ bo@"), paying("ann@"), ""]
+  expect texts_in_boxes(tab) == [old_text, new_text, ""]
 }
 
 test "undo takes back a run of typing, and selects what it had replaced" {
-  tab = open_pasted()
+  tab = open_pasted(old_text, new_text)
   tab.press("ctrl+a")
   for key in ["#", "space", "a", "b", "backspace"] { tab.press(key) }
   expect tab.value("New host's export") == "# a"
   tab.press_in("Open a file: Old host", "ctrl+z")
-  expect tab.value("New host's export") == paying("ann@") and tab.is_focused("New host's export")
+  expect tab.value("New host's export") == new_text and tab.is_focused("New host's export")
   tab.press("z")
   expect tab.value("New host's export") == "z"
 }
@@ -185,19 +180,18 @@ test "a line break ends a run of typing, and Ctrl+Y redoes" {
 }
 
 test "Ctrl+Z on another screen leaves the boxes alone, and so does a press after she comes back" {
-  tab = open_pasted()
+  tab = open_pasted(old_text, new_text)
   tab.click("Follow the mail")
   tab.press("ctrl+z")
   tab.click("Exports")
   tab.press_in("New host's export", "ctrl+z")
-  expect texts_in_boxes(tab) == [paying("ann@ bo@"), paying("ann@"), ""]
+  expect texts_in_boxes(tab) == [old_text, new_text, ""]
 }
 
 test "the unread lines and the caret follow an undo and a redo" {
   set_time_limit(120s)
   message = "Line 7: “zoë” isn't a whole address."
-  tab = open_tab("/")
-  for box in ["Old host", "New host"] { paste_over(tab, box, as_file(old_office)) }
+  tab = open_pasted(old_office, old_office)
   tab.paste("New host's export", "zoë\n")
   expect tab.is_visible(message) and tab.is_disabled("Follow the mail")
   tab.press("ctrl+z")
@@ -211,8 +205,7 @@ test "the unread lines and the caret follow an undo and a redo" {
 test "undo keeps what another tab has put in a box, and the next press goes on to the box before" {
   set_time_limit(120s)
   (ours, theirs) = (as_file(old_office), as_file(new_office))
-  tab = open_tab("/")
-  for box in ["Old host", "New host"] { paste_over(tab, box, ours) }
+  tab = open_pasted(old_office, old_office)
   other = open_tab("/")
   other.click("Exports")
   paste_over(other, "New host", theirs)
