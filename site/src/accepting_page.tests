@@ -1,6 +1,6 @@
 import test_tabs { css, open_tab }
 import ./page_steps {
-  counts_of, drawn_in, headline_of, new_readers_of, open_sample, open_with, progress_of, start_over,
+  counts_of, drawn_in, headline_of, new_readers_of, open_sample, open_with, progress_of,
 }
 
 with test_tabs
@@ -39,14 +39,6 @@ test "two tabs share their decisions, and neither can undo the other's" {
   expect first.is_disabled("Undo")
   first.click("Accept press@")
   expect second.is_visible("9 differences need a decision, and 3 are accepted.")
-}
-
-test "starting over asks first, and then forgets the decisions" {
-  tab = open_sample()
-  tab.click("Accept hr@")
-  start_over(tab)
-  tab.click("Open the made-up pair")
-  expect tab.is_visible("12 differences need a decision.") and tab.is_disabled("Undo")
 }
 
 test "all of a new reader's mail can be accepted at once, and undone at once" {

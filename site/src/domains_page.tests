@@ -1,8 +1,8 @@
 // Saying which domains are moving.
 import test_tabs { BrowserTab, css, open_tab }
 import ./page_steps {
-  copied_from, counts_of, instructions_in, lines_of, new_readers_of, open_sample, open_saved,
-  open_with, paying, start_over, try_suggestion, type_new_export,
+  copied_from, counts_of, instructions_in, lines_of, new_readers_of, open_saved, open_with, paying,
+  toggle_domain, try_suggestion, type_new_export,
 }
 import ./rules/busy_hosts
 import ./rules/export
@@ -13,15 +13,10 @@ const shared = "guest@gmail.test mailbox / {paying("ann@ bo@")}"
 
 fn open_with_spy() -> BrowserTab { open_with(shared, "{shared} spy@gmail.test") }
 
-fn toggle(tab: BrowserTab, domain: Str) {
-  tab.click("Exports")
-  tab.click("{domain} is moving")
-}
-
 test "a new reader at a guest's domain is called out once that's unticked" {
   tab = open_with_spy()
   expect counts_of(tab) == "1 0 0 0 3"
-  toggle(tab, "gmail.test")
+  toggle_domain(tab, "gmail.test")
   tab.click("Follow the mail")
   for _ in 0..2 {
     expect counts_of(tab) == "0 0 1 0 2" and new_readers_of(tab) == ["spy@gmail.test"]
@@ -48,7 +43,7 @@ test "unticking a domain gives the findings that deleting its lines would, and d
 
   tab = open_saved(old_text, new_text)
   expect findings_in(tab) != expected
-  toggle(tab, domain)
+  toggle_domain(tab, domain)
   expect tab.value("Old host's export") == old_text and tab.value("New host's export") == new_text
   tab.click("Follow the mail")
   expect findings_in(tab) == expected
@@ -67,7 +62,7 @@ test "each domain in either export is listed with its addresses, and begins tick
 
 test "a dropped forward to an unticked domain loses its reader" {
   tab = open_with("{shared} / inv@ forward books@gmail.test", shared)
-  toggle(tab, "gmail.test")
+  toggle_domain(tab, "gmail.test")
   tab.click("Follow the mail")
   expect counts_of(tab) == "1 0 0 0 3"
   expect lines_of(tab, "inv@", "before") == ["books@gmail.test outside, stops getting it"]
@@ -75,11 +70,11 @@ test "a dropped forward to an unticked domain loses its reader" {
 
 test "with no domain ticked, nothing is compared, and the page says why" {
   tab = open_with_spy()
-  for domain in ["gmail.test", "x.test"] { toggle(tab, domain) }
+  for domain in ["gmail.test", "x.test"] { toggle_domain(tab, domain) }
   tab.reload()
   expect tab.is_visible("Nothing is compared, because no domain is ticked as moving.")
   for button in ["Follow the mail", "Findings", "Changes"] { expect tab.is_disabled(button) }
-  toggle(tab, "x.test")
+  toggle_domain(tab, "x.test")
   expect tab.is_enabled("Follow the mail") and tab.count(css(".go .danger")) == 0
 }
 
@@ -87,7 +82,7 @@ test "an export that the ticks leave with no rows isn't compared" {
   (before, after, side) =
     each(("a@y.test mailbox", shared, "old"), (shared, "a@y.test mailbox", "new"))
   tab = open_with(before, after)
-  toggle(tab, "y.test")
+  toggle_domain(tab, "y.test")
   expect tab.is_disabled("Follow the mail")
   expect tab.has_text(css(".go"), "the {side} export has no address at a ticked domain")
 }
@@ -99,18 +94,18 @@ test "an unticked domain's fixes are left out until it's ticked again" {
     "ann@ mailbox / guest@gmail.test deleted",
   )
   try_suggestion(tab, "guest@gmail.test", "Put guest@gmail.test back as it was")
-  toggle(tab, "gmail.test")
+  toggle_domain(tab, "gmail.test")
   type_new_export(tab, "ann@ mailbox / {now}")
   tab.click("Changes")
   expect instructions_in(tab) == [] and tab.count(css(".set-aside")) == 0
-  toggle(tab, "gmail.test")
+  toggle_domain(tab, "gmail.test")
   tab.click(changes)
   expect tab.count(css(".set-aside")) == set_aside
 }
 
 test "the download keeps an unticked domain's rows as they were pasted" {
   tab = open_with(shared, "{shared} spy@gmail.test / cy@ alias bo@")
-  toggle(tab, "gmail.test")
+  toggle_domain(tab, "gmail.test")
   tab.click("Follow the mail")
   try_suggestion(tab, "pay@", "Put pay@ back as it was")
   try_suggestion(tab, "cy@", "Remove cy@")
@@ -127,21 +122,10 @@ test "the download keeps an unticked domain's rows as they were pasted" {
 
 test "two tabs share their ticks" {
   (first, second) = (open_with_spy(), open_tab("/"))
-  toggle(first, "gmail.test")
+  toggle_domain(first, "gmail.test")
   expect counts_of(second) == "0 0 1 0 2"
-  toggle(second, "x.test")
+  toggle_domain(second, "x.test")
   expect not first.is_checked("x.test is moving") and not first.is_checked("gmail.test is moving")
-}
-
-test "a tick is her own work, which is only erased once she agrees" {
-  tab = open_sample()
-  toggle(tab, "marlowe.example")
-  tab.click("Start over")
-  tab.click("Cancel")
-  expect not tab.is_checked("marlowe.example is moving")
-  start_over(tab)
-  tab.type("Old host's export", "a@marlowe.example mailbox")
-  expect tab.is_checked("marlowe.example is moving")
 }
 
 fn expect_scope(tab: BrowserTab, note: Str) {
@@ -156,7 +140,7 @@ test "the findings and the copied text name the domains that are moving, and tho
     tab,
     "In the exports, 3 addresses at x.test and 1 address at gmail.test are taken to be moving.",
   )
-  toggle(tab, "gmail.test")
+  toggle_domain(tab, "gmail.test")
   expect_scope(
     tab,
     "In the exports, 3 addresses at x.test are taken to be moving. 1 address at gmail.test is left out.",

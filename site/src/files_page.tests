@@ -1,5 +1,5 @@
 // Opening files in the boxes.
-import test_tabs { open_tab }
+import test_tabs { css, open_tab }
 import ./page_steps {
   as_file, boxes, choose_file, counts_of, drop_on, field_of, new_readers_of, paste_over,
   texts_in_boxes,
@@ -8,6 +8,37 @@ import ./page_steps {
 with test_tabs
 
 const refusal = "Nothing was read. Open one file at a time, or paste them one after another."
+
+test "an export can be dropped as a file, if it's text" {
+  tab = open_tab("/")
+  tab.add_file("new.csv", "text/csv", "a@x.test,mailbox".bytes)
+  tab.add_file("new.xlsx", "application/zip", [0x80, 0xc0, 0xff])
+  drop_on(tab, "New host", ["new.csv"])
+  drop_on(tab, "New host", ["new.xlsx"])
+  expect tab.is_visible("That file isn't UTF-8 text.")
+  expect tab.value("New host's export") == "a@x.test,mailbox"
+}
+
+test "a comment in a file ends at a carriage return" {
+  tab = open_tab("/")
+  tab.add_file(
+    "new.csv",
+    "text/csv",
+    "a@x.test mailbox # Ann\rb@x.test forward spy@else.test".bytes,
+  )
+  drop_on(tab, "New host", ["new.csv"])
+  expect tab.texts(css("[aria-label='New host'] .row-count")) == ["2 addresses"]
+}
+
+test "a file is read as the lines that its field shows, however they end" {
+  set_time_limit(120s)
+  (first, second) = (each("\n", "\r\n", "\r"), each("\n", "\r\n", "\r"))
+  tab = open_tab("/")
+  tab.add_file("new.csv", "text/csv", "a@x.test,mailbox{first}b@x.test,mailbox{second}oops".bytes)
+  drop_on(tab, "New host", ["new.csv"])
+  expect tab.texts(css(".problems li")) == ["Line 3: “oops” isn't a whole address."]
+  expect tab.is_visible("2 addresses")
+}
 
 test "a file only replaces an export once she agrees" {
   tab = open_tab("/")

@@ -83,6 +83,12 @@ pub fn open_renamed(before: Str, after: Str, lines: Str = "ann@ ann.lee@") -> Br
   tab
 }
 
+// Goes to Exports, and ticks or unticks a domain.
+pub fn toggle_domain(tab: BrowserTab, domain: Str) {
+  tab.click("Exports")
+  tab.click("{domain} is moving")
+}
+
 pub fn progress_of(tab: BrowserTab) -> Text { tab.texts(css(".progress")).join("") }
 
 pub fn instructions_in(tab: BrowserTab) -> List<Text> { tab.texts(css("td.instruction")) }

@@ -1,8 +1,8 @@
 // The list of renames, and which of them apply.
 import test_tabs { css }
 import ./page_steps {
-  copied_from, counts_of, drawn_in, instructions_in, open_renamed, open_sample, open_with,
-  progress_of, save_renames, start_over, type_new_export, type_renames,
+  copied_from, counts_of, drawn_in, instructions_in, open_renamed, open_with, progress_of,
+  save_renames, type_new_export, type_renames,
 }
 import ./rules/shorthand { anns_office, new_ann, old_ann, spell_out }
 
@@ -33,27 +33,6 @@ test "a malformed or clashing line stops the comparison, and a repeated one does
 
   type_renames(tab, "ann@ ann.lee@ / ann@ ann.lee@")
   expect counts_of(tab) == "0 0 0 1 4"
-}
-
-test "starting over asks before it erases the renames, even with both exports blank" {
-  set_time_limit(120s)
-  tab = open_renamed("", "")
-  tab.click("Start over")
-  tab.click("Cancel")
-  tab.reload()
-  expect tab.value("Renames") == "ann@x.test ann.lee@x.test"
-  start_over(tab)
-  expect tab.value("Renames") == ""
-  tab.reload()
-  expect tab.value("Renames") == "" and tab.is_disabled("Start over")
-}
-
-test "renames are her own work, even beside the made-up pair" {
-  set_time_limit(120s)
-  tab = open_sample()
-  save_renames(tab, "june@marlowe.example nadia@marlowe.example")
-  for control in ["Exports", "Open the made-up pair", "Erase"] { tab.click(control) }
-  expect counts_of(tab) == "3 2 5 2 11"
 }
 
 test "a lost old address is sent to the new one, and reopening it leaves that fix alone" {

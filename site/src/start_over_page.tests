@@ -1,11 +1,73 @@
-// Start over, once the exports have been emptied by hand.
+// Erasing her work, by Start over or by opening the made-up pair.
 import test_tabs { BrowserTab, open_blank_tab, open_tab }
 import ./page_steps {
-  as_file, counts_of, open_with, paste_exports, paste_over, paying, progress_of, saved_in,
-  start_over, texts_in_boxes, try_suggestion,
+  as_file, counts_of, open_pasted, open_renamed, open_sample, open_with, paste_exports, paste_over,
+  paying, progress_of, save_renames, saved_in, start_over, texts_in_boxes, toggle_domain,
+  try_suggestion,
 }
 
 with test_tabs
+
+test "her own exports are only erased once she agrees" {
+  button = each("Start over", "Open the made-up pair")
+  tab = open_tab("/")
+  tab.type("Old host's export", "a@x.test mailbox")
+  tab.click(button)
+  tab.click("Cancel")
+  expect tab.value("Old host's export") == "a@x.test mailbox"
+  tab.click(button)
+  tab.click("Erase")
+  expect tab.stored(:local, "exports") is some(saved) and not saved.contains("a@x.test")
+}
+
+test "erasing asks first even if only the new export is her own" {
+  tab = if each(true, false) { open_sample() } else { open_tab("/") }
+  tab.click("Exports")
+  tab.type("New host's export", "a@x.test mailbox")
+  tab.click("Open the made-up pair")
+  tab.click("Cancel")
+  expect tab.value("New host's export") == "a@x.test mailbox"
+}
+
+test "starting over asks first, and then forgets the decisions" {
+  tab = open_sample()
+  tab.click("Accept hr@")
+  start_over(tab)
+  tab.click("Open the made-up pair")
+  expect tab.is_visible("12 differences need a decision.") and tab.is_disabled("Undo")
+}
+
+test "a tick is her own work, which is only erased once she agrees" {
+  tab = open_sample()
+  toggle_domain(tab, "marlowe.example")
+  tab.click("Start over")
+  tab.click("Cancel")
+  expect not tab.is_checked("marlowe.example is moving")
+  start_over(tab)
+  tab.type("Old host's export", "a@marlowe.example mailbox")
+  expect tab.is_checked("marlowe.example is moving")
+}
+
+test "starting over asks before it erases the renames, even with both exports blank" {
+  set_time_limit(120s)
+  tab = open_renamed("", "")
+  tab.click("Start over")
+  tab.click("Cancel")
+  tab.reload()
+  expect tab.value("Renames") == "ann@x.test ann.lee@x.test"
+  start_over(tab)
+  expect tab.value("Renames") == ""
+  tab.reload()
+  expect tab.value("Renames") == "" and tab.is_disabled("Start over")
+}
+
+test "renames are her own work, even beside the made-up pair" {
+  set_time_limit(120s)
+  tab = open_sample()
+  save_renames(tab, "june@marlowe.example nadia@marlowe.example")
+  for control in ["Exports", "Open the made-up pair", "Erase"] { tab.click(control) }
+  expect counts_of(tab) == "3 2 5 2 11"
+}
 
 fn empty_exports(tab: BrowserTab) {
   tab.click("Exports")
@@ -97,6 +159,44 @@ test "whatever is saved, even by itself, Start over asks and then erases all of 
     expect not saved_in(tab).contains("x.test") and tab.is_disabled("Start over")
     tab.close()
   }
+}
+
+test "undo brings back an export that she pasted over, but nothing after Start over" {
+  set_time_limit(120s)
+  (before, after) = (paying("ann@ bo@"), paying("ann@"))
+  tab = open_pasted(before, after)
+  paste_over(tab, "New host", as_file(paying("bo@")))
+  tab.press("ctrl+z")
+  expect texts_in_boxes(tab) == [as_file(before), as_file(after), ""]
+  paste_over(tab, "New host", as_file(paying("bo@")))
+  start_over(tab)
+  tab.press("ctrl+z")
+  expect texts_in_boxes(tab) == ["", "", ""] and not saved_in(tab).contains("x.test")
+  tab.reload()
+  expect texts_in_boxes(tab) == ["", "", ""]
+}
+
+test "undo doesn't bring back an export that she had emptied before Start over" {
+  set_time_limit(120s)
+  (tab, other) = (open_pasted(paying("ann@ bo@"), paying("ann@")), open_tab("/"))
+  tab.press_in("New host's export", "ctrl+a")
+  tab.press("backspace")
+  start_over(each(tab, other))
+  tab.press_in("New host's export", "ctrl+z")
+  expect texts_in_boxes(tab) == ["", "", ""] and not saved_in(tab).contains("x.test")
+}
+
+test "Start over in another tab leaves nothing to redo" {
+  set_time_limit(120s)
+  tab = open_sample()
+  tab.click("Accept hr@")
+  tab.click("Undo")
+  expect tab.is_enabled("Redo")
+  other = open_tab("/")
+  other.click("Start over")
+  other.click("Open the made-up pair")
+  tab.click("Findings")
+  expect tab.is_disabled("Redo")
 }
 
 test "Start over leaves nothing to undo, even when the browser can't save" {

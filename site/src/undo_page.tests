@@ -3,7 +3,7 @@ import random
 import test_tabs { BrowserTab, open_tab }
 import ./page_steps {
   as_file, boxes, choose_file, drop_on, field_of, headline_of, new_office, old_office, open_pasted,
-  open_sample, paste_over, paying, saved_in, start_over, texts_in_boxes,
+  paste_over, paying, start_over, texts_in_boxes,
 }
 
 with test_tabs
@@ -44,20 +44,6 @@ test "undo brings back exactly what a file replaced, and redo the file" {
   expect texts_in_boxes(tab) == pasted
 }
 
-test "undo brings back an export that she pasted over, but nothing after Start over" {
-  set_time_limit(120s)
-  tab = open_pasted(old_text, new_text)
-  paste_over(tab, "New host", other_text)
-  tab.press("ctrl+z")
-  expect texts_in_boxes(tab) == [old_text, new_text, ""]
-  paste_over(tab, "New host", other_text)
-  start_over(tab)
-  tab.press("ctrl+z")
-  expect texts_in_boxes(tab) == ["", "", ""] and not saved_in(tab).contains("x.test")
-  tab.reload()
-  expect texts_in_boxes(tab) == ["", "", ""]
-}
-
 test "redo brings back the whole of a paste over an export" {
   tab = open_pasted(old_text, new_text)
   paste_over(tab, "New host", other_text)
@@ -65,29 +51,6 @@ test "redo brings back the whole of a paste over an export" {
   expect tab.value("New host's export") == other_text
   for _ in 0..2 { tab.press("ctrl+z") }
   expect texts_in_boxes(tab) == [old_text, "", ""]
-}
-
-test "undo doesn't bring back an export that she had emptied before Start over" {
-  set_time_limit(120s)
-  (tab, other) = (open_pasted(old_text, new_text), open_tab("/"))
-  tab.press_in("New host's export", "ctrl+a")
-  tab.press("backspace")
-  start_over(each(tab, other))
-  tab.press_in("New host's export", "ctrl+z")
-  expect texts_in_boxes(tab) == ["", "", ""] and not saved_in(tab).contains("x.test")
-}
-
-test "Start over in another tab leaves nothing to redo" {
-  set_time_limit(120s)
-  tab = open_sample()
-  tab.click("Accept hr@")
-  tab.click("Undo")
-  expect tab.is_enabled("Redo")
-  other = open_tab("/")
-  other.click("Start over")
-  other.click("Open the made-up pair")
-  tab.click("Findings")
-  expect tab.is_disabled("Redo")
 }
 
 // Each way that a box's text can change without her editing it there.
