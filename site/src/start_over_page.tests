@@ -1,9 +1,9 @@
 // Erasing her work, by Start over or by opening the made-up pair.
 import test_tabs { BrowserTab, open_blank_tab, open_tab }
 import ./page_steps {
-  as_file, counts_of, open_pasted, open_renamed, open_sample, open_with, paste_exports, paste_over,
-  paying, progress_of, save_renames, saved_in, start_over, texts_in_boxes, toggle_domain,
-  try_suggestion,
+  as_file, counts_of, drawn_in, new_office, old_office, open_pasted, open_renamed, open_sample,
+  open_with, paste_exports, paste_over, paying, progress_of, save_renames, saved_in, search_box,
+  start_over, texts_in_boxes, toggle_domain, try_suggestion,
 }
 
 with test_tabs
@@ -210,4 +210,31 @@ test "Start over leaves nothing to undo, even when the browser can't save" {
     tab.press("ctrl+z")
     expect texts_in_boxes(tab) == ["", "", ""] and tab.is_disabled("Start over")
   }
+}
+
+test "Start over forgets her search and her renames, and leaves what isn't the page's" {
+  set_time_limit(120s)
+  tab = open_renamed(old_office, new_office)
+  tab.type(search_box, "pay")
+  tab.store(:local, "other", "kept")
+  start_over(tab)
+  expect tab.is_disabled("Start over") and tab.stored(:local, "other") == "kept"
+  paste_exports(tab, old_office, new_office)
+  tab.click("Follow the mail")
+  expect tab.value(search_box) == "" and tab.is_visible("4 differences")
+  expect drawn_in(tab) == "ann@ pay@ hr@ ann.lee@"
+}
+
+test "once the browser can't save, Start over erases both what it saved and what it couldn't" {
+  set_time_limit(120s)
+  is_full_at_first = each(false, true)
+  tab = open_tab("/")
+  tab.set_storage_full(is_full_at_first)
+  paste_exports(tab, "{old_office} / g@p.test mailbox", new_office)
+  paste_over(tab, "Renames", as_file("ann@ ann.lee@"))
+  for control in ["p.test is moving", "Follow the mail", "Accept pay@"] { tab.click(control) }
+  tab.set_storage_full(true)
+  start_over(tab)
+  expect texts_in_boxes(tab) == ["", "", ""] and tab.is_disabled("Start over")
+  expect not saved_in(tab).contains(".test")
 }
