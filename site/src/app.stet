@@ -12,6 +12,7 @@ import ./state/desk
 import ./state/moving
 import ./state/pasted
 import ./state/renaming
+import ./state/work
 import ./views/box_editor { hear_undo_key }
 import ./views/changes_screen { ChangesScreen }
 import ./views/exports_screen { ExportsScreen }
@@ -48,6 +49,8 @@ claim before renaming.set(_) {
 
 // No handler can erase her work without going through the check that asks her first.
 claim before desk.begin(_, _) { desk.may_discard returned true }
+claim never uses pasted.clear except [desk.begin]
+claim never uses renaming.clear except [desk.begin]
 claim never uses decisions.clear except [desk.begin]
 claim never uses moving.clear except [desk.begin]
 
@@ -89,7 +92,8 @@ view Page() {
     <main>
       <tabs.Panel id="screens">
         match browsing.screen {
-          :exports => <ExportsScreen key={desk.work_number}/>
+          // Start over, in any tab, gives her fresh boxes with nothing to undo.
+          :exports => <ExportsScreen key={work.number}/>
           :findings => <FindingsScreen/>
           :changes => <ChangesScreen/>
         }

@@ -4,13 +4,16 @@ import extra/undo
 import ../rules/finding { Finding }
 import ../rules/plan { Fix, Plan }
 import ./pasted
+import ./work
+
+const key = "plan"
 
 var history = undo.History<Plan>.new(max_steps: 200)
 
 // Undo would erase what another tab has just decided.
-live store = storage.slot("plan", Plan(), on.outside_change: forget_steps())
+live store = storage.slot(key, Plan(), on.outside_change: @history.clear())
+live keeper = work.keeper(key, @store)
 
-pub live is_unreadable = @store.is_unreadable
 pub live current = @store.value
 pub live can_undo = @history.can_undo()
 pub live can_redo = @history.can_redo()
@@ -45,9 +48,13 @@ pub fn step_forward() {
   if @history.redo(edit next) { @store.set(next) }
 }
 
-pub fn forget_steps() { @history.clear() }
+// Start over leaves nothing to undo or redo, whichever tab it's pressed in.
+task forget_steps {
+  restart on work.number
 
-pub fn clear() {
-  forget_steps()
-  @store.set(Plan())
+  @history.clear()
 }
+
+pub live has_own_work = @current != Plan() or @keeper.has_leftovers
+
+pub fn clear() { @keeper.erase(Plan()) }

@@ -1,43 +1,36 @@
 // Starting a new piece of work.
-import storage
 import widgets/dialog
-import ../rules/plan { Plan }
 import ../rules/sample
 import ./browsing
 import ./decisions
 import ./moving
 import ./pasted
 import ./renaming
+import ./work
 
-const slot_keys: List<Text> = ["exports", "renames", "ticks", "plan"]
+// The parts of her work that the page saves. To add one, add a case. The compiler then asks for it
+// in both matches.
+type Part = exports | renames | ticks | plan
 
-// Where a slot keeps a copy of a text that it couldn't read in full, when it saves over it.
-const spare_keys = slot_keys.map(key => "{key}.unread") + slot_keys.map(key => "{key}.replaced")
-
-// Counts the pieces of work that she has begun. It's saved so that every tab hears of a new one,
-// and drops the undo steps that could bring the last one back.
-live begun = storage.slot("begun", 0, on.outside_change: decisions.forget_steps())
-
-pub live work_number = @begun.value
-
-// Another version of the page may have saved work that this one can't read.
-var has_unread_work = false
-
-task look_for_unread_work {
-  restart on @work_number
-
-  @has_unread_work = pasted.is_unreadable
-    or renaming.is_unreadable
-    or moving.is_unreadable
-    or decisions.is_unreadable
-    or spare_keys.any(key => Storage.get(:local, key) is not none)
+fn is_her_own(part: Part) -> Bool {
+  match part {
+    :exports => pasted.has_own_work
+    :renames => renaming.has_own_work
+    :ticks => moving.has_own_work
+    :plan => decisions.has_own_work
+  }
 }
 
-live has_own_work = not (pasted.is_empty or pasted.is_sample)
-  or decisions.current != Plan()
-  or not moving.unticked.is_empty()
-  or not renaming.text.is_blank()
-  or @has_unread_work
+fn erase(part: Part) {
+  match part {
+    :exports => pasted.clear()
+    :renames => renaming.clear()
+    :ticks => moving.clear()
+    :plan => decisions.clear()
+  }
+}
+
+live has_own_work = Part.all.any(is_her_own)
 
 pub live can_start_over = @has_own_work or pasted.is_sample
 
@@ -62,14 +55,10 @@ fn may_discard(question: Str) -> Bool {
 }
 
 fn begin(old_text: Str, new_text: Str) {
-  // Emptying a slot would leave any text that it can't read.
-  for key in slot_keys + spare_keys { _ = Storage.set(:local, key, none) }
-  decisions.clear()
-  moving.clear()
-  renaming.set("")
+  for part in Part.all { erase(part) }
   pasted.set_old(old_text)
   pasted.set_new(new_text)
-  @begun.change(count => count += 1)
+  work.count_another()
   browsing.show_differences()
   browsing.go_to(if moving.is_ready { :findings } else { :exports })
 }

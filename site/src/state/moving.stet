@@ -5,13 +5,16 @@ import storage
 import ../rules/domains
 import ./pasted
 import ./renaming
+import ./work
+
+const key = "ticks"
 
 data Ticks { unticked: Set<Text> = Set() }
 Ticks is Json
 
-live store = storage.slot("ticks", Ticks {})
+live store = storage.slot(key, Ticks {})
+live keeper = work.keeper(key, @store)
 
-pub live is_unreadable = @store.is_unreadable
 pub live unticked = @store.value.unticked
 pub live all_domains = domains.all(pasted.old_export.rows, pasted.new_export.rows, @unticked)
 
@@ -28,4 +31,6 @@ pub fn tick(domain: Str, is_moving: Bool) {
   })
 }
 
-pub fn clear() { @store.set(Ticks {}) }
+pub live has_own_work = not @unticked.is_empty() or @keeper.has_leftovers
+
+pub fn clear() { @keeper.erase(Ticks {}) }
