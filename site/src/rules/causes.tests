@@ -118,3 +118,17 @@ test "leaving out the renames never leaves new trouble without a cause" (seed: u
       or (found.verdict == :looping and not before.circle.is_empty())
   }
 }
+
+test "a forward that moves from a renamed mailbox to its old address is news at the mailbox" {
+  hosts = hosts_of(
+    "ann@ mailbox bo@ / bo@ mailbox / cy@ mailbox",
+    "ann.lee@ mailbox / ann@ group ann.lee@ bo@ cy@ / bo@ mailbox / cy@ mailbox",
+    "ann@ ann.lee@",
+  )
+  report = Report(hosts)
+  expect finding.Verdict.all.map(verdict => report.count(verdict)) == [0, 0, 1, 1, 2]
+  expect explain(hosts, report.findings["ann@x.test"])
+    == "ann@ now sends to cy@; ann.lee@ has dropped bo@."
+  expect explain(hosts, report.findings["ann.lee@x.test"])
+    == "It's the new address of ann@, as expected."
+}
