@@ -1,5 +1,6 @@
 import ./renamed_hosts
 import ./report { Report }
+import ./route
 import ./shorthand { anns_office, hosts_of, new_ann, old_ann }
 
 test "a difference is explained by the rows that cause it" {
