@@ -1,6 +1,7 @@
 import test_tabs { css, open_tab }
 import ./page_steps {
   counts_of, drawn_in, headline_of, new_readers_of, open_sample, open_with, progress_of,
+  type_new_export,
 }
 
 with test_tabs
@@ -65,4 +66,19 @@ test "deciding the only address on the last page goes back a page" {
   tab.click("Next page")
   tab.click("Accept p26@")
   expect tab.count(css(".figure")) == 25
+}
+
+test "an acceptance of two loops that an earlier page saved holds until the loops change" {
+  rows = "p@ mailbox / a@ group b@ c@ / b@ alias b@"
+  tab = open_with("p@ mailbox / a@ alias p@", "{rows} / c@ alias c@")
+  tab.store(
+    :local,
+    "plan",
+    `{"fixes":{},"tried_on":{},"accepted":{"a@x.test":{"verdict":"looping","gained":[],`
+      + `"lost":["p@x.test"],"dead_ends":[],"circle":["b@x.test","c@x.test"],"new_owners":[]}}}`,
+  )
+  tab.reload()
+  expect progress_of(tab) == "2 differences need a decision, and 1 is accepted."
+  type_new_export(tab, "{rows} / c@ alias b@")
+  expect progress_of(tab) == "3 differences need a decision."
 }
