@@ -1,5 +1,6 @@
 // What a fix would do, so that it can be said before the fix is tried.
 import ./addresses
+import ./difference { Difference }
 import ./finding { Finding, Verdict }
 import ./hosts { Hosts }
 import ./plan { Fix }
@@ -55,14 +56,9 @@ fn Effect.add(edit self, was: Finding, now: Finding, is_caught: Bool) {
     return
   }
 
-  has_same_ends = now.gained == was.gained
-    and now.lost == was.lost
-    and now.new_owners == was.new_owners
-    and now.after.dead_ends == was.after.dead_ends
-    and now.after.looped == was.after.looped
   if not now.is_difference() {
     if was.is_difference() { @mended.push(now.address) }
-  } else if was.is_expected or now.verdict != was.verdict or not has_same_ends {
+  } else if was.is_expected or Difference(now) != Difference(was) {
     @disturbed.get_or_insert(now.verdict, []).push(now.address)
   }
 }

@@ -197,8 +197,11 @@ pub spec fn Finding.has_new_address_in_loops(self) -> Bool {
 // Whether there's something for a fix to mend.
 pub fn Finding.is_difference(self) -> Bool { @verdict != :unchanged and not @is_expected }
 
-// Whether she's asked to fix or accept it. What was already broken can be mended, but needn't be.
-pub fn Finding.needs_decision(self) -> Bool { @is_difference() and not @is_already_broken }
+// Whether it isn't for her to decide. What was already broken can be mended, but needn't be.
+pub fn Finding.is_excused(self) -> Bool { @is_expected or @is_already_broken }
+
+// Whether she's asked to fix or accept it.
+pub fn Finding.needs_decision(self) -> Bool { @verdict != :unchanged and not @is_excused() }
 
 // Every address that the mail visits on either host.
 pub fn Finding.stops(self) -> List<Text> {

@@ -1,6 +1,7 @@
 // The engineer's decisions. They're kept apart from the exports, and laid over a copy of them.
 import json { Json }
-import ./finding { Finding, Verdict }
+import ./difference { Difference }
+import ./finding { Finding }
 import ./hosts { Hosts }
 import ./rows { Row, Rows }
 
@@ -11,26 +12,12 @@ pub Fix is Json
 // A fix that the new export has moved on from: the row that it asked for, and the one that's there.
 pub data SetAside { address: Text, asked: Row?, present: Row? }
 
-// What she saw when she accepted an address's difference.
-data Difference {
-  verdict: Verdict,
-  gained: Set<Text>,
-  lost: Set<Text>,
-  dead_ends: Set<Text>,
-  // The addresses in all of its loops. Older plans were saved without this, so a loop that they
-  // accepted is open again.
-  circle: Set<Text> = Set(),
-  // Accepting that Ann gets some mail doesn't accept it for whoever takes over her address.
-  new_owners: Set<Text> = Set(),
-}
-
-Difference is Json
-
 pub type Plan {
   fixes: Map<Text, Fix>,
   // What the new export had for each fixed address when she tried its fix. Older plans were saved
   // without this, so their fixes match no export.
   tried_on: Map<Text, Row?> = Map(),
+  // What she saw when she accepted each address.
   accepted: Map<Text, Difference>,
 }
 
@@ -162,7 +149,7 @@ pub fn Plan.accept(edit self, found: Finding) {
     }
   }
 
-  @accepted[found.address] = difference_in(found)
+  @accepted[found.address] = Difference(found)
 }
 
 spec fn is_same_difference(seen: Finding, now: Finding) -> Bool {
@@ -184,10 +171,10 @@ pub fn Plan.reopen(edit self, address: Str) {
   @accepted.swap_remove(address)
 }
 
-// An address that's expected or already broken is neither open nor accepted.
+// An excused address is neither open nor accepted.
 pub fn Plan.accepts(self, found: Finding) -> Bool {
-  if found.is_expected or found.is_already_broken { return false }
-  @accepted.get(found.address) is some(seen) and seen == difference_in(found)
+  if found.is_excused() { return false }
+  @accepted.get(found.address) is some(seen) and seen == Difference(found)
 }
 
 pub fn Plan.leaves_open(self, found: Finding) -> Bool {
@@ -218,16 +205,5 @@ pub proof fn new_trouble_needs_a_decision(plan: Plan, hosts: Hosts, address: Str
 
   claim if finding.examine(hosts, address) returns found and found.is_already_broken {
     not plan.leaves_open(found) and not plan.accepts(found)
-  }
-}
-
-fn difference_in(found: Finding) -> Difference {
-  Difference {
-    verdict: found.verdict,
-    gained: found.gained,
-    lost: found.lost,
-    dead_ends: found.after.dead_ends,
-    circle: found.after.looped,
-    new_owners: found.new_owners,
   }
 }
