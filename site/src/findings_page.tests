@@ -1,5 +1,7 @@
 import test_tabs { css, open_tab }
-import ./page_steps { counts_of, headline_of, new_readers_of, open_sample, open_with }
+import ./page_steps {
+  counts_of, drawn_in, headline_of, new_readers_of, open_pasted, open_sample, open_with,
+}
 
 with test_tabs
 
@@ -12,6 +14,27 @@ test "the made-up pair opens at a headline that agrees with the counts" {
     == ["3 Bouncing", "2 Looping", "5 Rerouted", "2 New", "11 Unchanged"]
   expect tab.count(css(".count svg")) == 23
   expect tab.count(css(".count[data-verdict=rerouted] svg")) == 5
+}
+
+test "the example in README.md gives the headline and the new reader that it shows" {
+  set_time_limit(120s)
+  old_text = """
+    ann@example.com       mailbox
+    bo@example.com        mailbox
+    invoices@example.com  alias    ann@example.com
+    sales@example.com     group    bo@example.com
+    """
+  new_text = """
+    ann@example.com       deleted
+    bo@example.com        mailbox
+    invoices@example.com  alias    ann@example.com
+    sales@example.com     group    bo@example.com, cy@partner.example
+    """
+  tab = open_pasted(old_text, new_text)
+  tab.click("Follow the mail")
+  expect headline_of(tab) == "2 addresses would bounce and 1 would reach different people"
+  expect drawn_in(tab) == "invoices@ ann@ sales@"
+  expect tab.texts(css(".new-readers li")) == ["cy@partner.example Outside Gets mail for sales@."]
 }
 
 test "nothing is compared until both exports can be read in full" {
